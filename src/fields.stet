@@ -1,0 +1,13 @@
+// The sizes and spellings of what clients send. A request that breaks one gets 400.
+
+const tag_characters = ascii_set("abcdefghijklmnopqrstuvwxyz0123456789_")
+
+// Names a layout, a kind of equipment or an access feature, such as "hearing_loop". Tags are
+// matched exactly, so there's only one way to spell each.
+pub type Tag = Text
+  where 1 <= it.size <= 40 and it.bytes.all(byte => tag_characters.has(byte)),
+    "must be 1 to 40 lower-case letters, digits or underscores"
+
+pub type Seats = Int where 1 <= it <= 100_000
+pub type Quantity = Int where 0 <= it <= 1_000
+pub type SetupMinutes = Int where 0 <= it <= 1_440

@@ -1,0 +1,82 @@
+// The rules of NOTES.md, as terms for claims. None of this runs, and it calls none of the code that
+// it judges.
+import ./fields { SetupMinutes, Tag }
+import ./placement { Item, Loan, Needs, Placement, Room, Slot }
+import ./timeline { Timeline }
+
+// Nothing else has it between `from` and the meeting's end, and `from` hasn't passed.
+pub spec fn is_free_from(holds: Timeline, slot: Slot, from: Moment) -> Bool {
+  slot.now <= from
+    and every hold in holds.busy { hold.ends_at <= from or slot.span.ends_at <= hold.starts_at }
+}
+
+pub spec fn has_time(holds: Timeline, slot: Slot, setup: SetupMinutes) -> Bool {
+  is_free_from(holds, slot, slot.span.starts_at - 1m * setup)
+}
+
+pub spec fn suits(room: Room, needs: Needs) -> Bool {
+  room.in_service
+    and room.building_id == needs.building_id
+    and room.layouts.get(needs.layout) is some(layout)
+    and layout.seats >= needs.headcount
+    and every need in needs.access { room.access.has(need) }
+}
+
+spec fn is_on_hand(item: Item, kind: Tag, room: Room) -> Bool {
+  item.kind == kind and item.in_service and item.building_id == room.building_id
+}
+
+// How many items of a kind could be wheeled in. The room has to be free while each is set up.
+pub spec fn lendable(items: [Item], kind: Tag, room: Room, slot: Slot) -> Int {
+  items.count(
+    item => is_on_hand(item, kind, room)
+      and has_time(item.holds, slot, item.setup_minutes)
+      and has_time(room.holds, slot, item.setup_minutes)
+  )
+}
+
+pub spec fn missing(room: Room, needs: Needs, kind: Tag) -> Int {
+  max((needs.equipment.get(kind) else 0) - (room.fixtures.get(kind) else 0), 0)
+}
+
+// There's some way to hold the meeting in this room at this time.
+pub spec fn can_host(room: Room, needs: Needs, items: [Item], slot: Slot) -> Bool {
+  suits(room, needs)
+    and room.layouts.get(needs.layout) is some(layout)
+    and has_time(room.holds, slot, layout.setup_minutes)
+    and every kind, _ in needs.equipment {
+      missing(room, needs, kind) <= lendable(items, kind, room, slot)
+    }
+}
+
+pub spec fn is_sound_loan(loan: Loan, items: [Item], room: Room, slot: Slot) -> Bool {
+  is_free_from(room.holds, slot, loan.held_from) and any item in items {
+    item.id == loan.item_id
+      and is_on_hand(item, loan.kind, room)
+      and loan.held_from == slot.span.starts_at - 1m * item.setup_minutes
+      and is_free_from(item.holds, slot, loan.held_from)
+  }
+}
+
+// The room suits the people, exactly what it lacks is wheeled in, and it's free for every setup.
+pub spec fn is_sound(
+  placed: Placement,
+  room: Room,
+  needs: Needs,
+  items: [Item],
+  slot: Slot,
+) -> Bool {
+  placed.room_id == room.id
+    and placed.building_id == room.building_id
+    and suits(room, needs)
+    and room.layouts.get(needs.layout) is some(layout)
+    and placed.spare_seats == layout.seats - needs.headcount
+    and placed.held_from <= slot.span.starts_at - 1m * layout.setup_minutes
+    and is_free_from(room.holds, slot, placed.held_from)
+    and (every kind: Tag {
+      placed.loans.count(loan => loan.kind == kind) == missing(room, needs, kind)
+    })
+    and every loan in placed.loans {
+      placed.held_from <= loan.held_from and is_sound_loan(loan, items, room, slot)
+    }
+}
