@@ -2,6 +2,7 @@
 // it judges.
 import ./fields { SetupMinutes, Tag }
 import ./placement { Item, Loan, Needs, Placement, Room, Slot }
+import ./site { Site }
 import ./timeline { Timeline }
 
 // Nothing else has it between `from` and the meeting's end, and `from` hasn't passed.
@@ -79,4 +80,23 @@ pub spec fn is_sound(
     and every loan in placed.loans {
       placed.held_from <= loan.held_from and is_sound_loan(loan, items, room, slot)
     }
+}
+
+pub spec fn seats(room: Room, needs: Needs) -> Int { room.layouts.get(needs.layout)?.seats else 0 }
+
+pub spec fn has_room(here: Site, slot: Slot) -> Bool {
+  any room in here.rooms { can_host(room, here.needs, here.items, slot) }
+}
+
+pub spec fn is_sound_at(placed: Placement, here: Site, slot: Slot) -> Bool {
+  any room in here.rooms { is_sound(placed, room, here.needs, here.items, slot) }
+}
+
+// No room that could be had at this time has fewer spare seats.
+pub spec fn is_best(placed: Placement, here: Site, slot: Slot) -> Bool {
+  is_sound_at(placed, here, slot) and every room in here.rooms {
+    if can_host(room, here.needs, here.items, slot) {
+      placed.spare_seats <= seats(room, here.needs) - here.needs.headcount
+    }
+  }
 }
