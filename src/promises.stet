@@ -1,9 +1,10 @@
 // The rules of NOTES.md, as terms for claims. None of this runs, and it calls none of the code that
 // it judges.
 import ./fields { SetupMinutes, Tag }
+import ./finder { Attendee, Finder, Offer }
 import ./placement { Item, Loan, Needs, Placement, Room, Slot }
 import ./site { Site }
-import ./timeline { Timeline }
+import ./timeline { Span, Timeline }
 
 // Nothing else has it between `from` and the meeting's end, and `from` hasn't passed.
 pub spec fn is_free_from(holds: Timeline, slot: Slot, from: Moment) -> Bool {
@@ -84,6 +85,17 @@ pub spec fn is_sound(
 
 pub spec fn seats(room: Room, needs: Needs) -> Int { room.layouts.get(needs.layout)?.seats else 0 }
 
+// Nothing is made up, and no room or item that could be of use is left out.
+pub spec fn draws_on(here: Site, rooms: [Room], items: [Item]) -> Bool {
+  is_permutation(here.rooms, rooms.filter(room => suits(room, here.needs)))
+    and is_permutation(
+      here.items,
+      items.filter(
+        item => item.building_id == here.needs.building_id and here.needs.equipment.has(item.kind)
+      ),
+    )
+}
+
 pub spec fn has_room(here: Site, slot: Slot) -> Bool {
   any room in here.rooms { can_host(room, here.needs, here.items, slot) }
 }
@@ -99,4 +111,33 @@ pub spec fn is_best(placed: Placement, here: Site, slot: Slot) -> Bool {
       placed.spare_seats <= seats(room, here.needs) - here.needs.headcount
     }
   }
+}
+
+// The needs count each attendee in their building, and have just those people's access needs.
+pub spec fn speaks_for(needs: Needs, attendees: [Attendee]) -> Bool {
+  needs.headcount == attendees.count(person => person.building_id == needs.building_id)
+    and every need: Tag {
+      needs.access.has(need) == attendees.any(
+        person => person.building_id == needs.building_id and person.access_needs.has(need)
+      )
+    }
+}
+
+pub spec fn required_are_free(attendees: [Attendee], span: Span) -> Bool {
+  every person in attendees {
+    if person.is_required { timeline.is_clear(person.calendar.busy, span) }
+  }
+}
+
+pub spec fn works(search: Finder, slot: Slot) -> Bool {
+  required_are_free(search.attendees, slot.span)
+    and every here in search.sites { has_room(here, slot) }
+}
+
+pub spec fn is_good(offer: Offer, search: Finder, now: Moment) -> Bool {
+  required_are_free(search.attendees, offer.span)
+    and offer.placements.size == search.sites.size
+    and every i, placed in offer.placements {
+      is_best(placed, search.sites[i], Slot { span: offer.span, now })
+    }
 }

@@ -16,13 +16,7 @@ pub type Site {
   }
 
 pub fn Site.new(needs: Needs, rooms: [Room], items: [Item]) -> Site {
-  // Nothing is made up, and nothing that could be of use is left out.
-  claim identical(result.needs, needs)
-  claim is_permutation(result.rooms, rooms.filter(room => promises.suits(room, needs)))
-  claim is_permutation(
-    result.items,
-    items.filter(item => item.building_id == needs.building_id and needs.equipment.has(item.kind)),
-  )
+  claim identical(result.needs, needs) and promises.draws_on(result, rooms, items)
 
   suitable = rooms.filter(room => room.layout_for(needs) is not none)
   wanted =

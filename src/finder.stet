@@ -1,0 +1,173 @@
+// Finds the times at which a meeting can be held, with a room in each building that needs one.
+import ./fields { Quantity, Tag }
+import ./placement { Item, Needs, Placement, Room, Slot }
+import ./promises
+import ./site { Site }
+import ./timeline { Span, Timeline }
+
+// Someone with no building joins remotely.
+pub data Attendee {
+  id: Int,
+  building_id: Int?,
+  is_required: Bool,
+  access_needs: List<Tag>,
+  calendar: Timeline,
+}
+
+// There's a placement for each of the finder's sites, in the same order.
+pub data Offer { span: Span, placements: List<Placement> }
+
+pub type Finder { pub readonly attendees: List<Attendee>, pub readonly sites: List<Site> }
+
+pub fn Finder.new(
+  attendees: [Attendee],
+  layout: Tag,
+  equipment: Map<Tag, Quantity>,
+  rooms: [Room],
+  items: [Item],
+) -> Finder {
+  claim identical(result.attendees, attendees)
+
+  // The sites are just the required people's buildings.
+  claim every person in attendees {
+    if person.is_required and person.building_id is some(id) {
+      any here in result.sites { here.needs.building_id == id }
+    }
+  }
+
+  claim every here in result.sites {
+    any person in attendees {
+      person.is_required and person.building_id == here.needs.building_id
+    }
+  }
+
+  claim every here in result.sites {
+    promises.speaks_for(here.needs, attendees)
+      and here.needs.layout == layout
+      and identical(here.needs.equipment, equipment)
+  }
+
+  claim every here in result.sites { promises.draws_on(here, rooms, items) }
+
+  ids = required_buildings(attendees)
+  sites = ids.map(id => Site(needs_in(id, attendees, layout, equipment), rooms, items))
+  prove every i, id in ids { sites[i].needs.building_id == id }
+  prove every here in sites { ids.has(here.needs.building_id) }
+  prove every person in attendees {
+    if person.is_required and person.building_id is some(id) { ids.has(id) }
+  }
+
+  Finder { attendees, sites }
+}
+
+pub fn required_buildings(attendees: [Attendee]) -> List<Int> {
+  claim every id: Int {
+    result.has(id) == attendees.any(person => person.is_required and person.building_id == id)
+  }
+
+  var ids = List<Int>()
+  for person in attendees {
+    if person.is_required and person.building_id is some(id) and not ids.has(id) { ids.push(id) }
+  }
+
+  ids.sorted()
+}
+
+// Optional attendees count too, even if they're busy, since they may still come.
+fn needs_in(
+  building_id: Int,
+  attendees: [Attendee],
+  layout: Tag,
+  equipment: Map<Tag, Quantity>,
+) -> Needs {
+  claim promises.speaks_for(result, attendees)
+  claim result.building_id == building_id
+    and result.layout == layout
+    and identical(result.equipment, equipment)
+
+  locals = attendees.filter(person => person.building_id == building_id)
+  access = Set.of(locals.flat_map(person => person.access_needs)).keys()
+  Needs { building_id, headcount: locals.size, access, layout, equipment }
+}
+
+pub fn Finder.are_required_free(self, span: Span) -> Bool {
+  claim result == promises.required_are_free(@attendees, span)
+
+  @attendees.all(person => not person.is_required or person.calendar.is_free(span))
+}
+
+pub fn Finder.busy_optional(self, span: Span) -> List<Int> {
+  @attendees.filter_map(person => if person.is_required or person.calendar.is_free(span) {
+    none
+  } else {
+    person.id
+  })
+}
+
+fn Finder.offer_at(self, slot: Slot) -> Offer? {
+  claim (result is not none) == promises.works(self, slot)
+  claim if result is some(offer) {
+    offer.span == slot.span and promises.is_good(offer, self, slot.now)
+  }
+
+  if not @are_required_free(slot.span) { return none }
+
+  var placements = List<Placement>()
+  for at, here in @sites {
+    invariant placements.size == at
+    invariant every i in 0..at {
+      promises.has_room(@sites[i], slot) and promises.is_best(placements[i], @sites[i], slot)
+    }
+
+    placements.push(try here.best_placement(slot))
+  }
+
+  Offer { span: slot.span, placements }
+}
+
+data Score { span: Span, spare_seats: Int, busy_optional: Int }
+
+fn Finder.score(self, slot: Slot) -> Score? {
+  claim (result is not none) == promises.works(self, slot)
+  claim if result is some(score) { score.span == slot.span }
+
+  offer = try @offer_at(slot)
+  Score {
+    span: slot.span,
+    spare_seats: offer.placements.sum(placed => placed.spare_seats),
+    busy_optional: @busy_optional(slot.span).size,
+  }
+}
+
+// Returns the best offers first: by spare seats, then by how many optional attendees are busy, and
+// then by time.
+pub fn Finder.best_offers(self, spans: [Span], now: Moment, limit: Size) -> List<Offer> {
+  claim every offer in result { spans.has(offer.span) and promises.is_good(offer, self, now) }
+  claim result.size == min(limit, spans.count(span => promises.works(self, Slot { span, now })))
+
+  // Only scores are kept at first, since thousands of whole offers could take a lot of memory.
+  var scores = spans.filter_map(span => @score(Slot { span, now }))
+  scores.sort_by(score => (score.spare_seats, score.busy_optional, score.span.starts_at))
+  scores.first_items(limit).map(
+    score => @offer_at(Slot { span: score.span, now })
+      else panic("a time with a score has an offer")
+  )
+}
+
+const step = 15m
+
+// Lists each span of this length that starts on a quarter hour and lies inside a window, in order.
+pub fn candidate_spans(windows: [Span], length: Duration) -> List<Span> {
+  require length > 0s
+
+  var starts = Set<Moment>()
+  for window in windows {
+    var start = window.starts_at.round_up(step)
+    while length <= window.ends_at - start {
+      starts.add(start)
+      start += step
+    }
+  }
+
+  starts.keys().sorted().map(start => Span { starts_at: start, ends_at: start + length })
+}
