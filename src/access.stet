@@ -5,9 +5,10 @@ import json { Json }
 import keys
 import sql { Row }
 import server/auth
-import server/http { SignedIn }
+import server/http { SignedIn, Staff }
 import server/row_ids { Id }
 import server/tables
+import server/verbs
 
 // ## Callers
 
@@ -19,12 +20,18 @@ pub Role is Row
 // Anyone who is signed in, whatever their role.
 pub type Member = SignedIn<Text>
 
+// Facilities staff, or an admin.
+pub type Facilities = Staff<Text>
+
+pub type Admin = verbs.HasRole<Text, 2>
+expect Int(Role.admin) == 2
+
 pub fn id_of(caller: Member) -> Int {
   caller.id.to_int() else panic("sign_in names each caller by the number of their row")
 }
 
 // The first migration adds this person, who is an admin.
-const admin_id: Str = "1"
+pub const first_admin = 1
 
 data TokenOwner is Row { id: Int, role: Role }
 
@@ -35,7 +42,7 @@ pub fn sign_in(request: http.SignInRequest, admin_token: keys.Key) -> auth.SignI
   }
 
   if proof is not none {
-    return auth.by_proof_lookup(proof, _ => :found(copy admin_id, Int(Role.admin)))
+    return auth.by_proof_lookup(proof, _ => :found("{first_admin}", Int(Role.admin)))
   }
 
   auth.by_hash(request.bearer(), hash => {
@@ -43,6 +50,9 @@ pub fn sign_in(request: http.SignInRequest, admin_token: keys.Key) -> auth.SignI
     :found("{owner.id}", Int(owner.role))
   })
 }
+
+// Rows that the caller may change.
+type Editable<T> = sql.Writable<T, sql.Everyone>
 
 // ## People
 
@@ -54,6 +64,22 @@ pub People is row_ids.Table {
   fn column() -> row_ids.Column { People.whole().ids_in("id") }
 }
 
-pub fn own_profile(caller: Member) -> sql.Writable<People, sql.Everyone> {
+pub fn own_profile(caller: Member) -> Editable<People> {
   People.rows().where("id = {id_of(caller)}")
 }
+
+pub fn people() -> sql.Rows<People> { People.rows().read_only() }
+pub fn people_for(_: Admin) -> Editable<People> { People.rows() }
+
+// ## What facilities staff maintain, and everyone may read
+
+pub type Buildings {}
+Buildings is tables.Shared { name = "building" }
+
+pub Buildings is row_ids.Table {
+  Key = Int
+  fn column() -> row_ids.Column { Buildings.whole().ids_in("id") }
+}
+
+pub fn buildings() -> sql.Rows<Buildings> { Buildings.rows().read_only() }
+pub fn buildings_for(_: Facilities) -> Editable<Buildings> { Buildings.rows() }

@@ -24,5 +24,14 @@ pub Migrations is db.Schema {
         insert into person (name, role) values ('admin', 'admin')
         """,
     ),
+    db.step(
+      "create_building",
+      """
+        create table building (id bigserial primary key, name text not null unique);
+        alter table person
+          add building_id bigint references building,
+          add access_needs text[] not null default array[]::text[]
+        """,
+    ),
   ]
 }

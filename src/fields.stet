@@ -1,4 +1,11 @@
 // The sizes and spellings of what clients send. A request that breaks one gets 400.
+import server/owned
+
+// A list's `after` and `limit`, from the query string.
+pub type Paging = owned.Wanted<100>
+
+pub type Name = Text
+  where not it.is_blank() and it.char_count() <= 200, "must be 1 to 200 characters, and not blank"
 
 const tag_characters = ascii_set("abcdefghijklmnopqrstuvwxyz0123456789_")
 
@@ -7,6 +14,8 @@ const tag_characters = ascii_set("abcdefghijklmnopqrstuvwxyz0123456789_")
 pub type Tag = Text
   where 1 <= it.size <= 40 and it.bytes.all(byte => tag_characters.has(byte)),
     "must be 1 to 40 lower-case letters, digits or underscores"
+
+pub type Tags = List<Tag> where it.size <= 50
 
 pub type Seats = Int where 1 <= it <= 100_000
 pub type Quantity = Int where 0 <= it <= 1_000

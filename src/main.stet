@@ -11,10 +11,12 @@ import server/db { Db, Tx }
 import server/http
 import ./access { Role }
 import ./database
+import ./buildings
 import ./people
 
 fn add_routes(edit router: http.Router<Text>) {
   people.add_routes(edit router)
+  buildings.add_routes(edit router)
   router.health("/healthz", () => true)
 }
 

@@ -1,8 +1,9 @@
 // Helpers for the scenes, which run the real server beside an empty database. Their clock starts on
 // Monday 2027-03-01, just after 09:00 UTC.
+import json
 import keys { FakeKeys }
 import server/db { Schema }
-import server/scenarios { TestClient, as_user }
+import server/scenarios { Reply, TestClient, as_user }
 import server/test_db
 import ./database
 import ./main
@@ -21,3 +22,23 @@ pub fn with_token(name: Str, token: Str) -> TestClient {
 }
 
 pub fn admin() -> TestClient { with_token("admin", admin_token) }
+
+// Turns single quotes into double ones, so that JSON with values in it is easier to read.
+pub fn object(members: Str) -> Text { "\{{members.replace("'", "\"")}}" }
+
+pub fn created(reply: Reply) -> Int {
+  expect reply.status() == 201
+  reply.int_at("id")
+}
+
+pub fn add_building(name: Str) -> Int {
+  created(admin().post("/buildings", object("'name': '{name}'")))
+}
+
+pub data Person { id: Int, client: TestClient }
+
+pub fn add_person(name: Str, building_id: Int?, role: Str = "member") -> Person {
+  body = object("'name': '{name}', 'role': '{role}', 'building_id': {json.encode(building_id)}")
+  id = created(admin().post("/people", body))
+  Person { id, client: with_token(name, admin().post("/people/{id}/token", "").text_at("token")) }
+}

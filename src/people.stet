@@ -1,17 +1,80 @@
-// The people of the office, and their tokens.
+// The people of the office, and their tokens. Everyone can read the directory, but someone's access
+// needs are shown only to them and to admins.
 import error
+import format { Flat }
 import json { Json }
 import sql { Row }
-import server/db
-import server/http
+import server/auth
+import server/db { Page, Tx }
+import server/http { Created, Patch }
+import server/row
 import server/row_ids { Id }
 import server/verbs { Verbs }
-import ./access { Member, People, Role }
+import ./access { Admin, Member, People, Role }
+import ./buildings
+import ./fields { Name, Paging, Tags }
 
-pub fn add_routes(edit router: http.Router<Text>) { router.read("GET /me", show_me) }
+pub fn add_routes(edit router: http.Router<Text>) {
+  router.read("GET /me", show_me)
+  router.change("PATCH /me", set_own_needs)
+  router.read("GET /people", list_people)
+  router.change("POST /people", create_person)
+  router.change("PATCH /people/:id", change_person)
 
-data Profile is Json, Row { id: Id<People>, name: Text, role: Role }
+  // A token is never stored, so a retry can't be sent the same one. It gets a new one.
+  router.change("POST /people/:id/token", replace_token, key: :ignored)
+  router.change("DELETE /people/:id/token", revoke_token)
+}
+
+data Details is Json, Row { name: Name, role: Role, building_id: Int?, access_needs: Tags = [] }
+data Profile is Json, Row { id: Id<People>, details: Flat<Details> }
 
 fn show_me(caller: Member) -> Profile {
   error.found(db.one<Profile>("select * from {access.own_profile(caller)}"))
+}
+
+data OwnNeeds is Json { access_needs: Tags }
+
+fn set_own_needs(caller: Member, edit tx: Tx, new: OwnNeeds) -> Profile {
+  error.found(tx.execute_one<Profile>("""
+    update {access.own_profile(caller)} set access_needs = {new.access_needs}::text[] returning *
+    """))
+}
+
+data Listing is Json, Row { id: Int, name: Text, role: Role, building_id: Int? }
+
+fn list_people(_: Member, paging: Paging) -> Page<Listing> {
+  db.page<Listing>(access.people(), "id", paging.page())
+}
+
+fn create_person(admin: Admin, edit tx: Tx, new: Details) -> Created<Profile> {
+  if new.building_id is some(building_id) { buildings.check_id(edit tx, building_id) }
+  Created(row.required(tx.execute_one<Profile>("""
+    insert into {access.people_for(admin)} (name, role, building_id, access_needs)
+    values ({new.name}, {new.role}, {new.building_id}, {new.access_needs}::text[]) returning *
+    """)))
+}
+
+fn change_person(admin: Admin, edit tx: Tx, id: Int, patch: Patch<Details>) -> Profile {
+  before = error.found(tx.find<Profile>(access.people_for(admin), id))
+  details = patch.applied_to(before.details.value)
+  if details.building_id is some(building_id) { buildings.check_id(edit tx, building_id) }
+  if id == access.first_admin and details.role != :admin {
+    fail error.conflict("whoever has ADMIN_TOKEN is always an admin", code: "first_admin")
+  }
+
+  after = Profile { id: before.id, details: Flat(details) }
+  tx.save(access.people_for(admin), before, after)
+  after
+}
+
+// The person's last token stops working.
+fn replace_token(admin: Admin, edit tx: Tx, id: Int) -> http.Response {
+  token = auth.new_token()
+  tx.must_change("update {access.people_for(admin)} set token_hash = {token.hash} where id = {id}")
+  http.json_with_token(201, "token", token)
+}
+
+fn revoke_token(admin: Admin, edit tx: Tx, id: Int) {
+  tx.must_change("update {access.people_for(admin)} set token_hash = null where id = {id}")
 }

@@ -1,6 +1,6 @@
 import keys
 import server/scenarios { anonymous }
-import ./office { admin, with_server, with_token }
+import ./office { add_building, add_person, admin, with_server, with_token }
 
 with scenarios
 with Keys, keys.KeyChecks = office.fake_keys()
@@ -10,5 +10,49 @@ test "the admin's token signs in, and no other does" {
     expect admin().get("/me").text_at("role") == "admin"
     expect anonymous().get("/me").status() == 401
     expect with_token("stranger", "a token that nobody was given").get("/me").status() == 401
+  })
+}
+
+test "only admins add people and hand out tokens" {
+  with_server(() => {
+    ann = add_person("ann", none, each("member", "facilities"))
+    expect ann.client.post("/people", `{"name": "bo", "role": "admin"}`).status() == 403
+    expect ann.client.patch("/people/{ann.id}", `{"role": "admin"}`).status() == 403
+    expect ann.client.patch("/me", `{"role": "admin", "access_needs": []}`).status() == 400
+    expect ann.client.post("/people/1/token", "").status() == 403
+    expect ann.client.delete("/people/1/token").status() == 403
+  })
+}
+
+test "a token ends when it's replaced or revoked" {
+  with_server(() => {
+    (ann, bo) = (add_person("ann", none), add_person("bo", none))
+    expect admin().post("/people/{ann.id}/token", "").status() == 201
+    expect ann.client.get("/me").status() == 401 and bo.client.get("/me").status() == 200
+    expect admin().delete("/people/{bo.id}/token").status() == 204
+    expect bo.client.get("/me").status() == 401
+  })
+}
+
+test "people set their own access needs, which the directory leaves out" {
+  with_server(() => {
+    (ann, bo) = (add_person("ann", none), add_person("bo", none))
+    expect ann.client.patch("/me", `{"access_needs": ["Step Free"]}`).status() == 400
+    expect ann.client.patch("/me", `{"access_needs": ["step_free"]}`).status() == 200
+    expect ann.client.get("/me").json_at("access_needs") == `["step_free"]`
+    expect bo.client.get("/me").json_at("access_needs") == "[]"
+
+    directory = bo.client.get("/people")
+    expect directory.contains("ann") and not directory.contains("step_free")
+  })
+}
+
+test "an admin moves someone to another building" {
+  with_server(() => {
+    (ann, south) = (add_person("ann", add_building("North")), add_building("South"))
+    expect admin().patch("/people/{ann.id}", `{"building_id": 9}`).status() == 400
+    expect admin().patch("/people/{ann.id}", `{"building_id": 2}`).text_at("name") == "ann"
+    expect ann.client.get("/me").int_at("building_id") == south
+    expect admin().patch("/people/1", `{"role": "member"}`).status() == 409
   })
 }
