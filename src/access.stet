@@ -83,3 +83,24 @@ pub Buildings is row_ids.Table {
 
 pub fn buildings() -> sql.Rows<Buildings> { Buildings.rows().read_only() }
 pub fn buildings_for(_: Facilities) -> Editable<Buildings> { Buildings.rows() }
+
+pub type Rooms {}
+
+Rooms is tables.Shared {
+  name = "room"
+  fixed = ["building_id"]
+}
+
+pub Rooms is row_ids.Table {
+  Key = Int
+  fn column() -> row_ids.Column { Rooms.whole().ids_in("id") }
+}
+
+pub fn rooms() -> sql.Rows<Rooms> { Rooms.rows().read_only() }
+pub fn rooms_for(_: Facilities) -> Editable<Rooms> { Rooms.rows() }
+
+pub type Layouts {}
+Layouts is tables.Shared { name = "layout" }
+
+pub fn layouts() -> sql.Rows<Layouts> { Layouts.rows().read_only() }
+pub fn layouts_for(_: Facilities) -> Editable<Layouts> { Layouts.rows() }

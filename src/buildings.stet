@@ -49,3 +49,6 @@ pub fn check_id(edit tx: Tx, id: Int) {
     "isn't a building",
   )
 }
+
+// Narrows a list to one building.
+pub data InBuilding is http.Query { building_id: Int? = none }

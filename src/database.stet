@@ -33,5 +33,24 @@ pub Migrations is db.Schema {
           add access_needs text[] not null default array[]::text[]
         """,
     ),
+    db.step(
+      "create_room",
+      """
+        create table room (
+          id bigserial primary key,
+          building_id bigint not null references building,
+          name text not null,
+          in_service boolean not null,
+          access text[] not null,
+          fixtures jsonb not null,
+          unique (building_id, name));
+        create table layout (
+          room_id bigint not null references room,
+          name text not null,
+          seats integer not null check (seats > 0),
+          setup_minutes integer not null check (setup_minutes >= 0),
+          primary key (room_id, name))
+        """,
+    ),
   ]
 }

@@ -11,12 +11,14 @@ import server/db { Db, Tx }
 import server/http
 import ./access { Role }
 import ./database
+import ./rooms
 import ./buildings
 import ./people
 
 fn add_routes(edit router: http.Router<Text>) {
   people.add_routes(edit router)
   buildings.add_routes(edit router)
+  rooms.add_routes(edit router)
   router.health("/healthz", () => true)
 }
 

@@ -42,3 +42,19 @@ pub fn add_person(name: Str, building_id: Int?, role: Str = "member") -> Person 
   id = created(admin().post("/people", body))
   Person { id, client: with_token(name, admin().post("/people/{id}/token", "").text_at("token")) }
 }
+
+// The room has one layout, "boardroom". `more` has any other members of its JSON.
+pub fn add_room(
+  building_id: Int,
+  name: Str,
+  seats: Int,
+  more: Str = "'in_service': true",
+  setup: Int = 0,
+) -> Int {
+  id = created(
+    admin().post("/rooms", object("'building_id': {building_id}, 'name': '{name}', {more}"))
+  )
+  layout = object("'seats': {seats}, 'setup_minutes': {setup}")
+  expect admin().put("/rooms/{id}/layouts/boardroom", layout).status() == 200
+  id
+}

@@ -1,0 +1,50 @@
+import keys
+import server/scenarios
+import ./office { add_building, add_person, add_room, admin, with_server }
+
+with scenarios
+with Keys, keys.KeyChecks = office.fake_keys()
+
+test "a room has fixtures, access features and a number of seats in each layout" {
+  with_server(() => {
+    id = add_room(add_building("North"), "Attic", 8, "'fixtures': \{'screen': 1}")
+    expect admin().put("/rooms/{id}/layouts/theater", `{"seats": 30}`).status() == 200
+    expect admin().put("/rooms/{id}/layouts/theater", `{"seats": 20, "setup_minutes": 15}`).status()
+      == 200
+    expect admin().delete("/rooms/{id}/layouts/boardroom").status() == 204
+    expect admin()
+        .patch("/rooms/{id}", `{"access": ["step_free"], "fixtures": {"microphone": 2}}`)
+        .status()
+      == 200
+
+    room = add_person("ann", none).client.get("/rooms/{id}")
+    expect room.json_at("layouts") == `{"theater":{"seats":20,"setup_minutes":15}}`
+    expect room.json_at("fixtures") == `{"screen":1,"microphone":2}`
+    expect room.json_at("access") == `["step_free"]`
+  })
+}
+
+test "rooms are listed by building" {
+  with_server(() => {
+    (north, south) = (add_building("North"), add_building("South"))
+    _ = add_room(north, "Attic", 8)
+    id = add_room(south, "Attic", 8)
+    expect admin().get("/rooms").int_at("items.size") == 2
+    listed = admin().get("/rooms?building_id={south}")
+    expect listed.int_at("items.size") == 1 and listed.int_at("items.0.id") == id
+  })
+}
+
+test "rooms and layouts that make no sense are refused" {
+  with_server(() => {
+    id = add_room(add_building("North"), "Attic", 8)
+    _ = add_building("South")
+    expect admin().post("/rooms", `{"building_id": 1, "name": "Attic"}`).status() == 409
+    expect admin().post("/rooms", `{"building_id": 9, "name": "Den"}`).status() == 400
+    expect admin().patch("/rooms/{id}", `{"building_id": 2}`).status() == 400
+    expect admin().patch("/rooms/{id}", `{"fixtures": {"screen": -1}}`).status() == 400
+    expect admin().patch("/rooms/{id}", `{"fixtures": {"Screen": 1}}`).status() == 400
+    expect admin().put("/rooms/{id}/layouts/theater", `{"seats": 0}`).status() == 400
+    expect admin().put("/rooms/9/layouts/theater", `{"seats": 1}`).status() == 404
+  })
+}
