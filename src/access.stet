@@ -104,3 +104,14 @@ Layouts is tables.Shared { name = "layout" }
 
 pub fn layouts() -> sql.Rows<Layouts> { Layouts.rows().read_only() }
 pub fn layouts_for(_: Facilities) -> Editable<Layouts> { Layouts.rows() }
+
+pub type Items {}
+Items is tables.Shared { name = "item" }
+
+pub Items is row_ids.Table {
+  Key = Int
+  fn column() -> row_ids.Column { Items.whole().ids_in("id") }
+}
+
+pub fn items() -> sql.Rows<Items> { Items.rows().read_only() }
+pub fn items_for(_: Facilities) -> Editable<Items> { Items.rows() }

@@ -52,5 +52,18 @@ pub Migrations is db.Schema {
           primary key (room_id, name))
         """,
     ),
+    db.step(
+      "create_item",
+      """
+        create table item (
+          id bigserial primary key,
+          building_id bigint not null references building,
+          name text not null,
+          kind text not null,
+          setup_minutes integer not null check (setup_minutes >= 0),
+          in_service boolean not null,
+          unique (building_id, name))
+        """,
+    ),
   ]
 }

@@ -11,6 +11,7 @@ import server/db { Db, Tx }
 import server/http
 import ./access { Role }
 import ./database
+import ./items
 import ./rooms
 import ./buildings
 import ./people
@@ -19,6 +20,7 @@ fn add_routes(edit router: http.Router<Text>) {
   people.add_routes(edit router)
   buildings.add_routes(edit router)
   rooms.add_routes(edit router)
+  items.add_routes(edit router)
   router.health("/healthz", () => true)
 }
 

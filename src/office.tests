@@ -58,3 +58,8 @@ pub fn add_room(
   expect admin().put("/rooms/{id}/layouts/boardroom", layout).status() == 200
   id
 }
+
+pub fn add_item(building_id: Int, name: Str, kind: Str, setup: Int = 0) -> Int {
+  members = "'name': '{name}', 'kind': '{kind}', 'setup_minutes': {setup}"
+  created(admin().post("/items", object("'building_id': {building_id}, {members}")))
+}
