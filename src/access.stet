@@ -115,3 +115,25 @@ pub Items is row_ids.Table {
 
 pub fn items() -> sql.Rows<Items> { Items.rows().read_only() }
 pub fn items_for(_: Facilities) -> Editable<Items> { Items.rows() }
+
+// ## Calendars
+
+pub type Appointments {}
+Appointments is tables.Shared { name = "appointment" }
+
+pub Appointments is row_ids.Table {
+  Key = Int
+  fn column() -> row_ids.Column { Appointments.whole().ids_in("id") }
+}
+
+pub fn own_appointments(caller: Member) -> Editable<Appointments> {
+  Appointments.rows().restrict_to("person_id = {id_of(caller)}")
+}
+
+// A time when a person, a room or an item is taken. It's all that this module gives out about
+// somebody else's calendar.
+pub data Busy is Row { id: Int, starts_at: Moment, ends_at: Moment }
+
+pub fn busy_people() -> sql.Rows<Busy> {
+  "select person_id as id, starts_at, ends_at from {Appointments.rows()}"
+}

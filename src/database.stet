@@ -65,5 +65,17 @@ pub Migrations is db.Schema {
           unique (building_id, name))
         """,
     ),
+    db.step(
+      "create_appointment",
+      """
+        create table appointment (
+          id bigserial primary key,
+          person_id bigint not null references person,
+          title text not null,
+          starts_at timestamptz not null,
+          ends_at timestamptz not null check (starts_at < ends_at));
+        create index on appointment (person_id, ends_at)
+        """,
+    ),
   ]
 }

@@ -1,4 +1,5 @@
 // The sizes and spellings of what clients send. A request that breaks one gets 400.
+import server/http
 import server/owned
 
 // A list's `after` and `limit`, from the query string.
@@ -23,3 +24,15 @@ pub type SetupMinutes = Int where 0 <= it <= 1_440
 
 // How many of each kind, as in {"screen": 1, "microphone": 2}.
 pub type Equipment = Map<Tag, Quantity> where it.size <= 50
+
+const year_9999 = Moment.from_seconds(253_370_764_800)
+
+// This leaves room to add a meeting's length, and still write the result in RFC 3339.
+pub type Time = Moment where Moment.epoch() <= it < year_9999, "must be in the years 1970 to 9998"
+
+// Narrows a list to what hasn't ended by `from`, which is now unless it's given.
+pub data Since is http.Query { from: Time? = none }
+
+pub fn Since.time(self) -> Moment {
+  if @from is some(time) { time } else { Clock.now() }
+}

@@ -11,6 +11,7 @@ import server/db { Db, Tx }
 import server/http
 import ./access { Role }
 import ./database
+import ./calendars
 import ./items
 import ./rooms
 import ./buildings
@@ -21,6 +22,7 @@ fn add_routes(edit router: http.Router<Text>) {
   buildings.add_routes(edit router)
   rooms.add_routes(edit router)
   items.add_routes(edit router)
+  calendars.add_routes(edit router)
   router.health("/healthz", () => true)
 }
 

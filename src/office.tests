@@ -63,3 +63,11 @@ pub fn add_item(building_id: Int, name: Str, kind: Str, setup: Int = 0) -> Int {
   members = "'name': '{name}', 'kind': '{kind}', 'setup_minutes': {setup}"
   created(admin().post("/items", object("'building_id': {building_id}, {members}")))
 }
+
+// A time such as "09:30" on the scene's second day, as the server writes it.
+pub fn tuesday(time: Str) -> Text { "2027-03-02T{time}:00.000Z" }
+
+pub fn add_appointment(person: Person, title: Str, from: Str, to: Str) -> Reply {
+  times = "'starts_at': '{tuesday(from)}', 'ends_at': '{tuesday(to)}'"
+  person.client.post("/appointments", object("'title': '{title}', {times}"))
+}

@@ -1,0 +1,79 @@
+// People keep their own appointments. Others can only ask when they're busy.
+import error
+import json { Json }
+import sql { Row }
+import server/db { Page, Tx }
+import server/http { Created }
+import server/row
+import server/row_ids { Id }
+import server/verbs { Verbs }
+import ./access { Appointments, Busy, Member }
+import ./fields { Name, Paging, Since, Time }
+import ./timeline { Span, Timeline }
+
+pub fn add_routes(edit router: http.Router<Text>) {
+  router.read("GET /appointments", list_appointments)
+  router.change("POST /appointments", create_appointment)
+  router.change("DELETE /appointments/:id", remove_appointment)
+  router.query("GET /people/:id/busy", show_busy)
+}
+
+data Appointment is Json, Row {
+  id: Id<Appointments>,
+  title: Text,
+  starts_at: Moment,
+  ends_at: Moment,
+}
+
+fn list_appointments(caller: Member, since: Since, paging: Paging) -> Page<Appointment> {
+  rows = access.own_appointments(caller).where("ends_at > {since.time()}")
+  db.page<Appointment>(rows, "starts_at, id", paging.page())
+}
+
+data NewAppointment is Json { title: Name, starts_at: Time, ends_at: Time }
+
+fn create_appointment(caller: Member, edit tx: Tx, new: NewAppointment) -> Created<Appointment> {
+  error.check(new.starts_at < new.ends_at, "an appointment has to end after it starts")
+  Created(row.required(tx.execute_one<Appointment>("""
+    insert into {access.own_appointments(caller)} (person_id, title, starts_at, ends_at)
+    values ({access.id_of(caller)}, {new.title}, {new.starts_at}, {new.ends_at}) returning *
+    """)))
+}
+
+fn remove_appointment(caller: Member, edit tx: Tx, id: Int) {
+  tx.must_change("delete from {access.own_appointments(caller)} where id = {id}")
+}
+
+pub data Window is Json, http.Query { from: Time, to: Time }
+
+pub fn Window.span(self) -> Span {
+  if @from >= @to { fail error.bad_request("`to` has to be after `from`") }
+  Span { starts_at: @from, ends_at: @to }
+}
+
+data BusyTimes is Json { busy: List<Span> }
+
+fn show_busy(_: Member, edit tx: Tx, id: Int, window: Window) -> BusyTimes {
+  _ = error.found(tx.one<Int>("select id from {access.people()} where id = {id}"))
+  BusyTimes { busy: load(edit tx, access.busy_people(), [id], window.span()).of(id).busy }
+}
+
+// The busy times of several people, rooms or items.
+pub type Calendars { spans: Map<Int, List<Span>> }
+
+pub fn Calendars.of(self, id: Int) -> Timeline { Timeline.of(@spans.get(id) else []) }
+
+// Loads each span that overlaps `period`, so the result says nothing about other times.
+pub fn load(edit tx: Tx, rows: sql.Rows<Busy>, ids: [Int], period: Span) -> Calendars {
+  found = tx.all<Busy>("""
+    select * from {rows} busy
+    where id = any({ids}) and ends_at > {period.starts_at} and starts_at < {period.ends_at}
+    """)
+
+  var spans = Map<Int, List<Span>>()
+  for busy in found {
+    spans.get_or_insert(busy.id, []).push(Span { starts_at: busy.starts_at, ends_at: busy.ends_at })
+  }
+
+  Calendars { spans }
+}

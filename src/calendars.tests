@@ -1,0 +1,43 @@
+import keys
+import server/scenarios
+import ./office { add_appointment, add_person, admin, tuesday, with_server }
+
+with scenarios
+with Keys, keys.KeyChecks = office.fake_keys()
+
+test "others see when I'm busy, but not why or with how many things" {
+  with_server(() => {
+    (ann, bo) = (add_person("ann", none), add_person("bo", none))
+    for (from, to) in [("10:00", "11:00"), ("09:00", "10:00"), ("15:00", "16:00")] {
+      expect add_appointment(ann, "Dentist", from, to).status() == 201
+    }
+
+    morning = "from={tuesday("08:00")}&to={tuesday("15:00")}"
+    expect bo.client.get("/people/{ann.id}/busy?{morning}").body
+      == `{"busy":[{"starts_at":"2027-03-02T09:00:00.000Z","ends_at":"2027-03-02T11:00:00.000Z"}]}`
+    expect ann.client.get("/people/{bo.id}/busy?{morning}").body == `{"busy":[]}`
+    expect ann.client.get("/people/99/busy?{morning}").status() == 404
+  })
+}
+
+test "only its owner lists or removes an appointment, and not even an admin does" {
+  with_server(() => {
+    ann = add_person("ann", none)
+    id = add_appointment(ann, "Dentist", "09:00", "10:00").int_at("id")
+    expect admin().get("/appointments").int_at("items.size") == 0
+    expect admin().delete("/appointments/{id}").status() == 404
+    expect ann.client.get("/appointments").text_at("items.0.title") == "Dentist"
+    expect ann.client.get("/appointments?from={tuesday("10:00")}").int_at("items.size") == 0
+    expect ann.client.delete("/appointments/{id}").status() == 204
+    expect ann.client.get("/appointments").int_at("items.size") == 0
+  })
+}
+
+test "an appointment has to end after it starts, at a time that can be stored" {
+  with_server(() => {
+    ann = add_person("ann", none)
+    expect add_appointment(ann, "Dentist", "09:00", "09:00").status() == 400
+    endless = `{"title":"Away","starts_at":"2027-03-02T09:00:00Z","ends_at":"9999-12-31T23:59:59Z"}`
+    expect ann.client.post("/appointments", endless).status() == 400
+  })
+}
