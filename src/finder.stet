@@ -104,6 +104,12 @@ pub fn Finder.busy_optional(self, span: Span) -> List<Int> {
   })
 }
 
+pub fn Finder.without_room(self) -> List<Int> {
+  @attendees.filter_map(person => {
+    if @sites.any(here => person.building_id == here.needs.building_id) { none } else { person.id }
+  })
+}
+
 fn Finder.offer_at(self, slot: Slot) -> Offer? {
   claim (result is not none) == promises.works(self, slot)
   claim if result is some(offer) {

@@ -11,6 +11,7 @@ import server/db { Db, Tx }
 import server/http
 import ./access { Role }
 import ./database
+import ./searches
 import ./calendars
 import ./items
 import ./rooms
@@ -23,6 +24,7 @@ fn add_routes(edit router: http.Router<Text>) {
   rooms.add_routes(edit router)
   items.add_routes(edit router)
   calendars.add_routes(edit router)
+  searches.add_routes(edit router)
   router.health("/healthz", () => true)
 }
 

@@ -71,3 +71,13 @@ pub fn add_appointment(person: Person, title: Str, from: Str, to: Str) -> Reply 
   times = "'starts_at': '{tuesday(from)}', 'ends_at': '{tuesday(to)}'"
   person.client.post("/appointments", object("'title': '{title}', {times}"))
 }
+
+// The members of a request for an hour around a table.
+pub fn meeting_of(required: [Int]) -> Text {
+  "'required': {json.encode(required)}, 'minutes': 60, 'layout': 'boardroom'"
+}
+
+pub fn find_times(organizer: Person, meeting: Str, from: Str, to: Str) -> Reply {
+  window = "\{'from': '{tuesday(from)}', 'to': '{tuesday(to)}'}"
+  organizer.client.post("/searches", object("{meeting}, 'windows': [{window}]"))
+}

@@ -8,6 +8,7 @@ pub data Layout is Json { seats: Seats, setup_minutes: SetupMinutes = 0 }
 
 pub data Room {
   id: Int,
+  name: Text,
   building_id: Int,
   in_service: Bool,
   access: List<Tag>,
@@ -18,6 +19,7 @@ pub data Room {
 
 pub data Item {
   id: Int,
+  name: Text,
   building_id: Int,
   in_service: Bool,
   kind: Tag,

@@ -16,6 +16,7 @@ pub fn room(id: Int, seats: Seats, setup_minutes: SetupMinutes = 0) -> Room {
   layouts["boardroom"] = Layout { seats, setup_minutes }
   Room {
     id,
+    name: "Room {id}",
     building_id: 1,
     in_service: true,
     access: [],
@@ -26,7 +27,15 @@ pub fn room(id: Int, seats: Seats, setup_minutes: SetupMinutes = 0) -> Room {
 }
 
 pub fn item(id: Int, kind: Tag, setup_minutes: SetupMinutes = 0) -> Item {
-  Item { id, building_id: 1, in_service: true, kind, setup_minutes, holds: Timeline.of([]) }
+  Item {
+    id,
+    name: "Item {id}",
+    building_id: 1,
+    in_service: true,
+    kind,
+    setup_minutes,
+    holds: Timeline.of([]),
+  }
 }
 
 pub fn needs(headcount: Size) -> Needs {

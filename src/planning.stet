@@ -1,0 +1,96 @@
+// What an organizer asks for, and the rows that decide whether it can be had. Searches and bookings
+// both start here, so that they agree.
+import error
+import json { Json }
+import sql { Row }
+import server/db { Tx }
+import ./access
+import ./calendars
+import ./fields { Equipment, Tag }
+import ./finder { Attendee, Finder }
+import ./items
+import ./placement { Item, Room }
+import ./rooms
+import ./timeline { Span, Timeline }
+
+pub type Ids = List<Int> where it.size <= 1_000
+pub type Minutes = Int where 1 <= it <= 10_080
+
+pub data Request is Json {
+  required: Ids,
+  optional: Ids = [],
+  minutes: Minutes,
+  layout: Tag,
+  equipment: Equipment = Map(),
+}
+
+pub fn Request.length(self) -> Duration { 1m * @minutes }
+
+pub data Facts { attendees: List<Attendee>, rooms: List<Room>, items: List<Item> }
+
+pub fn Facts.finder(self, request: Request) -> Finder {
+  Finder(@attendees, request.layout, request.equipment, @rooms, @items)
+}
+
+// The result is only good for meetings that lie inside `period`.
+pub fn load(edit tx: Tx, request: Request, period: Span) -> Facts {
+  attendees = load_attendees(edit tx, request, period)
+  building_ids = finder.required_buildings(attendees)
+  Facts {
+    attendees,
+    rooms: load_rooms(edit tx, building_ids),
+    items: load_items(edit tx, building_ids, request.equipment.keys()),
+  }
+}
+
+data Person is Row { id: Int, building_id: Int?, access_needs: List<Tag> }
+
+fn load_attendees(edit tx: Tx, request: Request, period: Span) -> List<Attendee> {
+  ids = request.required + request.optional
+  error.check(not request.required.is_empty(), "at least one attendee has to be required")
+  error.check(Set.of(ids).size == ids.size, "an attendee is named twice")
+
+  people = tx.all<Person>("select * from {access.people()} where id = any({ids}) order by id")
+  error.check(people.size == ids.size, "an attendee isn't in the directory")
+
+  busy = calendars.load(edit tx, access.busy_people(), ids, period)
+  people.map(person => Attendee {
+    id: person.id,
+    building_id: person.building_id,
+    is_required: request.required.has(person.id),
+    access_needs: person.access_needs,
+    calendar: busy.of(person.id),
+  })
+}
+
+fn load_rooms(edit tx: Tx, building_ids: [Int]) -> List<Room> {
+  found = tx.all<rooms.Listing>(
+    "select * from {rooms.listings()} room where building_id = any({building_ids})"
+  )
+  found.map(room => Room {
+    id: room.id.value,
+    name: room.details.value.name,
+    building_id: room.details.value.building_id,
+    in_service: room.details.value.in_service,
+    access: room.details.value.access,
+    fixtures: room.details.value.fixtures.value,
+    layouts: room.layouts.value,
+    holds: Timeline.of([]),
+  })
+}
+
+fn load_items(edit tx: Tx, building_ids: [Int], kinds: [Tag]) -> List<Item> {
+  found = tx.all<items.Listing>("""
+    select * from {access.items()}
+    where building_id = any({building_ids}) and kind = any({kinds}::text[])
+    """)
+  found.map(item => Item {
+    id: item.id.value,
+    name: item.details.value.name,
+    building_id: item.details.value.building_id,
+    in_service: item.details.value.in_service,
+    kind: item.details.value.kind,
+    setup_minutes: item.details.value.setup_minutes,
+    holds: Timeline.of([]),
+  })
+}

@@ -1,0 +1,76 @@
+import keys
+import server/scenarios
+import ./office {
+  add_appointment, add_building, add_item, add_person, add_room, admin, find_times, meeting_of,
+  object, tuesday, with_server,
+}
+
+with scenarios
+with Keys, keys.KeyChecks = office.fake_keys()
+
+test "a search finds a room in each building, and says what to wheel in" {
+  with_server(() => {
+    (north, south) = (add_building("North"), add_building("South"))
+    (ann, bo, cy) = (add_person("ann", north), add_person("bo", south), add_person("cy", none))
+    _ = add_room(north, "Hall", 40, "'fixtures': \{'screen': 1}")
+    _ = add_room(north, "Attic", 2, "'fixtures': \{'screen': 1}")
+    _ = add_room(south, "Loft", 1)
+    _ = add_room(south, "Garden", 4, "'access': ['step_free']", setup: 5)
+    _ = add_item(south, "Screen A", "screen", 10)
+    _ = bo.client.patch("/me", `{"access_needs": ["step_free"]}`)
+    _ = add_appointment(bo, "Dentist", "09:00", "10:00")
+    _ = add_appointment(cy, "Interview", "09:00", "12:00")
+
+    wanted = "{meeting_of([ann.id, bo.id])}, 'optional': [{cy.id}], 'equipment': \{'screen': 1}"
+    expected = object("""
+      'offers': [\{
+        'starts_at': '{tuesday("10:00")}', 'ends_at': '{tuesday("11:00")}',
+        'busy_optional': [{cy.id}],
+        'rooms': [
+          \{'id': 2, 'name': 'Attic', 'building_id': 1, 'spare_seats': 1,
+            'held_from': '{tuesday("10:00")}', 'wheel_in': []},
+          \{'id': 4, 'name': 'Garden', 'building_id': 2, 'spare_seats': 3,
+            'held_from': '{tuesday("09:50")}',
+            'wheel_in': [
+              \{'id': 1, 'name': 'Screen A', 'kind': 'screen', 'held_from': '{tuesday("09:50")}'}]}]}],
+      'without_room': [{cy.id}]
+      """)
+    expect find_times(ann, wanted, "09:00", "11:00").body
+      == json.encode(json.decode<json.Tree>(expected))
+
+    _ = admin().patch("/items/1", `{"in_service": false}`)
+    expect find_times(ann, wanted, "09:00", "11:00").int_at("offers.size") == 0
+  })
+}
+
+test "nothing is offered whose setup would have begun already" {
+  with_server(() => {
+    ann = add_person("ann", add_building("North"))
+    _ = add_room(1, "Attic", 2, setup: 20)
+    today = "'windows': [\{'from': '2027-03-01T00:00:00Z', 'to': '2027-03-01T18:00:00+01:00'}]"
+    found = ann.client.post("/searches", object("{meeting_of([ann.id])}, {today}"))
+    expect found.text_at("offers.0.starts_at") == "2027-03-01T09:30:00.000Z"
+    expect found.int_at("offers.size") == 10
+  })
+}
+
+test "a search that makes no sense is refused" {
+  with_server(() => {
+    ann = add_person("ann", none)
+    alone = meeting_of([ann.id])
+    for wanted in [
+      meeting_of([]),
+      meeting_of([99]),
+      "{alone}, 'optional': [{ann.id}]",
+      alone.replace("60", "0"),
+      "{alone}, 'equipmnt': \{}",
+    ] {
+      expect find_times(ann, wanted, "09:00", "11:00").status() == 400
+    }
+
+    expect find_times(ann, alone, "11:00", "09:00").status() == 400
+    for windows in ["", "\{'from': '2027-03-01T00:00:00Z', 'to': '2027-04-01T00:00:01Z'}"] {
+      expect ann.client.post("/searches", object("{alone}, 'windows': [{windows}]")).status() == 400
+    }
+  })
+}
