@@ -8,3 +8,6 @@ limits src/main.stet
   // One file says which rows a statement can reach. Plain SQL can reach any (stet doc POSTGRES).
   only src/access may use server/tables
   nobody may use db.unchecked
+
+  // Nothing is booked without the checks in that one module.
+  only src/booking may use src/access.attendees_to_add, src/access.room_holds_to_add, src/access.item_holds_to_add

@@ -135,5 +135,43 @@ pub fn own_appointments(caller: Member) -> Editable<Appointments> {
 pub data Busy is Row { id: Int, starts_at: Moment, ends_at: Moment }
 
 pub fn busy_people() -> sql.Rows<Busy> {
-  "select person_id as id, starts_at, ends_at from {Appointments.rows()}"
+  """
+    select person_id as id, starts_at, ends_at from {Appointments.rows()}
+    union all select person_id, starts_at, ends_at from {Attendees.rows()}
+    """
 }
+
+pub fn busy_rooms() -> sql.Rows<Busy> {
+  "select room_id as id, held_from as starts_at, ends_at from {RoomHolds.rows()}"
+}
+
+pub fn busy_items() -> sql.Rows<Busy> {
+  "select item_id as id, held_from as starts_at, ends_at from {ItemHolds.rows()}"
+}
+
+// ## Meetings
+
+pub type Meetings {}
+
+Meetings is tables.Shared {
+  name = "meeting"
+  fixed = ["starts_at", "ends_at"]
+}
+
+pub type Attendees {}
+Attendees is tables.Shared { name = "attendee" }
+
+pub type RoomHolds {}
+RoomHolds is tables.Shared { name = "room_hold" }
+
+pub type ItemHolds {}
+ItemHolds is tables.Shared { name = "item_hold" }
+
+pub fn organized_meetings(caller: Member) -> Editable<Meetings> {
+  Meetings.rows().restrict_to("organizer_id = {id_of(caller)}")
+}
+
+// package.stet lets only booking.stet call these.
+pub fn attendees_to_add() -> Editable<Attendees> { Attendees.rows() }
+pub fn room_holds_to_add() -> Editable<RoomHolds> { RoomHolds.rows() }
+pub fn item_holds_to_add() -> Editable<ItemHolds> { ItemHolds.rows() }

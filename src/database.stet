@@ -77,5 +77,50 @@ pub Migrations is db.Schema {
         create index on appointment (person_id, ends_at)
         """,
     ),
+    // A meeting's times never change. They're repeated in its attendees and holds, so that an index
+    // finds when each is busy without going through its whole history.
+    db.step(
+      "create_meeting",
+      """
+        create extension if not exists btree_gist;
+        create table meeting (
+          id bigserial primary key,
+          organizer_id bigint not null references person,
+          title text not null,
+          starts_at timestamptz not null,
+          ends_at timestamptz not null check (starts_at < ends_at),
+          layout text not null,
+          equipment jsonb not null);
+        create index on meeting (organizer_id, ends_at);
+        create table attendee (
+          meeting_id bigint not null references meeting on delete cascade,
+          person_id bigint not null references person,
+          is_required boolean not null,
+          starts_at timestamptz not null,
+          ends_at timestamptz not null check (starts_at < ends_at),
+          primary key (meeting_id, person_id));
+        create index on attendee (person_id, ends_at);
+        create table room_hold (
+          meeting_id bigint not null references meeting on delete cascade,
+          room_id bigint not null references room,
+          held_from timestamptz not null,
+          ends_at timestamptz not null check (held_from < ends_at),
+          primary key (meeting_id, room_id),
+          constraint room_held_once
+            exclude using gist (room_id with =, tstzrange(held_from, ends_at) with &&));
+        create index on room_hold (room_id, ends_at);
+        create table item_hold (
+          meeting_id bigint not null,
+          room_id bigint not null,
+          item_id bigint not null references item,
+          held_from timestamptz not null,
+          ends_at timestamptz not null check (held_from < ends_at),
+          primary key (meeting_id, item_id),
+          foreign key (meeting_id, room_id) references room_hold on delete cascade,
+          constraint item_held_once
+            exclude using gist (item_id with =, tstzrange(held_from, ends_at) with &&));
+        create index on item_hold (item_id, ends_at)
+        """,
+    ),
   ]
 }

@@ -20,7 +20,9 @@ pub type Tags = List<Tag> where it.size <= 50
 
 pub type Seats = Int where 1 <= it <= 100_000
 pub type Quantity = Int where 0 <= it <= 1_000
-pub type SetupMinutes = Int where 0 <= it <= 1_440
+
+pub const max_setup_minutes = 1_440
+pub type SetupMinutes = Int where 0 <= it <= max_setup_minutes
 
 // How many of each kind, as in {"screen": 1, "microphone": 2}.
 pub type Equipment = Map<Tag, Quantity> where it.size <= 50

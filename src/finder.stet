@@ -131,6 +131,39 @@ fn Finder.offer_at(self, slot: Slot) -> Offer? {
   Offer { span: slot.span, placements }
 }
 
+pub type Refusal = too_late | person_busy | wrong_rooms | unavailable(room_id: Int)
+
+// Plans the meeting in the rooms that its organizer chose, which needn't be the best ones.
+pub fn Finder.offer_in(self, room_ids: [Int], slot: Slot) -> Offer {
+  claim if succeeds { result.span == slot.span and slot.now <= slot.span.starts_at }
+  claim if succeeds { promises.required_are_free(@attendees, slot.span) }
+  claim if succeeds {
+    result.placements.size == @sites.size and every i, placed in result.placements {
+      room_ids.has(placed.room_id) and promises.is_sound_at(placed, @sites[i], slot)
+    }
+  }
+
+  if slot.span.starts_at < slot.now { fail Refusal.too_late }
+  if room_ids.size != @sites.size { fail Refusal.wrong_rooms }
+  if not @are_required_free(slot.span) { fail Refusal.person_busy }
+
+  var placements = List<Placement>()
+  for at, here in @sites {
+    invariant placements.size == at
+    invariant every i, placed in placements {
+      room_ids.has(placed.room_id) and promises.is_sound_at(placed, @sites[i], slot)
+    }
+
+    chosen = here.rooms.first_where(room => room_ids.has(room.id)) else fail Refusal.wrong_rooms
+    placements.push(
+      placement.place(chosen, here.needs, here.items, slot)
+        else fail Refusal.unavailable(room_id: chosen.id)
+    )
+  }
+
+  Offer { span: slot.span, placements }
+}
+
 data Score { span: Span, spare_seats: Int, busy_optional: Int }
 
 fn Finder.score(self, slot: Slot) -> Score? {

@@ -1,4 +1,4 @@
-import ./samples { at, busy, room, span }
+import ./samples { at, busy, room, slot, span }
 
 fn required(id: Int, building_id: Int?) -> Attendee {
   Attendee { id, building_id, is_required: true, access_needs: [], calendar: Timeline.of([]) }
@@ -57,4 +57,16 @@ test "a later time with fewer spare seats comes first, and survives the limit" {
   rooms = [room(1, 10), Room { ..room(2, 1), holds: busy(0, 30) }]
   expect offers([required(1, 1)], rooms) == [(30, [2]), (0, [1]), (15, [1])]
   expect offers([required(1, 1)], rooms, 1) == [(30, [2])]
+}
+
+test "an organizer may choose any one suitable room in each building" {
+  rooms = [room(1, 1), room(2, 2), room(3, 9), Room { ..room(4, 2), building_id: 2 }]
+  planner = Finder([required(1, 1), optional(2, 1)], "boardroom", Map(), rooms, [])
+  expect planner.offer_in([3], slot(0, 30)).placements.map(placed => placed.room_id) == [3]
+  expect planner.offer_in([3], slot(-1, 30)) fails :too_late
+
+  wrong: List<List<Int>> = [[], [1], [4], [99], [2, 3], [2, 2]]
+  for room_ids in wrong {
+    expect planner.offer_in(room_ids, slot(0, 30)) fails :wrong_rooms
+  }
 }

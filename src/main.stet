@@ -11,6 +11,7 @@ import server/db { Db, Tx }
 import server/http
 import ./access { Role }
 import ./database
+import ./meetings
 import ./searches
 import ./calendars
 import ./items
@@ -25,6 +26,7 @@ fn add_routes(edit router: http.Router<Text>) {
   items.add_routes(edit router)
   calendars.add_routes(edit router)
   searches.add_routes(edit router)
+  meetings.add_routes(edit router)
   router.health("/healthz", () => true)
 }
 

@@ -81,3 +81,18 @@ pub fn find_times(organizer: Person, meeting: Str, from: Str, to: Str) -> Reply 
   window = "\{'from': '{tuesday(from)}', 'to': '{tuesday(to)}'}"
   organizer.client.post("/searches", object("{meeting}, 'windows': [{window}]"))
 }
+
+pub fn with_screen(required: [Int]) -> Text {
+  "{meeting_of(required)}, 'equipment': \{'screen': 1}"
+}
+
+pub fn add_meeting(
+  organizer: Person,
+  meeting: Str,
+  time: Str,
+  room_ids: [Int],
+  title: Str = "Merger talks",
+) -> Reply {
+  place = "'starts_at': '{tuesday(time)}', 'room_ids': {json.encode(room_ids)}"
+  organizer.client.post("/meetings", object("'title': '{title}', {meeting}, {place}"))
+}

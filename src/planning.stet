@@ -6,12 +6,12 @@ import sql { Row }
 import server/db { Tx }
 import ./access
 import ./calendars
-import ./fields { Equipment, Tag }
+import ./fields { Equipment, Tag, max_setup_minutes }
 import ./finder { Attendee, Finder }
 import ./items
 import ./placement { Item, Room }
 import ./rooms
-import ./timeline { Span, Timeline }
+import ./timeline { Span }
 
 pub type Ids = List<Int> where it.size <= 1_000
 pub type Minutes = Int where 1 <= it <= 10_080
@@ -36,10 +36,11 @@ pub fn Facts.finder(self, request: Request) -> Finder {
 pub fn load(edit tx: Tx, request: Request, period: Span) -> Facts {
   attendees = load_attendees(edit tx, request, period)
   building_ids = finder.required_buildings(attendees)
+  with_setup = Span { ..period, starts_at: period.starts_at - 1m * max_setup_minutes }
   Facts {
     attendees,
-    rooms: load_rooms(edit tx, building_ids),
-    items: load_items(edit tx, building_ids, request.equipment.keys()),
+    rooms: load_rooms(edit tx, building_ids, with_setup),
+    items: load_items(edit tx, building_ids, request.equipment.keys(), with_setup),
   }
 }
 
@@ -63,10 +64,11 @@ fn load_attendees(edit tx: Tx, request: Request, period: Span) -> List<Attendee>
   })
 }
 
-fn load_rooms(edit tx: Tx, building_ids: [Int]) -> List<Room> {
+fn load_rooms(edit tx: Tx, building_ids: [Int], period: Span) -> List<Room> {
   found = tx.all<rooms.Listing>(
     "select * from {rooms.listings()} room where building_id = any({building_ids})"
   )
+  holds = calendars.load(edit tx, access.busy_rooms(), found.map(room => room.id.value), period)
   found.map(room => Room {
     id: room.id.value,
     name: room.details.value.name,
@@ -75,15 +77,16 @@ fn load_rooms(edit tx: Tx, building_ids: [Int]) -> List<Room> {
     access: room.details.value.access,
     fixtures: room.details.value.fixtures.value,
     layouts: room.layouts.value,
-    holds: Timeline.of([]),
+    holds: holds.of(room.id.value),
   })
 }
 
-fn load_items(edit tx: Tx, building_ids: [Int], kinds: [Tag]) -> List<Item> {
+fn load_items(edit tx: Tx, building_ids: [Int], kinds: [Tag], period: Span) -> List<Item> {
   found = tx.all<items.Listing>("""
     select * from {access.items()}
     where building_id = any({building_ids}) and kind = any({kinds}::text[])
     """)
+  holds = calendars.load(edit tx, access.busy_items(), found.map(item => item.id.value), period)
   found.map(item => Item {
     id: item.id.value,
     name: item.details.value.name,
@@ -91,6 +94,6 @@ fn load_items(edit tx: Tx, building_ids: [Int], kinds: [Tag]) -> List<Item> {
     in_service: item.details.value.in_service,
     kind: item.details.value.kind,
     setup_minutes: item.details.value.setup_minutes,
-    holds: Timeline.of([]),
+    holds: holds.of(item.id.value),
   })
 }

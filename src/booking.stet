@@ -1,0 +1,107 @@
+// Books a meeting with all of its rooms and items, or else books nothing.
+import error
+import format { Flat }
+import json { AsText, Json }
+import sql { Row }
+import server/db { Tx }
+import server/row
+import ./access { Member }
+import ./fields { Name, Time }
+import ./finder { Offer, Refusal }
+import ./placement { Slot }
+import ./planning { Ids }
+import ./timeline { Span }
+
+pub data NewMeeting is Json {
+  title: Name,
+  starts_at: Time,
+  room_ids: Ids,
+  meeting: Flat<planning.Request>,
+}
+
+data AttendeeRow is Row {
+  meeting_id: Int,
+  person_id: Int,
+  is_required: Bool,
+  starts_at: Moment,
+  ends_at: Moment,
+}
+
+// Returns the meeting's id. Nothing that a search said is trusted, since it may be out of date.
+pub fn book(edit tx: Tx, organizer: Member, new: NewMeeting) -> Int {
+  request = new.meeting.value
+  span = Span { starts_at: new.starts_at, ends_at: new.starts_at + request.length() }
+  planner = planning.load(edit tx, request, span).finder(request)
+  offer = planner.offer_in(new.room_ids, Slot { span, now: Clock.now() }) catch refusal {
+    fail explain(refusal)
+  }
+
+  meeting_id = row.required(tx.execute_one<Int>("""
+    insert into {access.organized_meetings(organizer)}
+      (organizer_id, title, starts_at, ends_at, layout, equipment)
+    values ({access.id_of(organizer)}, {new.title}, {span.starts_at}, {span.ends_at},
+      {request.layout}, {AsText(request.equipment)})
+    returning id
+    """))
+
+  attendees = planner.attendees.map(person => AttendeeRow {
+    meeting_id,
+    person_id: person.id,
+    is_required: person.is_required,
+    starts_at: span.starts_at,
+    ends_at: span.ends_at,
+  })
+
+  _ = tx.insert_all(access.attendees_to_add(), attendees)
+  hold(edit tx, meeting_id, offer)
+  meeting_id
+}
+
+fn explain(refusal: Refusal) -> error.Error {
+  match refusal {
+    :too_late => error.conflict("that time has passed", code: "too_late")
+    :person_busy => error.conflict("a required attendee is busy then", code: "person_busy")
+    :wrong_rooms => error.conflict(
+      "each required attendee's building needs exactly one room, which suits its attendees",
+      code: "wrong_rooms",
+    )
+    :unavailable(room_id) => error.conflict(
+      "room {room_id}, or an item that it needs, can't be had in time",
+      code: "unavailable",
+    )
+  }
+}
+
+data RoomHold is Row { meeting_id: Int, room_id: Int, held_from: Moment, ends_at: Moment }
+
+data ItemHold is Row {
+  meeting_id: Int,
+  room_id: Int,
+  item_id: Int,
+  held_from: Moment,
+  ends_at: Moment,
+}
+
+fn hold(edit tx: Tx, meeting_id: Int, offer: Offer) {
+  ends_at = offer.span.ends_at
+  var rooms = List<RoomHold>(), items = List<ItemHold>()
+  for placed in offer.placements {
+    room_id = placed.room_id
+    rooms.push(RoomHold { meeting_id, room_id, held_from: placed.held_from, ends_at })
+    for loan in placed.loans {
+      items.push(ItemHold {
+        meeting_id,
+        room_id,
+        item_id: loan.item_id,
+        held_from: loan.held_from,
+        ends_at,
+      })
+    }
+  }
+
+  // Two bookings at once may pick the same item while another is free. With "do nothing", Postgres
+  // reports that as a conflict between transactions, so the loser runs again and picks the other.
+  added = tx.insert_all(access.room_holds_to_add(), rooms, on_conflict: "do nothing")
+    + tx.insert_all(access.item_holds_to_add(), items, on_conflict: "do nothing")
+  if added != rooms.size + items.size { panic("an offer clashes with a hold that it was shown") }
+}

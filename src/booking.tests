@@ -1,0 +1,134 @@
+import keys
+import tasks
+import server/scenarios
+import server/test_db
+import ./office {
+  Person, add_appointment, add_building, add_item, add_meeting, add_person, add_room, find_times,
+  meeting_of, tuesday, with_screen, with_server,
+}
+
+with scenarios
+with Keys, keys.KeyChecks = office.fake_keys()
+
+// One building, with three people and three rooms. Each room seats two, and takes 10 minutes to
+// set.
+fn set_up() -> List<Person> {
+  north = add_building("North")
+  for name in ["Attic", "Den", "Loft"] { _ = add_room(north, name, 2, setup: 10) }
+  ["ann", "bo", "cy"].map(name => add_person(name, north))
+}
+
+test "a booked room is taken from when its setup begins until the meeting ends" {
+  with_server(() => {
+    [ann, bo, _] = set_up() else panic("there are three")
+    expect add_meeting(ann, meeting_of([ann.id]), "10:00", [1]).status() == 201
+    for time in ["08:51", "10:00", "11:09"] {
+      expect add_meeting(bo, meeting_of([bo.id]), time, [1]).text_at("code") == "unavailable"
+    }
+
+    expect find_times(bo, meeting_of([bo.id]), "11:00", "12:00").int_at("offers.0.rooms.0.id") == 2
+    for time in ["08:50", "11:10"] {
+      expect add_meeting(bo, meeting_of([bo.id]), time, [1]).status() == 201
+    }
+  })
+}
+
+test "a booked item is taken from when its setup begins until the meeting ends" {
+  with_server(() => {
+    [ann, bo, _] = set_up() else panic("there are three")
+    _ = add_item(1, "Screen A", "screen", 30)
+    expect add_meeting(ann, with_screen([ann.id]), "10:00", [1]).status() == 201
+    for time in ["08:31", "11:29"] {
+      expect add_meeting(bo, with_screen([bo.id]), time, [2]).text_at("code") == "unavailable"
+    }
+
+    expect find_times(bo, with_screen([bo.id]), "11:00", "14:00").text_at("offers.0.starts_at")
+      == tuesday("11:30")
+    for time in ["08:30", "11:30"] {
+      expect add_meeting(bo, with_screen([bo.id]), time, [2]).status() == 201
+    }
+  })
+}
+
+test "a required person has to be free of appointments and meetings, and an optional one doesn't" {
+  with_server(() => {
+    [ann, bo, cy] = set_up() else panic("there are three")
+    _ = add_appointment(bo, "Dentist", "10:59", "12:00")
+    expect add_meeting(ann, meeting_of([ann.id, bo.id]), "10:00", [1]).text_at("code")
+      == "person_busy"
+    expect add_meeting(ann, "{meeting_of([ann.id])}, 'optional': [{bo.id}]", "10:00", [1]).status()
+      == 201
+    expect add_meeting(cy, meeting_of([ann.id]), "10:30", [2]).text_at("code") == "person_busy"
+    expect add_meeting(cy, meeting_of([ann.id]), "11:00", [2]).status() == 201
+  })
+}
+
+test "if one building's room is taken, nothing is booked in the other" {
+  with_server(() => {
+    (ann, south) = (set_up()[0], add_building("South"))
+    (di, ed, garden) =
+      (add_person("di", south), add_person("ed", south), add_room(south, "Garden", 2))
+    expect add_meeting(ed, meeting_of([ed.id]), "10:00", [garden]).status() == 201
+    both = meeting_of([ann.id, di.id])
+    expect add_meeting(ann, both, "10:00", [1, garden]).text_at("code") == "unavailable"
+    expect add_meeting(ann, both, "10:00", [1]).text_at("code") == "wrong_rooms"
+    expect test_db.rows("select * from room_hold").size == 1
+    expect add_meeting(ann, both, "11:00", [garden, 1]).status() == 201
+    expect test_db.rows("select * from room_hold").size == 3
+  })
+}
+
+type Prize = room | person | screens
+
+test "three organizers race for one room, one person or two screens" {
+  set_time_limit(5m)
+  prize = each(Prize.all)
+  with_server(() => {
+    people = set_up()
+    for name in ["Screen A", "Screen B"] { _ = add_item(1, name, "screen") }
+    statuses = simulate(only: [], () => tasks.map_index(3, i => {
+      reply = match prize {
+        :room => add_meeting(people[i], meeting_of([people[i].id]), "10:00", [1])
+        :person => add_meeting(people[i], meeting_of([people[0].id]), "10:00", [i + 1])
+        :screens => add_meeting(people[i], with_screen([people[i].id]), "10:00", [i + 1])
+      }
+
+      reply.status()
+    }))
+
+    expect statuses.sorted() == if prize == :screens { [201, 201, 409] } else { [201, 409, 409] }
+  })
+}
+
+test "a retry doesn't book twice, even if a reply is lost" {
+  set_time_limit(5m)
+  with_server(() => {
+    ann = add_person("ann", add_building("North"))
+    room = add_room(1, "Attic", 2)
+    retrying = Person { id: ann.id, client: ann.client.with_header("idempotency-key", "k") }
+    _ = simulate(only: [:lost_reply], () => add_meeting(retrying, meeting_of([ann.id]), "10:00", [
+      room,
+    ]))
+    expect add_meeting(retrying, meeting_of([ann.id]), "10:00", [room]).status() == 201
+    expect test_db.rows("select * from meeting").size == 1
+  })
+}
+
+test "the database itself refuses holds that overlap" {
+  with_server(() => {
+    ann = set_up()[0]
+    _ = add_item(1, "Screen A", "screen", 10)
+    for time in ["10:00", "11:10"] {
+      expect add_meeting(ann, with_screen([ann.id]), time, [1]).status() == 201
+    }
+
+    with db.Pool = db.new_pool(), db.Db = test_db.of_scene() {
+      expect db.execute(
+        "update {access.room_holds_to_add()} set held_from = held_from - {1m}"
+      ) fails error.Error { cause: :duplicate("room_held_once"), .. }
+      expect db.execute(
+        "update {access.item_holds_to_add()} set held_from = held_from - {1m}"
+      ) fails error.Error { cause: :duplicate("item_held_once"), .. }
+    }
+  })
+}
