@@ -1,7 +1,7 @@
 // Who is calling, and which rows they may reach. A statement takes each table from one of these
 // functions, so a handler can't forget whose rows it may see.
 
-import json { Json }
+import json { AsText, Json }
 import keys
 import sql { Row }
 import server/auth
@@ -9,6 +9,7 @@ import server/http { SignedIn, Staff }
 import server/row_ids { Id }
 import server/tables
 import server/verbs
+import ./fields { Equipment, Tag }
 
 // ## Callers
 
@@ -158,6 +159,11 @@ Meetings is tables.Shared {
   fixed = ["starts_at", "ends_at"]
 }
 
+pub Meetings is row_ids.Table {
+  Key = Int
+  fn column() -> row_ids.Column { Meetings.whole().ids_in("id") }
+}
+
 pub type Attendees {}
 Attendees is tables.Shared { name = "attendee" }
 
@@ -171,7 +177,69 @@ pub fn organized_meetings(caller: Member) -> Editable<Meetings> {
   Meetings.rows().restrict_to("organizer_id = {id_of(caller)}")
 }
 
+pub fn own_attendance(caller: Member) -> Editable<Attendees> {
+  Attendees.rows().where("person_id = {id_of(caller)}")
+}
+
+pub fn visible_meetings(caller: Member) -> sql.Rows<Meetings> {
+  Meetings.rows()
+    .where_any([
+      "organizer_id = {id_of(caller)}",
+      "id in (select attendee.meeting_id from {own_attendance(caller)})",
+    ])
+    .read_only()
+}
+
+pub fn attendees_of_meeting(caller: Member, id: Int) -> sql.Rows<Attendees> {
+  visible = visible_meetings(caller).where("id = {id}")
+  Attendees.rows().where("meeting_id = (select meeting.id from {visible})").read_only()
+}
+
 // package.stet lets only booking.stet call these.
 pub fn attendees_to_add() -> Editable<Attendees> { Attendees.rows() }
 pub fn room_holds_to_add() -> Editable<RoomHolds> { RoomHolds.rows() }
 pub fn item_holds_to_add() -> Editable<ItemHolds> { ItemHolds.rows() }
+
+// ## Setups
+
+// A row for each booked room. It leaves out the meeting's title, its organizer and who attends.
+pub data Setup is Json, Row {
+  meeting_id: Int,
+  room_id: Id<Rooms>,
+  room_name: Text,
+  building_id: Int,
+  held_from: Moment,
+  starts_at: Moment,
+  ends_at: Moment,
+  headcount: Size,
+  layout: Tag,
+  equipment: AsText<Equipment>,
+  wheel_in: AsText<List<LentItem>>,
+}
+
+pub data LentItem is Json { id: Id<Items>, name: Text, kind: Tag, held_from: Moment }
+
+fn setups() -> sql.Rows<Setup> {
+  """
+    select room_hold.*, room.name as room_name, room.building_id,
+      meeting.starts_at, meeting.layout, meeting.equipment,
+      (select count(*) from {Attendees.rows()} join {people()} on person.id = attendee.person_id
+        where attendee.meeting_id = meeting.id and person.building_id = room.building_id
+      ) as headcount,
+      (select coalesce(jsonb_agg(jsonb_build_object('id', item.id, 'name', item.name,
+          'kind', item.kind, 'held_from', item_hold.held_from) order by item.id), '[]')
+        from {ItemHolds.rows()} join {items()} on item.id = item_hold.item_id
+        where item_hold.meeting_id = meeting.id and item_hold.room_id = room.id
+      ) as wheel_in
+    from {RoomHolds.rows()}
+      join {rooms()} on room.id = room_hold.room_id
+      join {Meetings.rows()} on meeting.id = room_hold.meeting_id
+    """
+}
+
+pub fn setups_for(_: Facilities) -> sql.Rows<Setup> { setups() }
+
+pub fn setups_of_meeting(caller: Member, id: Int) -> sql.Rows<Setup> {
+  visible = visible_meetings(caller).where("id = {id}")
+  setups().where("meeting_id = (select meeting.id from {visible})")
+}

@@ -11,6 +11,7 @@ import server/db { Db, Tx }
 import server/http
 import ./access { Role }
 import ./database
+import ./setups
 import ./meetings
 import ./searches
 import ./calendars
@@ -27,6 +28,7 @@ fn add_routes(edit router: http.Router<Text>) {
   calendars.add_routes(edit router)
   searches.add_routes(edit router)
   meetings.add_routes(edit router)
+  setups.add_routes(edit router)
   router.health("/healthz", () => true)
 }
 

@@ -1,17 +1,74 @@
-// The routes for booked meetings.
+// The routes for booked meetings. To anyone but its organizer and attendees, a meeting gets 404.
+import error
+import format { Flat }
 import json { Json }
-import server/db { Tx }
+import sql { Row }
+import server/db { Page, Tx }
 import server/http { Created }
+import server/row_ids { Id }
 import server/verbs { Verbs }
-import ./access { Member }
+import ./access { Meetings, Member, Setup }
 import ./booking { NewMeeting }
+import ./fields { Paging, Since }
+import ./setups
 
 pub fn add_routes(edit router: http.Router<Text>) {
+  router.read("GET /meetings", list_meetings)
+  router.query("GET /meetings/:id", show_meeting)
   router.change("POST /meetings", create_meeting)
+  router.change("DELETE /meetings/:id", cancel)
+  router.change("DELETE /meetings/:id/attendance", decline)
 }
 
-data Booked is Json { id: Int }
+data Summary is Json, Row {
+  id: Id<Meetings>,
+  title: Text,
+  organizer_id: Int,
+  starts_at: Moment,
+  ends_at: Moment,
+}
 
-fn create_meeting(caller: Member, edit tx: Tx, new: NewMeeting) -> Created<Booked> {
-  Created(Booked { id: booking.book(edit tx, caller, new) })
+fn list_meetings(caller: Member, since: Since, paging: Paging) -> Page<Summary> {
+  rows = access.visible_meetings(caller).where("ends_at > {since.time()}")
+  db.page<Summary>(rows, "starts_at, id", paging.page())
+}
+
+data Meeting is Json {
+  summary: Flat<Summary>,
+  required: List<Int>,
+  optional: List<Int>,
+  rooms: List<Setup>,
+}
+
+data Attendee is Row { person_id: Int, is_required: Bool }
+
+fn show_meeting(caller: Member, edit tx: Tx, id: Int) -> Meeting {
+  summary = error.found(tx.find<Summary>(access.visible_meetings(caller), id))
+  attendees =
+    tx.all<Attendee>("select * from {access.attendees_of_meeting(caller, id)} order by person_id")
+  Meeting {
+    summary: Flat(summary),
+    required: attendees.filter(person => person.is_required).map(person => person.person_id),
+    optional: attendees.filter(person => not person.is_required).map(person => person.person_id),
+    rooms: setups.of_meeting(edit tx, caller, id),
+  }
+}
+
+fn create_meeting(caller: Member, edit tx: Tx, new: NewMeeting) -> Created<Meeting> {
+  id = booking.book(edit tx, caller, new)
+  Created(show_meeting(caller, edit tx, id))
+}
+
+// Its attendees and holds are deleted with it.
+fn cancel(caller: Member, edit tx: Tx, id: Int) {
+  meeting = error.found(tx.find<Summary>(access.visible_meetings(caller), id))
+  if meeting.organizer_id != access.id_of(caller) {
+    fail error.forbidden("only its organizer can cancel a meeting")
+  }
+
+  tx.must_change("delete from {access.organized_meetings(caller)} where id = {id}")
+}
+
+fn decline(caller: Member, edit tx: Tx, id: Int) {
+  tx.must_change("delete from {access.own_attendance(caller)} where meeting_id = {id}")
 }

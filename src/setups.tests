@@ -1,0 +1,35 @@
+import json
+import keys
+import server/scenarios
+import ./office {
+  add_building, add_item, add_meeting, add_person, add_room, meeting_of, tuesday, with_screen,
+  with_server,
+}
+
+with scenarios
+with Keys, keys.KeyChecks = office.fake_keys()
+
+test "facilities staff see what to set up and when, but not for whom or why" {
+  with_server(() => {
+    north = add_building("North")
+    (ann, fay) = (add_person("ann", north), add_person("fay", north, "facilities").client)
+    attic = add_room(north, "Attic", 2, setup: 15)
+    _ = add_item(north, "Screen A", "screen", 10)
+    _ = add_meeting(ann, meeting_of([ann.id]), "14:00", [attic])
+    _ = add_meeting(ann, with_screen([ann.id]), "10:00", [attic])
+
+    first = fay.get("/setups?building_id={north}&limit=1")
+    expected = office.object("""
+      'meeting_id': 2, 'room_id': 1, 'room_name': 'Attic', 'building_id': 1,
+      'held_from': '{tuesday("09:45")}',
+      'starts_at': '{tuesday("10:00")}', 'ends_at': '{tuesday("11:00")}',
+      'headcount': 1, 'layout': 'boardroom', 'equipment': \{'screen': 1},
+      'wheel_in': [\{'id': 1, 'name': 'Screen A', 'kind': 'screen', 'held_from': '{tuesday("09:50")}'}]
+      """)
+    expect first.json_at("items.0") == json.encode(json.decode<json.Tree>(expected))
+    expect fay.get("/setups?after={first.text_at("next")}").text_at("items.0.starts_at")
+      == tuesday("14:00")
+    expect fay.get("/setups?building_id=9").int_at("items.size") == 0
+    expect ann.client.get("/setups").status() == 403
+  })
+}
