@@ -215,25 +215,59 @@ pub data Setup is Json, Row {
   layout: Tag,
   equipment: AsText<Equipment>,
   wheel_in: AsText<List<LentItem>>,
+  problems: List<Problem>,
 }
 
 pub data LentItem is Json { id: Id<Items>, name: Text, kind: Tag, held_from: Moment }
+
+// A screen can break after it has been booked, and staff have to be able to record that. So such a
+// change is never refused, and the setups that it spoils say so for as long as it lasts.
+pub type Problem =
+  | room_out_of_service
+  | too_few_seats
+  | access_needs_unmet
+  | equipment_missing
+  | setup_too_short
+
+pub Problem is Json, Row
 
 fn setups() -> sql.Rows<Setup> {
   """
     select room_hold.*, room.name as room_name, room.building_id,
       meeting.starts_at, meeting.layout, meeting.equipment,
-      (select count(*) from {Attendees.rows()} join {people()} on person.id = attendee.person_id
-        where attendee.meeting_id = meeting.id and person.building_id = room.building_id
-      ) as headcount,
-      (select coalesce(jsonb_agg(jsonb_build_object('id', item.id, 'name', item.name,
-          'kind', item.kind, 'held_from', item_hold.held_from) order by item.id), '[]')
-        from {ItemHolds.rows()} join {items()} on item.id = item_hold.item_id
-        where item_hold.meeting_id = meeting.id and item_hold.room_id = room.id
-      ) as wheel_in
+      locals.headcount, coalesce(lent.wheel_in, '[]') as wheel_in,
+      array_remove(array[
+        case when not room.in_service then 'room_out_of_service' end,
+        case when locals.headcount > coalesce(layout.seats, 0) then 'too_few_seats' end,
+        case when not locals.are_needs_met then 'access_needs_unmet' end,
+        case when exists (
+          select 1 from jsonb_each_text(meeting.equipment) wanted
+          where wanted.value::int > coalesce((room.fixtures ->> wanted.key)::int, 0)
+            + coalesce(cardinality(array_positions(lent.usable_kinds, wanted.key)), 0)
+        ) then 'equipment_missing' end,
+        case when meeting.starts_at - room_hold.held_from < layout.setup_minutes * interval '1 min'
+          or lent.is_rushed then 'setup_too_short' end
+      ], null) as problems
     from {RoomHolds.rows()}
       join {rooms()} on room.id = room_hold.room_id
       join {Meetings.rows()} on meeting.id = room_hold.meeting_id
+      left join {layouts()} on layout.room_id = room.id and layout.name = meeting.layout
+      cross join lateral (
+        select count(*) as headcount, bool_and(person.access_needs <@ room.access) as are_needs_met
+        from {Attendees.rows()} join {people()} on person.id = attendee.person_id
+        where attendee.meeting_id = meeting.id and person.building_id = room.building_id
+      ) locals
+      cross join lateral (
+        select
+          jsonb_agg(jsonb_build_object('id', item.id, 'name', item.name, 'kind', item.kind,
+            'held_from', item_hold.held_from) order by item.id) as wheel_in,
+          array_agg(item.kind)
+            filter (where item.in_service and item.building_id = room.building_id) as usable_kinds,
+          bool_or(meeting.starts_at - item_hold.held_from < item.setup_minutes * interval '1 min')
+            as is_rushed
+        from {ItemHolds.rows()} join {items()} on item.id = item_hold.item_id
+        where item_hold.meeting_id = meeting.id and item_hold.room_id = room.id
+      ) lent
     """
 }
 

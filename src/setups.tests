@@ -24,7 +24,8 @@ test "facilities staff see what to set up and when, but not for whom or why" {
       'held_from': '{tuesday("09:45")}',
       'starts_at': '{tuesday("10:00")}', 'ends_at': '{tuesday("11:00")}',
       'headcount': 1, 'layout': 'boardroom', 'equipment': \{'screen': 1},
-      'wheel_in': [\{'id': 1, 'name': 'Screen A', 'kind': 'screen', 'held_from': '{tuesday("09:50")}'}]
+      'wheel_in': [\{'id': 1, 'name': 'Screen A', 'kind': 'screen', 'held_from': '{tuesday("09:50")}'}],
+      'problems': []
       """)
     expect first.json_at("items.0") == json.encode(json.decode<json.Tree>(expected))
     expect fay.get("/setups?after={first.text_at("next")}").text_at("items.0.starts_at")
@@ -32,4 +33,53 @@ test "facilities staff see what to set up and when, but not for whom or why" {
     expect fay.get("/setups?building_id=9").int_at("items.size") == 0
     expect ann.client.get("/setups").status() == 403
   })
+}
+
+test "a change that spoils a booking shows on its setup, for the organizer and for staff" {
+  with_server(() => {
+    (north, staff) = (add_building("North"), office.admin())
+    _ = add_building("South")
+    (ann, bo) = (add_person("ann", north), add_person("bo", north))
+    attic = add_room(north, "Attic", 2, "'fixtures': \{'screen': 1}")
+    _ = add_item(north, "Screen A", "screen", 10)
+    _ = add_meeting(ann, "{meeting_of([ann.id, bo.id])}, 'equipment': \{'screen': 2}", "10:00", [
+      attic,
+    ])
+    expect_problems(ann, "[]")
+
+    for (path, change, undo, problem) in [
+      ("/rooms/1", `{"in_service": false}`, `{"in_service": true}`, "room_out_of_service"),
+      (
+        "/rooms/1",
+        `{"fixtures": {"screen": 0}}`,
+        `{"fixtures": {"screen": 1}}`,
+        "equipment_missing",
+      ),
+      ("/items/1", `{"in_service": false}`, `{"in_service": true}`, "equipment_missing"),
+      ("/items/1", `{"building_id": 2}`, `{"building_id": 1}`, "equipment_missing"),
+      ("/items/1", `{"kind": "easel"}`, `{"kind": "screen"}`, "equipment_missing"),
+      ("/items/1", `{"setup_minutes": 11}`, `{"setup_minutes": 10}`, "setup_too_short"),
+      (
+        "/people/3",
+        `{"access_needs": ["step_free"]}`,
+        `{"access_needs": []}`,
+        "access_needs_unmet",
+      ),
+    ] {
+      expect staff.patch(path, change).status() == 200
+      expect_problems(ann, "[\"{problem}\"]")
+      expect staff.patch(path, undo).status() == 200
+      expect_problems(ann, "[]")
+    }
+
+    _ = staff.put("/rooms/1/layouts/boardroom", `{"seats": 1, "setup_minutes": 11}`)
+    expect_problems(ann, `["too_few_seats","setup_too_short"]`)
+    _ = staff.delete("/rooms/1/layouts/boardroom")
+    expect_problems(ann, `["too_few_seats"]`)
+  })
+}
+
+fn expect_problems(organizer: office.Person, expected: Str) {
+  expect organizer.client.get("/meetings/1").json_at("rooms.0.problems") == expected
+  expect office.admin().get("/setups").json_at("items.0.problems") == expected
 }
