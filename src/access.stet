@@ -4,6 +4,7 @@
 import json { AsText, Json }
 import keys
 import sql { Row }
+import uuid { Uuid }
 import server/auth
 import server/http { SignedIn, Staff }
 import server/row_ids { Id }
@@ -123,7 +124,7 @@ pub type Appointments {}
 Appointments is tables.Shared { name = "appointment" }
 
 pub Appointments is row_ids.Table {
-  Key = Int
+  Key = Uuid
   fn column() -> row_ids.Column { Appointments.whole().ids_in("id") }
 }
 
@@ -160,7 +161,7 @@ Meetings is tables.Shared {
 }
 
 pub Meetings is row_ids.Table {
-  Key = Int
+  Key = Uuid
   fn column() -> row_ids.Column { Meetings.whole().ids_in("id") }
 }
 
@@ -190,7 +191,7 @@ pub fn visible_meetings(caller: Member) -> sql.Rows<Meetings> {
     .read_only()
 }
 
-pub fn attendees_of_meeting(caller: Member, id: Int) -> sql.Rows<Attendees> {
+pub fn attendees_of_meeting(caller: Member, id: Uuid) -> sql.Rows<Attendees> {
   visible = visible_meetings(caller).where("id = {id}")
   Attendees.rows().where("meeting_id = (select meeting.id from {visible})").read_only()
 }
@@ -204,7 +205,7 @@ pub fn item_holds_to_add() -> Editable<ItemHolds> { ItemHolds.rows() }
 
 // A row for each booked room. It leaves out the meeting's title, its organizer and who attends.
 pub data Setup is Json, Row {
-  meeting_id: Int,
+  meeting_id: Uuid,
   room_id: Id<Rooms>,
   room_name: Text,
   building_id: Int,
@@ -273,7 +274,7 @@ fn setups() -> sql.Rows<Setup> {
 
 pub fn setups_for(_: Facilities) -> sql.Rows<Setup> { setups() }
 
-pub fn setups_of_meeting(caller: Member, id: Int) -> sql.Rows<Setup> {
+pub fn setups_of_meeting(caller: Member, id: Uuid) -> sql.Rows<Setup> {
   visible = visible_meetings(caller).where("id = {id}")
   setups().where("meeting_id = (select meeting.id from {visible})")
 }

@@ -3,6 +3,7 @@ import error
 import format { Flat }
 import json { AsText, Json }
 import sql { Row }
+import uuid { Uuid }
 import server/db { Tx }
 import server/row
 import ./access { Member }
@@ -20,7 +21,7 @@ pub data NewMeeting is Json {
 }
 
 data AttendeeRow is Row {
-  meeting_id: Int,
+  meeting_id: Uuid,
   person_id: Int,
   is_required: Bool,
   starts_at: Moment,
@@ -28,7 +29,7 @@ data AttendeeRow is Row {
 }
 
 // Returns the meeting's id. Nothing that a search said is trusted, since it may be out of date.
-pub fn book(edit tx: Tx, organizer: Member, new: NewMeeting) -> Int {
+pub fn book(edit tx: Tx, organizer: Member, new: NewMeeting) -> Uuid {
   request = new.meeting.value
   span = Span { starts_at: new.starts_at, ends_at: new.starts_at + request.length() }
   planner = planning.load(edit tx, request, span).finder(request)
@@ -36,7 +37,7 @@ pub fn book(edit tx: Tx, organizer: Member, new: NewMeeting) -> Int {
     fail explain(refusal)
   }
 
-  meeting_id = row.required(tx.execute_one<Int>("""
+  meeting_id = row.required(tx.execute_one<Uuid>("""
     insert into {access.organized_meetings(organizer)}
       (organizer_id, title, starts_at, ends_at, layout, equipment)
     values ({access.id_of(organizer)}, {new.title}, {span.starts_at}, {span.ends_at},
@@ -72,17 +73,17 @@ fn explain(refusal: Refusal) -> error.Error {
   }
 }
 
-data RoomHold is Row { meeting_id: Int, room_id: Int, held_from: Moment, ends_at: Moment }
+data RoomHold is Row { meeting_id: Uuid, room_id: Int, held_from: Moment, ends_at: Moment }
 
 data ItemHold is Row {
-  meeting_id: Int,
+  meeting_id: Uuid,
   room_id: Int,
   item_id: Int,
   held_from: Moment,
   ends_at: Moment,
 }
 
-fn hold(edit tx: Tx, meeting_id: Int, offer: Offer) {
+fn hold(edit tx: Tx, meeting_id: Uuid, offer: Offer) {
   ends_at = offer.span.ends_at
   var rooms = List<RoomHold>(), items = List<ItemHold>()
   for placed in offer.placements {

@@ -2,6 +2,7 @@
 import error
 import json { Json }
 import sql { Row }
+import uuid { Uuid }
 import server/db { Page, Tx }
 import server/http { Created }
 import server/row
@@ -40,7 +41,7 @@ fn create_appointment(caller: Member, edit tx: Tx, new: NewAppointment) -> Creat
     """)))
 }
 
-fn remove_appointment(caller: Member, edit tx: Tx, id: Int) {
+fn remove_appointment(caller: Member, edit tx: Tx, id: Uuid) {
   tx.must_change("delete from {access.own_appointments(caller)} where id = {id}")
 }
 

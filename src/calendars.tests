@@ -23,7 +23,7 @@ test "others see when I'm busy, but not why or with how many things" {
 test "only its owner lists or removes an appointment, and not even an admin does" {
   with_server(() => {
     ann = add_person("ann", none)
-    id = add_appointment(ann, "Dentist", "09:00", "10:00").int_at("id")
+    id = add_appointment(ann, "Dentist", "09:00", "10:00").text_at("id")
     expect admin().get("/appointments").int_at("items.size") == 0
     expect admin().delete("/appointments/{id}").status() == 404
     expect ann.client.get("/appointments").text_at("items.0.title") == "Dentist"

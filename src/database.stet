@@ -65,11 +65,12 @@ pub Migrations is db.Schema {
           unique (building_id, name))
         """,
     ),
+    // Appointments and meetings have random ids, since a sequence would tell of other people's.
     db.step(
       "create_appointment",
       """
         create table appointment (
-          id bigserial primary key,
+          id uuid primary key default gen_random_uuid(),
           person_id bigint not null references person,
           title text not null,
           starts_at timestamptz not null,
@@ -84,7 +85,7 @@ pub Migrations is db.Schema {
       """
         create extension if not exists btree_gist;
         create table meeting (
-          id bigserial primary key,
+          id uuid primary key default gen_random_uuid(),
           organizer_id bigint not null references person,
           title text not null,
           starts_at timestamptz not null,
@@ -93,7 +94,7 @@ pub Migrations is db.Schema {
           equipment jsonb not null);
         create index on meeting (organizer_id, ends_at);
         create table attendee (
-          meeting_id bigint not null references meeting on delete cascade,
+          meeting_id uuid not null references meeting on delete cascade,
           person_id bigint not null references person,
           is_required boolean not null,
           starts_at timestamptz not null,
@@ -101,7 +102,7 @@ pub Migrations is db.Schema {
           primary key (meeting_id, person_id));
         create index on attendee (person_id, ends_at);
         create table room_hold (
-          meeting_id bigint not null references meeting on delete cascade,
+          meeting_id uuid not null references meeting on delete cascade,
           room_id bigint not null references room,
           held_from timestamptz not null,
           ends_at timestamptz not null check (held_from < ends_at),
@@ -110,7 +111,7 @@ pub Migrations is db.Schema {
             exclude using gist (room_id with =, tstzrange(held_from, ends_at) with &&));
         create index on room_hold (room_id, ends_at);
         create table item_hold (
-          meeting_id bigint not null,
+          meeting_id uuid not null,
           room_id bigint not null,
           item_id bigint not null references item,
           held_from timestamptz not null,

@@ -3,6 +3,7 @@ import error
 import format { Flat }
 import json { Json }
 import sql { Row }
+import uuid { Uuid }
 import server/db { Page, Tx }
 import server/http { Created }
 import server/row_ids { Id }
@@ -42,8 +43,8 @@ data Meeting is Json {
 
 data Attendee is Row { person_id: Int, is_required: Bool }
 
-fn show_meeting(caller: Member, edit tx: Tx, id: Int) -> Meeting {
-  summary = error.found(tx.find<Summary>(access.visible_meetings(caller), id))
+fn show_meeting(caller: Member, edit tx: Tx, id: Uuid) -> Meeting {
+  summary = error.found(tx.find<Summary>(access.visible_meetings(caller), Id<Meetings>(id)))
   attendees =
     tx.all<Attendee>("select * from {access.attendees_of_meeting(caller, id)} order by person_id")
   Meeting {
@@ -60,8 +61,8 @@ fn create_meeting(caller: Member, edit tx: Tx, new: NewMeeting) -> Created<Meeti
 }
 
 // Its attendees and holds are deleted with it.
-fn cancel(caller: Member, edit tx: Tx, id: Int) {
-  meeting = error.found(tx.find<Summary>(access.visible_meetings(caller), id))
+fn cancel(caller: Member, edit tx: Tx, id: Uuid) {
+  meeting = error.found(tx.find<Summary>(access.visible_meetings(caller), Id<Meetings>(id)))
   if meeting.organizer_id != access.id_of(caller) {
     fail error.forbidden("only its organizer can cancel a meeting")
   }
@@ -69,6 +70,6 @@ fn cancel(caller: Member, edit tx: Tx, id: Int) {
   tx.must_change("delete from {access.organized_meetings(caller)} where id = {id}")
 }
 
-fn decline(caller: Member, edit tx: Tx, id: Int) {
+fn decline(caller: Member, edit tx: Tx, id: Uuid) {
   tx.must_change("delete from {access.own_attendance(caller)} where meeting_id = {id}")
 }

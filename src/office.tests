@@ -96,3 +96,8 @@ pub fn add_meeting(
   place = "'starts_at': '{tuesday(time)}', 'room_ids': {json.encode(room_ids)}"
   organizer.client.post("/meetings", object("'title': '{title}', {meeting}, {place}"))
 }
+
+pub fn path_of(meeting: Reply) -> Text {
+  expect meeting.status() == 201
+  "/meetings/{meeting.text_at("id")}"
+}

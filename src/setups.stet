@@ -1,5 +1,6 @@
 // What each booked room has to be made ready with. Facilities staff see all of these, so a setup
 // doesn't say what its meeting is about or who attends.
+import uuid { Uuid }
 import server/db { Page, Tx }
 import server/http
 import server/verbs { Verbs }
@@ -21,7 +22,7 @@ fn list_setups(
   tx.page<Setup>(rows, "held_from, room_id", paging.page())
 }
 
-pub fn of_meeting(edit tx: Tx, caller: Member, meeting_id: Int) -> List<Setup> {
+pub fn of_meeting(edit tx: Tx, caller: Member, meeting_id: Uuid) -> List<Setup> {
   tx.all<Setup>(
     "select * from {access.setups_of_meeting(caller, meeting_id)} setup order by building_id"
   )

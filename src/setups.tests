@@ -16,11 +16,11 @@ test "facilities staff see what to set up and when, but not for whom or why" {
     attic = add_room(north, "Attic", 2, setup: 15)
     _ = add_item(north, "Screen A", "screen", 10)
     _ = add_meeting(ann, meeting_of([ann.id]), "14:00", [attic])
-    _ = add_meeting(ann, with_screen([ann.id]), "10:00", [attic])
+    id = add_meeting(ann, with_screen([ann.id]), "10:00", [attic]).text_at("id")
 
     first = fay.get("/setups?building_id={north}&limit=1")
     expected = office.object("""
-      'meeting_id': 2, 'room_id': 1, 'room_name': 'Attic', 'building_id': 1,
+      'meeting_id': '{id}', 'room_id': 1, 'room_name': 'Attic', 'building_id': 1,
       'held_from': '{tuesday("09:45")}',
       'starts_at': '{tuesday("10:00")}', 'ends_at': '{tuesday("11:00")}',
       'headcount': 1, 'layout': 'boardroom', 'equipment': \{'screen': 1},
@@ -80,6 +80,7 @@ test "a change that spoils a booking shows on its setup, for the organizer and f
 }
 
 fn expect_problems(organizer: office.Person, expected: Str) {
-  expect organizer.client.get("/meetings/1").json_at("rooms.0.problems") == expected
+  id = organizer.client.get("/meetings").text_at("items.0.id")
+  expect organizer.client.get("/meetings/{id}").json_at("rooms.0.problems") == expected
   expect office.admin().get("/setups").json_at("items.0.problems") == expected
 }
