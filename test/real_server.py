@@ -1,0 +1,130 @@
+#!/usr/bin/env python3
+"""Runs two copies of the built server on one database: a race between them, and the largest requests."""
+import json
+import os
+import subprocess
+import time
+import urllib.error
+import urllib.request
+from concurrent.futures import ThreadPoolExecutor
+
+TOKEN = "the-admin-token-for-this-script"
+PORTS = [int(os.environ["PORT"]) + copy for copy in range(2)]
+
+
+def call(method, path, body=None, copy=0):
+    request = urllib.request.Request(
+        f"http://127.0.0.1:{PORTS[copy]}{path}",
+        data=None if body is None else json.dumps(body).encode(),
+        headers={"Authorization": f"Bearer {TOKEN}", "Content-Type": "application/json"},
+        method=method,
+    )
+    try:
+        with urllib.request.urlopen(request, timeout=60) as reply:
+            return reply.status, reply.read()
+    except urllib.error.HTTPError as refusal:
+        return refusal.code, refusal.read()
+
+
+def ok(method, path, **body):
+    status, reply = call(method, path, body or None)
+    assert status in (200, 201), (method, path, status, reply)
+    return json.loads(reply)
+
+
+def timed(method, path, **body):
+    began = time.monotonic()
+    reply = ok(method, path, **body)
+    print(f"{method} {path} took {time.monotonic() - began:.2f} s")
+    return reply
+
+
+def add(path, **body):
+    return ok("POST", path, **body)["id"]
+
+
+def add_room(building, name, seats, **more):
+    room = add("/rooms", building_id=building, name=name, **more)
+    ok("PUT", f"/rooms/{room}/layouts/boardroom", seats=seats, setup_minutes=10)
+    return room
+
+
+def wait_until_up(copy):
+    for _ in range(600):
+        try:
+            if call("GET", "/me", copy=copy)[0] == 200:
+                return
+        except OSError:
+            pass
+        time.sleep(0.1)
+    raise SystemExit("the server didn't start")
+
+
+def race():
+    """Twelve bookings at once compete for five screens, for one room, or for one person."""
+    building = add("/buildings", name="Racecourse")
+    people = [add("/people", name=f"racer {i}", role="member", building_id=building) for i in range(12)]
+    rooms = [add_room(building, f"room {i}", 2) for i in range(12)]
+    for i in range(5):
+        add("/items", building_id=building, name=f"screen {i}", kind="screen", setup_minutes=5)
+
+    for day, (prize, winners) in enumerate([("screens", 5), ("room", 1), ("person", 1)] * 4, 1):
+        def book(i):
+            return call("POST", "/meetings", copy=i % 2, body={
+                "title": "Race", "starts_at": f"2098-01-{day:02}T10:00:00Z", "minutes": 60,
+                "layout": "boardroom",
+                "required": [people[0 if prize == "person" else i]],
+                "room_ids": [rooms[0 if prize == "room" else i]],
+                "equipment": {"screen": 1} if prize == "screens" else {},
+            })
+
+        with ThreadPoolExecutor(12) as pool:
+            replies = list(pool.map(book, range(12)))
+        statuses = sorted(status for status, _ in replies)
+        assert statuses == [201] * winners + [409] * (12 - winners), (prize, replies)
+        lent = [item["id"] for status, reply in replies if status == 201
+                for item in json.loads(reply)["rooms"][0]["wheel_in"]]
+        assert len(set(lent)) == (5 if prize == "screens" else 0), lent
+
+
+def largest():
+    """The most attendees, access needs, kinds of equipment, windows, days and offers allowed."""
+    kinds = [f"kind_{i:035}" for i in range(50)]
+    needs = [f"need_{i:035}" for i in range(50)]
+    buildings = [add("/buildings", name=f"building {i}") for i in range(10)]
+    for building in buildings:
+        for i in range(20):
+            add_room(building, f"room {i}", 200 + i, access=needs)
+        for kind in kinds:
+            add("/items", building_id=building, name=kind, kind=kind, setup_minutes=15)
+    people = [add("/people", name=f"person {i}", role="member", building_id=buildings[i % 10], access_needs=needs)
+              for i in range(2000)]
+
+    meeting = dict(required=people[:1000], optional=people[1000:], layout="boardroom",
+                   equipment={kind: 1 for kind in kinds})
+    month = [{"from": "2099-01-01T00:00:00Z", "to": "2099-02-01T00:00:00Z"}] * 100
+    for minutes, first in [(1, "2099-01-01T00:00:00.000Z"), (10080, "2099-01-01T00:30:00.000Z")]:
+        offers = timed("POST", "/searches", **meeting, minutes=minutes, windows=month, limit=50)["offers"]
+        assert len(offers) == 50 and offers[0]["starts_at"] == first, offers[0]["starts_at"]
+        booked = timed("POST", "/meetings", **meeting, minutes=minutes, title="All hands", starts_at=first,
+                       room_ids=[room["id"] for room in offers[0]["rooms"]])
+        seen = [(room["headcount"], len(room["wheel_in"]), room["problems"]) for room in booked["rooms"]]
+        assert seen == [(200, 50, [])] * 10, seen
+    assert len(timed("GET", "/setups?from=2099-01-01T00:00:00Z")["items"]) == 20
+
+
+servers = []
+try:
+    for port in PORTS:
+        settings = {**os.environ, "PORT": str(port), "ADMIN_TOKEN": TOKEN}
+        with open(f"server-{port}.log", "w") as log:
+            servers.append(subprocess.Popen([os.environ["PROGRAM"]], env=settings, stdout=log, stderr=log))
+    for copy in range(len(PORTS)):
+        wait_until_up(copy)
+    race()
+    largest()
+finally:
+    for server in servers:
+        server.terminate()
+    for server in servers:
+        server.wait()
