@@ -79,6 +79,7 @@ pub fn Room.shortfall(self, kind: Tag, wanted: Quantity) -> Quantity {
 // Takes the first `count` items of a kind that can be set up in the room in time.
 fn borrow(items: [Item], kind: Tag, count: Quantity, room: Room, slot: Slot) -> List<Loan>? {
   claim (result is not none) == (count <= promises.lendable(items, kind, room, slot))
+  claim if result is some(loans) { promises.lends_each_once(loans, items) }
   claim if result is some(loans) {
     loans.size == count and every loan in loans {
       loan.kind == kind and promises.is_sound_loan(loan, items, room, slot)
@@ -87,6 +88,7 @@ fn borrow(items: [Item], kind: Tag, count: Quantity, room: Room, slot: Slot) -> 
 
   var loans = List<Loan>()
   for at, item in items {
+    invariant promises.lends_each_once(loans, items[..at])
     invariant loans.size <= count and loans.size == promises.lendable(items[..at], kind, room, slot)
     invariant every loan in loans {
       loan.kind == kind and promises.is_sound_loan(loan, items, room, slot)
@@ -113,6 +115,7 @@ pub fn place(room: Room, needs: Needs, items: [Item], slot: Slot) -> Placement? 
 
   var loans = List<Loan>()
   for kind, wanted in needs.equipment {
+    invariant promises.lends_each_once(loans, items)
     invariant every loan in loans { promises.is_sound_loan(loan, items, room, slot) }
     invariant every other: Tag {
       loans.count(loan => loan.kind == other)

@@ -60,6 +60,14 @@ pub spec fn is_sound_loan(loan: Loan, items: [Item], room: Room, slot: Slot) -> 
   }
 }
 
+// One screen is never counted as two.
+pub spec fn lends_each_once(loans: [Loan], items: [Item]) -> Bool {
+  every id: Int, kind: Tag {
+    loans.count(loan => loan.item_id == id and loan.kind == kind)
+      <= items.count(item => item.id == id and item.kind == kind)
+  }
+}
+
 // The room suits the people, exactly what it lacks is wheeled in, and it's free for every setup.
 pub spec fn is_sound(
   placed: Placement,
@@ -75,6 +83,7 @@ pub spec fn is_sound(
     and placed.spare_seats == layout.seats - needs.headcount
     and placed.held_from <= slot.span.starts_at - 1m * layout.setup_minutes
     and is_free_from(room.holds, slot, placed.held_from)
+    and lends_each_once(placed.loans, items)
     and (every kind: Tag {
       placed.loans.count(loan => loan.kind == kind) == missing(room, needs, kind)
     })
