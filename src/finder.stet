@@ -169,6 +169,9 @@ data Score { span: Span, spare_seats: Int, busy_optional: Int }
 fn Finder.score(self, slot: Slot) -> Score? {
   claim (result is not none) == promises.works(self, slot)
   claim if result is some(score) { score.span == slot.span }
+  claim if result is some(score) and @offer_at(slot) is some(offer) {
+    score.spare_seats == promises.spare_seats(offer)
+  }
 
   offer = try @offer_at(slot)
   Score {
@@ -183,6 +186,9 @@ fn Finder.score(self, slot: Slot) -> Score? {
 pub fn Finder.best_offers(self, spans: [Span], now: Moment, limit: Size) -> List<Offer> {
   claim every offer in result { spans.has(offer.span) and promises.is_good(offer, self, now) }
   claim result.size == min(limit, spans.count(span => promises.works(self, Slot { span, now })))
+  claim every i in 1..result.size {
+    promises.spare_seats(result[i - 1]) <= promises.spare_seats(result[i])
+  }
 
   // Only scores are kept at first, since thousands of whole offers could take a lot of memory.
   var scores = spans.filter_map(span => @score(Slot { span, now }))

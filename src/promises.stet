@@ -150,3 +150,5 @@ pub spec fn is_good(offer: Offer, search: Finder, now: Moment) -> Bool {
       is_best(placed, search.sites[i], Slot { span: offer.span, now })
     }
 }
+
+pub spec fn spare_seats(offer: Offer) -> Int { offer.placements.sum(placed => placed.spare_seats) }
