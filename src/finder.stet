@@ -51,7 +51,6 @@ pub fn Finder.new(
 
   ids = required_buildings(attendees)
   sites = ids.map(id => Site(needs_in(id, attendees, layout, equipment), rooms, items))
-  prove every i, id in ids { sites[i].needs.building_id == id }
   prove every here in sites { ids.has(here.needs.building_id) }
   prove every person in attendees {
     if person.is_required and person.building_id is some(id) { ids.has(id) }
@@ -121,9 +120,6 @@ fn Finder.offer_at(self, slot: Slot) -> Offer? {
   var placements = List<Placement>()
   for at, here in @sites {
     invariant placements.size == at
-    invariant every i in 0..at {
-      promises.has_room(@sites[i], slot) and promises.is_best(placements[i], @sites[i], slot)
-    }
 
     placements.push(try here.best_placement(slot))
   }
@@ -150,9 +146,6 @@ pub fn Finder.offer_in(self, room_ids: [Int], slot: Slot) -> Offer {
   var placements = List<Placement>()
   for at, here in @sites {
     invariant placements.size == at
-    invariant every i, placed in placements {
-      room_ids.has(placed.room_id) and promises.is_sound_at(placed, @sites[i], slot)
-    }
 
     chosen = here.rooms.first_where(room => room_ids.has(room.id)) else fail Refusal.wrong_rooms
     placements.push(

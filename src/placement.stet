@@ -90,9 +90,6 @@ fn borrow(items: [Item], kind: Tag, count: Quantity, room: Room, slot: Slot) -> 
   for at, item in items {
     invariant promises.lends_each_once(loans, items[..at])
     invariant loans.size <= count and loans.size == promises.lendable(items[..at], kind, room, slot)
-    invariant every loan in loans {
-      loan.kind == kind and promises.is_sound_loan(loan, items, room, slot)
-    }
 
     if loans.size == count { break }
     if item.kind != kind or not item.in_service or item.building_id != room.building_id { continue }

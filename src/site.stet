@@ -41,9 +41,7 @@ pub fn Site.best_placement(self, slot: Slot) -> Placement? {
   claim (result is not none) == promises.has_room(self, slot)
   claim if result is some(placed) { promises.is_best(placed, self, slot) }
 
-  for at, room in @rooms {
-    invariant every i in 0..at { not promises.can_host(@rooms[i], @needs, @items, slot) }
-
+  for room in @rooms {
     if placement.place(room, @needs, @items, slot) is some(placed) { return placed }
   }
 

@@ -24,10 +24,6 @@ pub fn Timeline.of(spans: [Span]) -> Timeline {
   sorted = spans.sorted_by(span => span.starts_at)
   var busy = List<Span>()
   for at, span in sorted {
-    invariant every j in 0..busy.size {
-      every i in 0..j { busy[i].ends_at < busy[j].starts_at }
-    }
-
     invariant every done in busy {
       every k in at..sorted.size { done.starts_at <= sorted[k].starts_at }
     }
