@@ -1,6 +1,8 @@
 import keys
 import server/scenarios
-import ./office { add_appointment, add_person, admin, tuesday, with_server }
+import ./office {
+  Person, add_appointment, add_meeting, add_person, admin, meeting_of, tuesday, with_server,
+}
 
 with scenarios
 with Keys, keys.KeyChecks = office.fake_keys()
@@ -17,6 +19,44 @@ test "others see when I'm busy, but not why or with how many things" {
       == `{"busy":[{"starts_at":"2027-03-02T09:00:00.000Z","ends_at":"2027-03-02T11:00:00.000Z"}]}`
     expect ann.client.get("/people/{bo.id}/busy?{morning}").body == `{"busy":[]}`
     expect ann.client.get("/people/99/busy?{morning}").status() == 404
+  })
+}
+
+fn ask(asker: Person, about: Person, from: Str, to: Str) -> Text {
+  asker.client.get("/people/{about.id}/busy?from={tuesday(from)}&to={tuesday(to)}").body
+}
+
+// The whole reply that lists these spans.
+fn busy(spans: [(Str, Str)]) -> Text {
+  listed = spans.map(((from, to)) => "\{'starts_at':'{tuesday(from)}','ends_at':'{tuesday(to)}'}")
+  office.object("'busy':[{listed.join(",")}]")
+}
+
+test "busy times are cut off at the window's edges, so they don't tell my appointments apart" {
+  with_server(() => {
+    (ann, bo) = (add_person("ann", none), add_person("bo", none))
+    (cy, di) = (add_person("cy", none), add_person("di", none))
+    expect add_meeting(di, meeting_of([di.id]), "10:00", []).status() == 201
+    for (person, from, to) in [
+      (ann, "10:00", "10:30"),
+      (ann, "10:30", "11:00"),
+      (ann, "11:00", "12:00"),
+      (ann, "14:00", "15:00"),
+      (cy, "10:00", "12:00"),
+      (cy, "14:00", "15:00"),
+      (di, "10:45", "11:30"),
+    ] {
+      expect add_appointment(person, "Dentist", from, to).status() == 201
+    }
+
+    expect ask(bo, ann, "10:35", "10:50") == busy([("10:35", "10:50")])
+    expect ask(ann, ann, "10:35", "10:50") == busy([("10:35", "10:50")])
+    expect ask(bo, cy, "10:35", "10:50") == busy([("10:35", "10:50")])
+    expect ask(bo, ann, "09:00", "10:15") == busy([("10:00", "10:15")])
+    expect ask(bo, ann, "11:30", "14:30") == busy([("11:30", "12:00"), ("14:00", "14:30")])
+    expect ask(bo, ann, "09:00", "17:00") == busy([("10:00", "12:00"), ("14:00", "15:00")])
+    expect ask(bo, ann, "12:00", "14:00") == busy([])
+    expect ask(bo, di, "11:00", "13:00") == busy([("11:00", "11:30")])
   })
 }
 
