@@ -59,12 +59,22 @@ fn show_busy(_: Member, edit tx: Tx, id: Int, window: Window) -> BusyTimes {
   BusyTimes { busy: load(edit tx, access.busy_people(), [id], window.span()).of(id).busy }
 }
 
-// The busy times of several people, rooms or items.
-pub type Calendars { spans: Map<Int, List<Span>> }
+// The busy times of several people, rooms or items during one period.
+pub type Calendars { period: Span, spans: Map<Int, List<Span>> }
 
-pub fn Calendars.of(self, id: Int) -> Timeline { Timeline.of(@spans.get(id) else []) }
+// This is the only way to read a calendar. It's exact inside the period, and says nothing about
+// other times, where it would show the ends of whichever spans happened to be loaded.
+pub fn Calendars.of(self, id: Int) -> Timeline {
+  claim every span in result.busy { timeline.is_inside(span, @period) }
+  claim every wanted: Span {
+    if timeline.is_inside(wanted, @period) {
+      timeline.is_clear(result.busy, wanted) == timeline.is_clear(@spans.get(id) else [], wanted)
+    }
+  }
 
-// Loads each span that overlaps `period`, so the result says nothing about other times.
+  Timeline.of(@spans.get(id) else [])
+}
+
 pub fn load(edit tx: Tx, rows: sql.Rows<Busy>, ids: [Int], period: Span) -> Calendars {
   found = tx.all<Busy>("""
     select * from {rows} busy
@@ -76,5 +86,5 @@ pub fn load(edit tx: Tx, rows: sql.Rows<Busy>, ids: [Int], period: Span) -> Cale
     spans.get_or_insert(busy.id, []).push(Span { starts_at: busy.starts_at, ends_at: busy.ends_at })
   }
 
-  Calendars { spans }
+  Calendars { period, spans }
 }

@@ -1,7 +1,8 @@
 import keys
 import server/scenarios
 import ./office {
-  Person, add_appointment, add_meeting, add_person, admin, meeting_of, tuesday, with_server,
+  Person, add_appointment, add_meeting, add_person, admin, find_times, meeting_of, tuesday,
+  with_server,
 }
 
 with scenarios
@@ -57,6 +58,72 @@ test "busy times are cut off at the window's edges, so they don't tell my appoin
     expect ask(bo, ann, "09:00", "17:00") == busy([("10:00", "12:00"), ("14:00", "15:00")])
     expect ask(bo, ann, "12:00", "14:00") == busy([])
     expect ask(bo, di, "11:00", "13:00") == busy([("11:00", "11:30")])
+  })
+}
+
+// The next test counts in quarter hours from 10:00, and has so few that engagements often meet.
+const quarters = 6
+type Quarter = Int where 0 <= it < quarters
+
+fn time_of(quarter: Int) -> Text { "{10 + quarter / 4}:{(quarter % 4 * 15).zero_pad(2)}" }
+
+// It takes up the quarters from one of its ends to the other.
+data Engagement { is_meeting: Bool, ends: (Quarter, Quarter) }
+type Engagements = List<Engagement> where it.size <= 6
+
+// Returns whether each quarter is taken, which is all that a colleague may learn.
+fn fill_calendar(person: Person, engagements: [Engagement]) -> List<Bool> {
+  var is_taken = List.filled(quarters, false)
+  for engagement in engagements {
+    (a, b) = engagement.ends
+    (from, to) = (min(a, b), max(a, b) + 1)
+    if engagement.is_meeting {
+      wish = "'required': [{person.id}], 'minutes': {15 * (to - from)}, 'layout': 'boardroom'"
+      clashes = is_taken[from..to].has(true)
+      expect add_meeting(person, wish, time_of(from), []).status()
+        == if clashes { 409 } else { 201 }
+      if clashes { continue }
+    } else {
+      expect add_appointment(person, "Dentist", time_of(from), time_of(to)).status() == 201
+    }
+
+    for quarter in from..to { is_taken[quarter] = true }
+  }
+
+  is_taken
+}
+
+// The whole reply that lists each run of taken quarters in a window.
+fn busy_runs(is_taken: [Bool], from: Int, to: Int) -> Text {
+  var starts = List<Text>(), ends = List<Text>()
+  for quarter in from..to {
+    if not is_taken[quarter] { continue }
+    if quarter == from or not is_taken[quarter - 1] { starts.push(time_of(quarter)) }
+    if quarter + 1 == to or not is_taken[quarter + 1] { ends.push(time_of(quarter + 1)) }
+  }
+
+  busy(List.filled_by(starts.size, i => (starts[i][..], ends[i][..])))
+}
+
+test "in any window, I'm told just when a colleague is busy, however that's split up" (
+  engagements: Engagements,
+) {
+  set_time_limit(5m)
+  with_server(() => {
+    (ann, bo) = (add_person("ann", none), add_person("bo", none))
+    is_taken = fill_calendar(ann, engagements)
+    wish = "'required': [{ann.id}], 'minutes': 15, 'layout': 'boardroom'"
+    for from in 0..quarters {
+      for to in from + 1..=quarters {
+        expect ask(bo, ann, time_of(from), time_of(to)) == busy_runs(is_taken, from, to)
+
+        found = find_times(bo, wish, time_of(from), time_of(to))
+        expect found.int_at("offers.size") == is_taken[from..to].count(taken => not taken)
+        for quarter in from..to {
+          expect found.contains("\"starts_at\":\"{tuesday(time_of(quarter))}") != is_taken[quarter]
+        }
+      }
+    }
   })
 }
 

@@ -7,6 +7,10 @@ pub spec fn overlap(a: Span, b: Span) -> Bool {
   a.starts_at < b.ends_at and b.starts_at < a.ends_at
 }
 
+pub spec fn is_inside(span: Span, period: Span) -> Bool {
+  period.starts_at <= span.starts_at and span.ends_at <= period.ends_at
+}
+
 pub spec fn is_clear(busy: [Span], wanted: Span) -> Bool {
   every span in busy { not overlap(span, wanted) }
 }
