@@ -72,7 +72,7 @@ pub fn Calendars.of(self, id: Int) -> Timeline {
     }
   }
 
-  Timeline.of(@spans.get(id) else [])
+  Timeline.of(@spans.get(id) else []).during(@period)
 }
 
 pub fn load(edit tx: Tx, rows: sql.Rows<Busy>, ids: [Int], period: Span) -> Calendars {

@@ -45,6 +45,21 @@ pub fn Timeline.of(spans: [Span]) -> Timeline {
   Timeline { busy }
 }
 
+// Keeps the busy time that lies in `period`, cut off at its edges.
+pub fn Timeline.during(self, period: Span) -> Timeline {
+  claim every span in result.busy { is_inside(span, period) }
+  claim every wanted: Span {
+    if is_inside(wanted, period) { is_clear(result.busy, wanted) == is_clear(@busy, wanted) }
+  }
+
+  Timeline { busy: @busy.filter_map(span => span.part_in(period)) }
+}
+
+fn Span.part_in(self, period: Span) -> Span? {
+  (starts_at, ends_at) = (max(@starts_at, period.starts_at), min(@ends_at, period.ends_at))
+  if starts_at < ends_at { Span { starts_at, ends_at } } else { none }
+}
+
 pub fn Timeline.is_free(self, wanted: Span) -> Bool {
   claim result == is_clear(@busy, wanted)
 

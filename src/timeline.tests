@@ -14,6 +14,13 @@ test "a span may begin just as another ends" {
   expect not timeline.is_free(minutes(9, 20)) and not timeline.is_free(minutes(10, 21))
 }
 
+test "a period keeps its part of each span, and nothing of one that only touches it" {
+  timeline = Timeline.of([minutes(0, 10), minutes(20, 30), minutes(40, 50)])
+  expect timeline.during(minutes(5, 45)).busy == [minutes(5, 10), minutes(20, 30), minutes(40, 45)]
+  expect timeline.during(minutes(22, 24)).busy == [minutes(22, 24)]
+  expect timeline.during(minutes(10, 20)).busy.is_empty()
+}
+
 type Few = Int where 1 <= it <= 20
 
 test "a span is free just if each of its minutes is" (
