@@ -66,13 +66,20 @@ pub type Calendars { period: Span, spans: Map<Int, List<Span>> }
 // other times, where it would show the ends of whichever spans happened to be loaded.
 pub fn Calendars.of(self, id: Int) -> Timeline {
   claim every span in result.busy { timeline.is_inside(span, @period) }
-  claim every wanted: Span {
-    if timeline.is_inside(wanted, @period) {
-      timeline.is_clear(result.busy, wanted) == timeline.is_clear(@spans.get(id) else [], wanted)
-    }
-  }
+  claim timeline.agree(result.busy, @spans.get(id) else [], @period)
 
   Timeline.of(@spans.get(id) else []).during(@period)
+}
+
+// Two calendars that are busy at the same times in a period read the same, however that time is
+// split up, and whatever lies outside it.
+pub proof fn split_is_hidden(a: Calendars, b: Calendars, id: Int) {
+  require a.period == b.period
+  require timeline.agree(a.spans.get(id) else [], b.spans.get(id) else [], a.period)
+
+  claim a.of(id).busy == b.of(id).busy
+
+  timeline.has_one_form(a.of(id), b.of(id), a.period)
 }
 
 pub fn load(edit tx: Tx, rows: sql.Rows<Busy>, ids: [Int], period: Span) -> Calendars {

@@ -15,6 +15,13 @@ pub spec fn is_clear(busy: [Span], wanted: Span) -> Bool {
   every span in busy { not overlap(span, wanted) }
 }
 
+// Both are busy at just the same times in `period`.
+pub spec fn agree(a: [Span], b: [Span], period: Span) -> Bool {
+  every wanted: Span {
+    if is_inside(wanted, period) { is_clear(a, wanted) == is_clear(b, wanted) }
+  }
+}
+
 // Spans that overlap or touch are joined, so this doesn't tell where one engagement ends and the
 // next begins.
 pub type Timeline { pub readonly busy: List<Span> }
@@ -48,9 +55,7 @@ pub fn Timeline.of(spans: [Span]) -> Timeline {
 // Keeps the busy time that lies in `period`, cut off at its edges.
 pub fn Timeline.during(self, period: Span) -> Timeline {
   claim every span in result.busy { is_inside(span, period) }
-  claim every wanted: Span {
-    if is_inside(wanted, period) { is_clear(result.busy, wanted) == is_clear(@busy, wanted) }
-  }
+  claim agree(result.busy, @busy, period)
 
   Timeline { busy: @busy.filter_map(span => span.part_in(period)) }
 }
@@ -65,4 +70,53 @@ pub fn Timeline.is_free(self, wanted: Span) -> Bool {
 
   next = @busy.partition_point(span => span.ends_at <= wanted.starts_at)
   next == @busy.size or wanted.ends_at <= @busy[next].starts_at
+}
+
+// There's only one way to write down a period's busy time.
+pub proof fn has_one_form(a: Timeline, b: Timeline, period: Span) {
+  require agree(a.busy, b.busy, period)
+  require every span in a.busy { is_inside(span, period) }
+  require every span in b.busy { is_inside(span, period) }
+
+  claim a.busy == b.busy
+
+  start_alike(a, b, period, max(a.busy.size, b.busy.size))
+}
+
+// Their first `count` spans are the same.
+proof fn start_alike(a: Timeline, b: Timeline, period: Span, count: Int) {
+  require count >= 0 and agree(a.busy, b.busy, period)
+  require every span in a.busy { is_inside(span, period) }
+  require every span in b.busy { is_inside(span, period) }
+
+  claim min(count, a.busy.size) == min(count, b.busy.size)
+  claim every i in 0..min(count, a.busy.size) { a.busy[i] == b.busy[i] }
+  decreases count
+
+  if count > 0 {
+    at = count - 1
+    start_alike(a, b, period, at)
+    if at < a.busy.size { next_is_covered(a, b, period, at) }
+    if at < b.busy.size { next_is_covered(b, a, period, at) }
+  }
+}
+
+// If two such timelines are the same before `at`, b's next span starts no later than a's. If they
+// start together, it ends no sooner.
+proof fn next_is_covered(a: Timeline, b: Timeline, period: Span, at: Int) {
+  require 0 <= at < a.busy.size and at <= b.busy.size
+  require agree(a.busy, b.busy, period) and is_inside(a.busy[at], period)
+  require every i in 0..at { a.busy[i] == b.busy[i] }
+
+  claim at < b.busy.size and b.busy[at].starts_at <= a.busy[at].starts_at
+  claim if b.busy[at].starts_at == a.busy[at].starts_at { a.busy[at].ends_at <= b.busy[at].ends_at }
+
+  next = a.busy[at]
+  prove not is_clear(b.busy, Span { ..next, ends_at: next.starts_at + 1us })
+  prove at < b.busy.size
+  end = b.busy[at].ends_at
+  if next.starts_at <= end < next.ends_at {
+    prove not is_clear(a.busy, Span { starts_at: end, ends_at: end + 1us })
+    prove is_clear(b.busy, Span { starts_at: end, ends_at: end + 1us })
+  }
 }
