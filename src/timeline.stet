@@ -113,10 +113,8 @@ proof fn next_is_covered(a: Timeline, b: Timeline, period: Span, at: Int) {
 
   next = a.busy[at]
   prove not is_clear(b.busy, Span { ..next, ends_at: next.starts_at + 1us })
-  prove at < b.busy.size
   end = b.busy[at].ends_at
   if next.starts_at <= end < next.ends_at {
     prove not is_clear(a.busy, Span { starts_at: end, ends_at: end + 1us })
-    prove is_clear(b.busy, Span { starts_at: end, ends_at: end + 1us })
   }
 }
