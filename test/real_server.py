@@ -111,6 +111,9 @@ def largest():
         seen = [(room["headcount"], len(room["wheel_in"]), room["problems"]) for room in booked["rooms"]]
         assert seen == [(200, 50, [])] * 10, seen
     assert len(timed("GET", "/setups?from=2099-01-01T00:00:00Z")["items"]) == 20
+    busy = timed("GET", f"/people/{people[0]}/busy?from=1970-01-01T00:00:00Z&to=9998-12-31T23:59:59.999999Z")["busy"]
+    assert busy == [{"starts_at": "2099-01-01T00:00:00.000Z", "ends_at": "2099-01-01T00:01:00.000Z"},
+                    {"starts_at": "2099-01-01T00:30:00.000Z", "ends_at": "2099-01-08T00:30:00.000Z"}], busy
 
 
 servers = []
