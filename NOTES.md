@@ -1,17 +1,9 @@
 # Notes
 
 ## Open questions
-- **Do portable items travel between buildings?** Assumed not, since they're "wheeled in". Each is
-  kept in one building and serves its rooms, until facilities staff move it.
-- **Do setup times add up?** Assumed not. The layout and the items are set up side by side, so a room
-  is held for the longest of their times, and an item for its own. There's no time for clearing up.
-- **Does a building with only optional attendees get a room?** Assumed not, since the spec asks for
-  rooms in the required people's buildings. Such attendees are listed as being without a room.
-- **When is the office open?** The spec gives no hours, so the organizer lists the windows to search.
-- **How private are access needs?** They're shown only to their owner and to admins. But an organizer
-  can work them out from which rooms are offered, which the spec's rule on rooms makes unavoidable.
-- **Are admins trusted?** Assumed so. No route shows them another's calendar, but they can issue a
-  token for anyone. Members are trusted not to flood it, so there are no quotas.
+- **Is a room's use part of a colleague's calendar?** Assumed not. Searches show when a room is taken,
+  and facilities staff see each setup's times and headcount. Neither names anyone, but in a small
+  building they can suggest that someone's busy hour is a meeting.
 
 ## Rules that must always hold
 1. A room that I'm offered, or book, seats everyone who attends from its building in the layout that I
@@ -20,9 +12,19 @@
 3. No room or portable item is booked twice at once, counting setup time.
 4. I'm never offered a time, and can't book one, at which a required person is busy.
 5. If a time works, the search finds it, with the rooms that have the fewest spare seats.
-6. Other people learn only whether I'm free or busy, apart from the meetings that we share.
+6. Other people learn only whether I'm free or busy. Apart from the meetings that we share, nothing
+   that they're told about me depends on how my busy time is split into appointments and meetings.
+7. Inside the window that I ask about, a colleague is shown as busy exactly when they are.
 
 ## Other rules
+- A portable item serves only the building where it's kept, until facilities staff move it.
+- Setups run side by side, so a room is held for the longest of its layout's and its items' times, and
+  an item for its own. There's no time for clearing up.
+- A building with only optional attendees gets no room, and they're listed as being without one.
+- There are no office hours. The organizer lists the windows to search.
+- Access needs are shown only to their owner and to admins, though the offered rooms may hint at them.
+- Admins are trusted. No route shows them another's calendar, but they can issue a token for anyone.
+  There are no quotas.
 - A search tries each quarter hour in its windows, and holds nothing. A booking may start at any time.
 - Offers are ranked by their total spare seats, then by how many optional attendees are busy, and then
   by time. Between rooms with as many spare seats, the one that needs fewer items wins.
@@ -32,7 +34,8 @@
 - An optional attendee is counted for seats and access needs even when busy, and the meeting makes
   them busy until they decline it.
 - An appointment may overlap anything, including a meeting that's already booked.
-- Busy times that touch or overlap are shown as one.
+- Whoever asks, someone's busy times are listed in order, joined where they touch or overlap, and cut
+  off at `from` and `to`. Busy time that only touches an edge of the window isn't listed.
 - A meeting can't be edited, only canceled and booked again. It keeps its rooms whoever declines, and
   when its organizer's token is revoked.
 - Rule 1 and rule 2 hold when a meeting is booked. A later change to a room, an item or a person is

@@ -48,7 +48,7 @@ marks a field that can be left out.
 | | `DELETE /meetings/:id` | Cancels one that you organized |
 | | `DELETE /meetings/:id/attendance` | Declines one |
 | | `GET`, `POST /appointments`, `DELETE /appointments/:id` | Your other busy times: `title`, `starts_at`, `ends_at` |
-| | `GET /people/:id/busy?from=…&to=…` | When someone is busy |
+| | `GET /people/:id/busy?from=…&to=…` | When someone is busy between those times |
 | | `GET`, `PATCH /me` | `access_needs` |
 | | `GET /people`, `/buildings`, `/rooms`, `/rooms/:id`, `/items` | The directory |
 | facilities | `POST /buildings`, `PATCH /buildings/:id` | `name` |
@@ -68,8 +68,8 @@ marks a field that can be left out.
   `unavailable`.
 
 ## What's proved, and what's tested
-**Proved,** given the people, rooms, items and busy times that were loaded (src/promises.stet has
-the terms):
+**Proved,** given the people, rooms, items and busy times that were loaded (src/promises.stet and
+src/timeline.stet have the terms):
 - Every offer and booking has a room in each required person's building. It seats that building's
   attendees in the requested layout, and meets their access needs.
 - Exactly what a room's fixtures lack is wheeled in, from its building's working items.
@@ -78,10 +78,14 @@ the terms):
 - No room that could be had at an offered time has fewer spare seats than the one offered. A search
   returns as many offers as there are times that work, among those that it tries and up to its
   limit, in order of spare seats.
+- Someone's busy times are exact inside the window that was asked about, and none reaches outside it.
+  They're in order and joined, and come out the same however they're split into appointments and
+  meetings.
 
 **Checked by Postgres on every write:** no room or item has two holds that overlap.
 
 **Only tested:** loading and saving rows, and writing replies; which times a search tries, and that
 its limit keeps the best; that an offer can be booked; bookings that race or are retried; the
-`problems` of a setup; and who may see or change what, including that others' calendars show only as
-free or busy. One test compares the whole server with a plain model of the spec.
+`problems` of a setup; and who may see or change what, including that no other reply gives away more
+of a calendar than free or busy. One test compares the whole server with a plain model of the spec,
+and another does so for the busy times of generated calendars.
