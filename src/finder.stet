@@ -198,14 +198,40 @@ const step = 15m
 pub fn candidate_spans(windows: [Span], length: Duration) -> List<Span> {
   require length > 0s
 
+  claim every span: Span {
+    result.has(span) == promises.is_candidate(span, windows, length)
+  }
+
+  claim every j in 0..result.size {
+    every i in 0..j { result[i].starts_at < result[j].starts_at }
+  }
+
   var starts = Set<Moment>()
-  for window in windows {
+  for at, window in windows {
+    invariant every time: Moment {
+      starts.has(time) == any done in windows[..at] { can_start(time, done, length) }
+    }
+
+    spec earlier = starts
     var start = window.starts_at.round_up(step)
     while length <= window.ends_at - start {
+      invariant window.starts_at <= start
+      invariant start.micros() % step.micros() == 0 or window.ends_at <= start
+      invariant every time: Moment {
+        starts.has(time)
+          == (earlier.has(time) or (time < start and can_start(time, window, length)))
+      }
+
       starts.add(start)
       start += step
     }
   }
 
   starts.keys().sorted().map(start => Span { starts_at: start, ends_at: start + length })
+}
+
+spec fn can_start(time: Moment, window: Span, length: Duration) -> Bool {
+  time.micros() % step.micros() == 0
+    and window.starts_at <= time
+    and length <= window.ends_at - time
 }

@@ -23,6 +23,12 @@ test "candidates start on quarter hours, fit a window, and aren't repeated" {
   expect candidate_spans([span(0, 29)], 30m).is_empty() and candidate_spans([], 30m).is_empty()
 }
 
+test "a window that's a microsecond short loses that candidate, even in the year 9998" {
+  hour = each(0, 4_222_846_020)
+  short = Span { starts_at: at(hour) + 1us, ends_at: at(hour + 60) - 1us }
+  expect candidate_spans([short], 30m) == [span(hour + 15, hour + 45)]
+}
+
 test "each required person's building needs a room, and nobody else's does" {
   rooms = [room(1, 2), Room { ..room(2, 2), building_id: 2 }]
   expect offers([required(1, 2), required(2, 1)], rooms, 1) == [(0, [1, 2])]

@@ -152,3 +152,10 @@ pub spec fn is_good(offer: Offer, search: Finder, now: Moment) -> Bool {
 }
 
 pub spec fn spare_seats(offer: Offer) -> Int { offer.placements.sum(placed => placed.spare_seats) }
+
+// A time that a search has to try: it starts on a quarter hour, and lies inside one of the windows.
+pub spec fn is_candidate(span: Span, windows: [Span], length: Duration) -> Bool {
+  span.starts_at.micros() % 15m.micros() == 0
+    and span.ends_at - span.starts_at == length
+    and any window in windows { timeline.is_inside(span, window) }
+}
