@@ -96,6 +96,12 @@ pub fn Finder.are_required_free(self, span: Span) -> Bool {
 }
 
 pub fn Finder.busy_optional(self, span: Span) -> List<Int> {
+  claim result.size == promises.count_busy_optional(self, span)
+  claim every id: Int {
+    result.has(id)
+      == @attendees.any(person => person.id == id and promises.is_busy_optional(person, span))
+  }
+
   @attendees.filter_map(person => if person.is_required or person.calendar.is_free(span) {
     none
   } else {
@@ -159,14 +165,39 @@ pub fn Finder.offer_in(self, room_ids: [Int], slot: Slot) -> Offer {
 
 data Score { span: Span, spare_seats: Int, busy_optional: Int }
 
+spec fn Score.is_as_good_as(self, other: Offer, search: Finder) -> Bool {
+  @span == other.span
+    and @spare_seats <= promises.spare_seats(other)
+    and @busy_optional == promises.count_busy_optional(search, other.span)
+}
+
 fn Finder.score(self, slot: Slot) -> Score? {
   claim (result is not none) == promises.works(self, slot)
-  claim if result is some(score) { score.span == slot.span }
+  claim if result is some(score) {
+    score.span == slot.span and score.busy_optional == promises.count_busy_optional(self, slot.span)
+  }
+
   claim if result is some(score) and @offer_at(slot) is some(offer) {
     score.spare_seats == promises.spare_seats(offer)
   }
 
+  claim every other: Offer {
+    if other.span == slot.span and promises.is_possible(other, self, slot.now) {
+      result is some(score) and score.is_as_good_as(other, self)
+    }
+  }
+
   offer = try @offer_at(slot)
+  prove every other: Offer {
+    if other.span == slot.span and promises.is_possible(other, self, slot.now) {
+      promises.spare_seats(offer) <= promises.spare_seats(other)
+    }
+  } by {
+    prove every i, placed in offer.placements {
+      placed.spare_seats <= other.placements[i].spare_seats
+    }
+  }
+
   Score {
     span: slot.span,
     spare_seats: offer.placements.sum(placed => placed.spare_seats),
@@ -183,9 +214,44 @@ pub fn Finder.best_offers(self, spans: [Span], now: Moment, limit: Size) -> List
     promises.spare_seats(result[i - 1]) <= promises.spare_seats(result[i])
   }
 
+  claim every i in 1..result.size { not promises.outranks(result[i], result[i - 1], self) }
+
+  // No time is offered twice.
+  claim if promises.are_in_order(spans) {
+    every j in 0..result.size {
+      every i in 0..j { result[i].span != result[j].span }
+    }
+  }
+
+  // The limit only leaves out a time if no choice of rooms then would beat any offer that's kept.
+  claim every other: Offer {
+    if spans.has(other.span) and promises.is_possible(other, self, now) {
+      result.any(kept => kept.span == other.span)
+        or every kept in result { not promises.outranks(other, kept, self) }
+    }
+  }
+
   // Only scores are kept at first, since thousands of whole offers could take a lot of memory.
   var scores = spans.filter_map(span => @score(Slot { span, now }))
+  prove if promises.are_in_order(spans) {
+    every j in 0..scores.size {
+      every i in 0..j { scores[i].span != scores[j].span }
+    }
+  }
+
   scores.sort_by(score => (score.spare_seats, score.busy_optional, score.span.starts_at))
+  prove if promises.are_in_order(spans) {
+    every j in 0..scores.size {
+      every i in 0..j { scores[i].span != scores[j].span }
+    }
+  }
+
+  prove every other: Offer {
+    if spans.has(other.span) and promises.is_possible(other, self, now) {
+      any score in scores { score.is_as_good_as(other, self) }
+    }
+  }
+
   scores.first_items(limit).map(
     score => @offer_at(Slot { span: score.span, now })
       else panic("a time with a score has an offer")
@@ -202,9 +268,7 @@ pub fn candidate_spans(windows: [Span], length: Duration) -> List<Span> {
     result.has(span) == promises.is_candidate(span, windows, length)
   }
 
-  claim every j in 0..result.size {
-    every i in 0..j { result[i].starts_at < result[j].starts_at }
-  }
+  claim promises.are_in_order(result)
 
   var starts = Set<Moment>()
   for at, window in windows {

@@ -159,3 +159,41 @@ pub spec fn is_candidate(span: Span, windows: [Span], length: Duration) -> Bool 
     and span.ends_at - span.starts_at == length
     and any window in windows { timeline.is_inside(span, window) }
 }
+
+pub spec fn are_in_order(spans: [Span]) -> Bool {
+  every j in 0..spans.size {
+    every i in 0..j { spans[i].starts_at < spans[j].starts_at }
+  }
+}
+
+pub spec fn is_busy_optional(person: Attendee, span: Span) -> Bool {
+  not person.is_required and not timeline.is_clear(person.calendar.busy, span)
+}
+
+pub spec fn count_busy_optional(search: Finder, span: Span) -> Int {
+  search.attendees.count(person => is_busy_optional(person, span))
+}
+
+// Fewer spare seats come first, then fewer busy optional attendees, and then the earlier time.
+pub spec fn outranks(a: Offer, b: Offer, search: Finder) -> Bool {
+  if spare_seats(a) != spare_seats(b) { return spare_seats(a) < spare_seats(b) }
+  (busy_a, busy_b) = (count_busy_optional(search, a.span), count_busy_optional(search, b.span))
+  if busy_a != busy_b { busy_a < busy_b } else { a.span.starts_at < b.span.starts_at }
+}
+
+spec fn could_be_had(placed: Placement, here: Site, slot: Slot) -> Bool {
+  any room in here.rooms {
+    can_host(room, here.needs, here.items, slot)
+      and placed.spare_seats == seats(room, here.needs) - here.needs.headcount
+  }
+}
+
+// The meeting could be held at the offer's time, in rooms with its spare seats. They needn't be the
+// best ones.
+pub spec fn is_possible(offer: Offer, search: Finder, now: Moment) -> Bool {
+  required_are_free(search.attendees, offer.span)
+    and offer.placements.size == search.sites.size
+    and every i, placed in offer.placements {
+      could_be_had(placed, search.sites[i], Slot { span: offer.span, now })
+    }
+}
