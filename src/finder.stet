@@ -121,7 +121,7 @@ fn Finder.offer_at(self, slot: Slot) -> Offer? {
     offer.span == slot.span and promises.is_good(offer, self, slot.now)
   }
 
-  if not @are_required_free(slot.span) { return none }
+  if slot.span.starts_at < slot.now or not @are_required_free(slot.span) { return none }
 
   var placements = List<Placement>()
   for at, here in @sites {

@@ -139,12 +139,14 @@ pub spec fn required_are_free(attendees: [Attendee], span: Span) -> Bool {
 }
 
 pub spec fn works(search: Finder, slot: Slot) -> Bool {
-  required_are_free(search.attendees, slot.span)
+  slot.now <= slot.span.starts_at
+    and required_are_free(search.attendees, slot.span)
     and every here in search.sites { has_room(here, slot) }
 }
 
 pub spec fn is_good(offer: Offer, search: Finder, now: Moment) -> Bool {
-  required_are_free(search.attendees, offer.span)
+  now <= offer.span.starts_at
+    and required_are_free(search.attendees, offer.span)
     and offer.placements.size == search.sites.size
     and every i, placed in offer.placements {
       is_best(placed, search.sites[i], Slot { span: offer.span, now })
@@ -191,7 +193,8 @@ spec fn could_be_had(placed: Placement, here: Site, slot: Slot) -> Bool {
 // The meeting could be held at the offer's time, in rooms with its spare seats. They needn't be the
 // best ones.
 pub spec fn is_possible(offer: Offer, search: Finder, now: Moment) -> Bool {
-  required_are_free(search.attendees, offer.span)
+  now <= offer.span.starts_at
+    and required_are_free(search.attendees, offer.span)
     and offer.placements.size == search.sites.size
     and every i, placed in offer.placements {
       could_be_had(placed, search.sites[i], Slot { span: offer.span, now })

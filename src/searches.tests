@@ -54,6 +54,16 @@ test "nothing is offered whose setup would have begun already" {
   })
 }
 
+test "a time that has passed isn't offered, even if nobody needs a room" {
+  with_server(() => {
+    ann = add_person("ann", none)
+    today = "'windows': [\{'from': '2027-03-01T00:00:00Z', 'to': '2027-03-01T18:00:00Z'}]"
+    found = ann.client.post("/searches", object("{meeting_of([ann.id])}, {today}"))
+    expect found.text_at("offers.0.starts_at") == "2027-03-01T09:15:00.000Z"
+    expect found.int_at("offers.size") == 10
+  })
+}
+
 test "a search that makes no sense is refused" {
   with_server(() => {
     ann = add_person("ann", none)
