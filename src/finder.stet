@@ -41,6 +41,13 @@ pub fn Finder.new(
     }
   }
 
+  // No building gets two rooms.
+  claim every j in 0..result.sites.size {
+    every i in 0..j {
+      result.sites[i].needs.building_id < result.sites[j].needs.building_id
+    }
+  }
+
   claim every here in result.sites {
     promises.speaks_for(here.needs, attendees)
       and here.needs.layout == layout
@@ -48,12 +55,19 @@ pub fn Finder.new(
   }
 
   claim every here in result.sites { promises.draws_on(here, rooms, items) }
+  claim if promises.have_own_ids(rooms) { promises.tells_rooms_apart(result) }
 
   ids = required_buildings(attendees)
   sites = ids.map(id => Site(needs_in(id, attendees, layout, equipment), rooms, items))
   prove every here in sites { ids.has(here.needs.building_id) }
   prove every person in attendees {
     if person.is_required and person.building_id is some(id) { ids.has(id) }
+  }
+
+  prove every here in sites {
+    every room in here.rooms {
+      room.building_id == here.needs.building_id and any given in rooms { identical(given, room) }
+    }
   }
 
   Finder { attendees, sites }
@@ -64,8 +78,16 @@ pub fn required_buildings(attendees: [Attendee]) -> List<Int> {
     result.has(id) == attendees.any(person => person.is_required and person.building_id == id)
   }
 
+  claim every j in 0..result.size {
+    every i in 0..j { result[i] < result[j] }
+  }
+
   var ids = List<Int>()
   for person in attendees {
+    invariant every j in 0..ids.size {
+      every i in 0..j { ids[i] != ids[j] }
+    }
+
     if person.is_required and person.building_id is some(id) and not ids.has(id) { ids.push(id) }
   }
 
@@ -144,6 +166,13 @@ pub fn Finder.offer_in(self, room_ids: [Int], slot: Slot) -> Offer {
       room_ids.has(placed.room_id) and promises.is_sound_at(placed, @sites[i], slot)
     }
   }
+
+  // A booking is only refused for a reason that's true, so one that can be had is accepted.
+  claim if fails :too_late { slot.span.starts_at < slot.now }
+  claim if fails :person_busy { not promises.required_are_free(@attendees, slot.span) }
+  claim if fails :wrong_rooms { not promises.names_a_room_in_each(room_ids, self) }
+  claim if fails :unavailable(id) { room_ids.has(id) and promises.is_unavailable(id, self, slot) }
+  claim if promises.can_be_booked(room_ids, self, slot) { succeeds }
 
   if slot.span.starts_at < slot.now { fail Refusal.too_late }
   if room_ids.size != @sites.size { fail Refusal.wrong_rooms }
@@ -256,6 +285,21 @@ pub fn Finder.best_offers(self, spans: [Span], now: Moment, limit: Size) -> List
     score => @offer_at(Slot { span: score.span, now })
       else panic("a time with a score has an offer")
   )
+}
+
+// Until something changes, a booking that names an offer's time and rooms is accepted.
+pub proof fn offer_can_be_booked(search: Finder, offer: Offer, room_ids: List<Int>, now: Moment) {
+  require promises.tells_rooms_apart(search) and promises.is_good(offer, search, now)
+  require room_ids == offer.placements.map(placed => placed.room_id)
+
+  claim promises.can_be_booked(room_ids, search, Slot { span: offer.span, now })
+
+  slot = Slot { span: offer.span, now }
+  prove every i, here in search.sites {
+    any room in here.rooms {
+      room.id == room_ids[i] and promises.can_host(room, here.needs, here.items, slot)
+    }
+  }
 }
 
 const step = 15m

@@ -110,7 +110,10 @@ pub spec fn has_room(here: Site, slot: Slot) -> Bool {
 }
 
 pub spec fn is_sound_at(placed: Placement, here: Site, slot: Slot) -> Bool {
-  any room in here.rooms { is_sound(placed, room, here.needs, here.items, slot) }
+  any room in here.rooms {
+    can_host(room, here.needs, here.items, slot)
+      and is_sound(placed, room, here.needs, here.items, slot)
+  }
 }
 
 // No room that could be had at this time has fewer spare seats.
@@ -199,4 +202,49 @@ pub spec fn is_possible(offer: Offer, search: Finder, now: Moment) -> Bool {
     and every i, placed in offer.placements {
       could_be_had(placed, search.sites[i], Slot { span: offer.span, now })
     }
+}
+
+// There's an id for each building, and one of them names a room there that suits its people.
+pub spec fn names_a_room_in_each(room_ids: [Int], search: Finder) -> Bool {
+  room_ids.size == search.sites.size and every here in search.sites {
+    any room in here.rooms { room_ids.has(room.id) }
+  }
+}
+
+// This room suits its people, but it or an item that it needs can't be had in time.
+pub spec fn is_unavailable(room_id: Int, search: Finder, slot: Slot) -> Bool {
+  any here in search.sites {
+    any room in here.rooms {
+      room.id == room_id and not can_host(room, here.needs, here.items, slot)
+    }
+  }
+}
+
+pub spec fn can_be_booked(room_ids: [Int], search: Finder, slot: Slot) -> Bool {
+  slot.now <= slot.span.starts_at
+    and required_are_free(search.attendees, slot.span)
+    and names_a_room_in_each(room_ids, search)
+    and every id in room_ids { not is_unavailable(id, search, slot) }
+}
+
+// No two of the finder's rooms have the same id.
+pub spec fn tells_rooms_apart(search: Finder) -> Bool {
+  every i, here in search.sites {
+    every j, there in search.sites {
+      every a in here.rooms {
+        every b in there.rooms {
+          if a.id == b.id { i == j and identical(a, b) }
+        }
+      }
+    }
+  }
+}
+
+// The room table's primary key sees to this.
+pub spec fn have_own_ids(rooms: [Room]) -> Bool {
+  every a in rooms {
+    every b in rooms {
+      if a.id == b.id { identical(a, b) }
+    }
+  }
 }
