@@ -57,6 +57,11 @@ pub fn Finder.new(
   claim every here in result.sites { promises.draws_on(here, rooms, items) }
   claim if promises.have_own_ids(rooms) { promises.tells_rooms_apart(result) }
 
+  // Whichever of its rooms is chosen, nobody is left standing or can't get in.
+  claim every here in result.sites {
+    every room in here.rooms { promises.fits_locals(room, layout, attendees) }
+  }
+
   ids = required_buildings(attendees)
   sites = ids.map(id => Site(needs_in(id, attendees, layout, equipment), rooms, items))
   prove every here in sites { ids.has(here.needs.building_id) }
@@ -132,6 +137,11 @@ pub fn Finder.busy_optional(self, span: Span) -> List<Int> {
 }
 
 pub fn Finder.without_room(self) -> List<Int> {
+  claim every id: Int {
+    result.has(id)
+      == @attendees.any(person => person.id == id and not promises.has_site(person, self))
+  }
+
   @attendees.filter_map(person => {
     if @sites.any(here => person.building_id == here.needs.building_id) { none } else { person.id }
   })

@@ -6,7 +6,7 @@ import sql { Row }
 import server/db { Tx }
 import ./access
 import ./calendars
-import ./fields { Equipment, Tag, max_setup_minutes }
+import ./fields { Equipment, SetupMinutes, Tag, max_setup_minutes }
 import ./finder { Attendee, Finder }
 import ./items
 import ./placement { Item, Room }
@@ -34,6 +34,10 @@ pub fn Facts.finder(self, request: Request) -> Finder {
 
 // The result is only good for meetings that lie inside `period`.
 pub fn load(edit tx: Tx, request: Request, period: Span) -> Facts {
+  claim before load_attendees(_, _, loaded) { timeline.is_inside(period, loaded) }
+  claim before load_rooms(_, _, loaded) { covers_setups(loaded, period) }
+  claim before load_items(_, _, _, loaded) { covers_setups(loaded, period) }
+
   attendees = load_attendees(edit tx, request, period)
   building_ids = finder.required_buildings(attendees)
   with_setup = Span { ..period, starts_at: period.starts_at - 1m * max_setup_minutes }
@@ -42,6 +46,11 @@ pub fn load(edit tx: Tx, request: Request, period: Span) -> Facts {
     rooms: load_rooms(edit tx, building_ids, with_setup),
     items: load_items(edit tx, building_ids, request.equipment.keys(), with_setup),
   }
+}
+
+spec fn covers_setups(loaded: Span, period: Span) -> Bool {
+  period.ends_at <= loaded.ends_at
+    and every setup: SetupMinutes { loaded.starts_at <= period.starts_at - 1m * setup }
 }
 
 data Person is Row { id: Int, building_id: Int?, access_needs: List<Tag> }

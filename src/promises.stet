@@ -135,6 +135,21 @@ pub spec fn speaks_for(needs: Needs, attendees: [Attendee]) -> Bool {
     }
 }
 
+// Everyone who attends from the room's building has a seat in it, and all that they need.
+pub spec fn fits_locals(room: Room, layout: Tag, attendees: [Attendee]) -> Bool {
+  attendees.count(person => person.building_id == room.building_id)
+      <= (room.layouts.get(layout)?.seats else 0)
+    and every person in attendees {
+      if person.building_id == room.building_id {
+        every need in person.access_needs { room.access.has(need) }
+      }
+    }
+}
+
+pub spec fn has_site(person: Attendee, search: Finder) -> Bool {
+  search.sites.any(here => person.building_id == here.needs.building_id)
+}
+
 pub spec fn required_are_free(attendees: [Attendee], span: Span) -> Bool {
   every person in attendees {
     if person.is_required { timeline.is_clear(person.calendar.busy, span) }

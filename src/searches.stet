@@ -8,7 +8,7 @@ import server/http
 import server/verbs { Verbs }
 import ./access { Member }
 import ./calendars { Window }
-import ./finder
+import ./finder { Finder, Offer }
 import ./placement { Placement }
 import ./planning { Facts }
 import ./timeline { Span }
@@ -47,6 +47,13 @@ data OfferedRoom {
 data OfferedItem { id: Int, name: Text, kind: Text, held_from: Moment }
 
 fn search(_: Member, request: http.Request, wanted: Search) -> Results {
+  // Outside the period that's loaded, everyone and everything would seem free.
+  claim before planning.load(_, _, loaded) {
+    every window in wanted.windows {
+      loaded.starts_at <= window.from and window.to <= loaded.ends_at
+    }
+  }
+
   windows = wanted.windows.map(window => window.span())
   period = covering(windows)
   error.check(
@@ -63,6 +70,10 @@ fn search(_: Member, request: http.Request, wanted: Search) -> Results {
 fn covering(windows: [Span]) -> Span {
   require not windows.is_empty()
 
+  claim every window in windows { timeline.is_inside(window, result) }
+  claim windows.any(window => window.starts_at == result.starts_at)
+  claim windows.any(window => window.ends_at == result.ends_at)
+
   var period = windows[0]
   for window in windows {
     period = Span {
@@ -75,6 +86,19 @@ fn covering(windows: [Span]) -> Span {
 }
 
 fn find_results(wanted: Search, windows: [Span], facts: Facts, now: Moment) -> Results {
+  spec request = wanted.meeting.value
+  spec planned =
+    Finder(facts.attendees, request.layout, request.equipment, facts.rooms, facts.items)
+  spec best =
+    planned.best_offers(finder.candidate_spans(windows, 1m * request.minutes), now, wanted.limit)
+
+  // So all that's proved of the best offers is true of the reply.
+  claim result.offers.size == best.size and every i, told in result.offers {
+    told.tells_of(best[i]) and told.busy_optional == planned.busy_optional(best[i].span)
+  }
+
+  claim result.without_room == planned.without_room()
+
   planner = facts.finder(wanted.meeting.value)
   spans = finder.candidate_spans(windows, wanted.meeting.value.length())
   names = Names {
@@ -95,6 +119,8 @@ fn find_results(wanted: Search, windows: [Span], facts: Facts, now: Moment) -> R
 data Names { rooms: Map<Int, Text>, items: Map<Int, Text> }
 
 fn Names.describe(self, placed: Placement) -> OfferedRoom {
+  claim result.tells_of(placed)
+
   OfferedRoom {
     id: placed.room_id,
     name: @rooms.get(placed.room_id) else panic("only a room that was loaded is offered"),
@@ -108,4 +134,24 @@ fn Names.describe(self, placed: Placement) -> OfferedRoom {
       held_from: loan.held_from,
     }),
   }
+}
+
+spec fn OfferedTime.tells_of(self, offer: Offer) -> Bool {
+  @starts_at == offer.span.starts_at
+    and @ends_at == offer.span.ends_at
+    and @rooms.size == offer.placements.size
+    and every i, room in @rooms { room.tells_of(offer.placements[i]) }
+}
+
+spec fn OfferedRoom.tells_of(self, placed: Placement) -> Bool {
+  @id == placed.room_id
+    and @building_id == placed.building_id
+    and @spare_seats == placed.spare_seats
+    and @held_from == placed.held_from
+    and @wheel_in.size == placed.loans.size
+    and every i, loan in placed.loans {
+      @wheel_in[i].id == loan.item_id
+        and @wheel_in[i].kind == loan.kind
+        and @wheel_in[i].held_from == loan.held_from
+    }
 }
