@@ -53,7 +53,10 @@ pub fn book(edit tx: Tx, organizer: Member, new: NewMeeting) -> Uuid {
     ends_at: span.ends_at,
   })
 
-  _ = tx.insert_all(access.attendees_to_add(), attendees)
+  // As in `hold`, "do nothing" has the loser of a race run again, and so learn who's busy.
+  added = tx.insert_all(access.attendees_to_add(), attendees, on_conflict: "do nothing")
+  if added != attendees.size { panic("an offer clashes with a calendar that it was shown") }
+
   hold(edit tx, meeting_id, offer)
   meeting_id
 }

@@ -78,6 +78,10 @@ test "if one building's room is taken, nothing is booked in the other" {
   })
 }
 
+fn outcome(booking: scenarios.Reply) -> Text {
+  if booking.status() == 201 { "201" } else { "{booking.status()} {booking.text_at("code")}" }
+}
+
 type Prize = room | person | screens
 
 test "three organizers race for one room, one person or two screens" {
@@ -86,17 +90,56 @@ test "three organizers race for one room, one person or two screens" {
   with_server(() => {
     people = set_up()
     for name in ["Screen A", "Screen B"] { _ = add_item(1, name, "screen") }
-    statuses = simulate(only: [], () => tasks.map_index(3, i => {
+    outcomes = simulate(only: [], () => tasks.map_index(3, i => {
       reply = match prize {
         :room => add_meeting(people[i], meeting_of([people[i].id]), "10:00", [1])
         :person => add_meeting(people[i], meeting_of([people[0].id]), "10:00", [i + 1])
         :screens => add_meeting(people[i], with_screen([people[i].id]), "10:00", [i + 1])
       }
 
+      outcome(reply)
+    }))
+
+    expect outcomes.sorted() == match prize {
+      :room => ["201", "409 unavailable", "409 unavailable"]
+      :person => ["201", "409 person_busy", "409 person_busy"]
+      :screens => ["201", "201", "409 unavailable"]
+    }
+  })
+}
+
+type Engagement = appointment | required | optional
+
+test "a booking that races with an appointment and an optional invitation never stops those" {
+  set_time_limit(5m)
+  with_server(() => {
+    (ann, bo, cy) = (add_person("ann", none), add_person("bo", none), add_person("cy", none))
+    statuses = simulate(only: [], () => tasks.map(Engagement.all, engagement => {
+      reply = match engagement {
+        :appointment => add_appointment(ann, "Dentist", "10:00", "11:00")
+        :required => add_meeting(bo, meeting_of([ann.id]), "10:00", [])
+        :optional => add_meeting(cy, "{meeting_of([cy.id])}, 'optional': [{ann.id}]", "10:00", [])
+      }
+
       reply.status()
     }))
 
-    expect statuses.sorted() == if prize == :screens { [201, 201, 409] } else { [201, 409, 409] }
+    is_booked = bo.client.get("/meetings").int_at("items.size") == 1
+    expect statuses == [201, if is_booked { 201 } else { 409 }, 201]
+  })
+}
+
+// No constraint stops this one. It rests on the transactions being serializable.
+test "of two bookings at once, each requiring the other's optional attendee, one is refused" {
+  set_time_limit(5m)
+  with_server(() => {
+    people = ["ann", "bo"].map(name => add_person(name, none))
+    outcomes = simulate(only: [], () => tasks.map_index(2, i => {
+      wish = "{meeting_of([people[i].id])}, 'optional': [{people[1 - i].id}]"
+      outcome(add_meeting(people[i], wish, "10:00", []))
+    }))
+
+    expect outcomes.sorted() == ["201", "409 person_busy"]
   })
 }
 
@@ -131,4 +174,31 @@ test "the database itself refuses holds that overlap" {
       ) fails error.Error { cause: :duplicate("item_held_once"), .. }
     }
   })
+}
+
+test "the database itself refuses to require someone in two meetings at once" {
+  with_server(() => {
+    (ann, bo) = (add_person("ann", none), add_person("bo", none))
+    expect add_meeting(ann, meeting_of([ann.id]), "10:00", []).status() == 201
+
+    with_ann = "{meeting_of([bo.id])}, 'optional': [{ann.id}]"
+    with db.Pool = db.new_pool(), db.Db = test_db.of_scene() {
+      for time in ["09:01", "10:00", "10:59"] {
+        path = office.path_of(add_meeting(bo, with_ann, time, []))
+        expect require_everyone() fails error.Error {
+          cause: :duplicate("person_required_once"),
+          ..,
+        }
+
+        expect bo.client.delete(path).status() == 204
+      }
+
+      for time in ["09:00", "11:00"] { expect add_meeting(bo, with_ann, time, []).status() == 201 }
+      expect require_everyone() succeeds
+    }
+  })
+}
+
+fn require_everyone() {
+  _ = db.execute("update {access.attendees_to_add()} set is_required = true")
 }

@@ -123,5 +123,14 @@ pub Migrations is db.Schema {
         create index on item_hold (item_id, ends_at)
         """,
     ),
+    // Appointments and optional invitations are left out, since they may overlap anything.
+    db.step(
+      "require_person_once",
+      """
+        alter table attendee add constraint person_required_once
+          exclude using gist (person_id with =, tstzrange(starts_at, ends_at) with &&)
+          where (is_required)
+        """,
+    ).ignorable(),
   ]
 }

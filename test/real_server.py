@@ -82,6 +82,8 @@ def race():
             replies = list(pool.map(book, range(12)))
         statuses = sorted(status for status, _ in replies)
         assert statuses == [201] * winners + [409] * (12 - winners), (prize, replies)
+        codes = {json.loads(reply)["code"] for status, reply in replies if status == 409}
+        assert codes == {"person_busy" if prize == "person" else "unavailable"}, (prize, codes)
         lent = [item["id"] for status, reply in replies if status == 201
                 for item in json.loads(reply)["rooms"][0]["wheel_in"]]
         assert len(set(lent)) == (5 if prize == "screens" else 0), lent
