@@ -30,6 +30,18 @@ data AttendeeRow is Row {
 
 // Returns the meeting's id. Nothing that a search said is trusted, since it may be out of date.
 pub fn book(edit tx: Tx, organizer: Member, new: NewMeeting) -> Uuid {
+  // The finder is asked about the organizer's time and rooms, with that time's calendars.
+  claim before finder.Finder.offer_in(_, room_ids, slot) {
+    room_ids == new.room_ids
+      and slot.span.starts_at == new.starts_at
+      and slot.span.ends_at == new.starts_at + 1m * new.meeting.value.minutes
+      and planning.load(period: slot.span) returned _
+  }
+
+  claim before hold(_, _, held) {
+    any finder.Finder.offer_in(_, _, _) returned accepted { held == accepted }
+  }
+
   request = new.meeting.value
   span = Span { starts_at: new.starts_at, ends_at: new.starts_at + request.length() }
   planner = planning.load(edit tx, request, span).finder(request)

@@ -11,6 +11,8 @@ import server/db { Db, Tx }
 import server/http
 import ./access { Role }
 import ./database
+import ./finder
+import ./planning
 import ./setups
 import ./meetings
 import ./searches
@@ -19,6 +21,20 @@ import ./items
 import ./rooms
 import ./buildings
 import ./people
+
+// Whatever the route, nobody is added to a meeting, and nothing is held, until the same transaction
+// has loaded the calendars and had the finder accept the booking.
+claim before access.attendees_to_add() inside db.change {
+  planning.load returned _ and finder.Finder.offer_in returned _
+}
+
+claim before access.room_holds_to_add() inside db.change {
+  planning.load returned _ and finder.Finder.offer_in returned _
+}
+
+claim before access.item_holds_to_add() inside db.change {
+  planning.load returned _ and finder.Finder.offer_in returned _
+}
 
 fn add_routes(edit router: http.Router<Text>) {
   people.add_routes(edit router)

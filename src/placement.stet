@@ -126,6 +126,8 @@ pub fn place(room: Room, needs: Needs, items: [Item], slot: Slot) -> Placement? 
   for at, loan in loans {
     invariant promises.is_free_from(room.holds, slot, held_from)
     invariant held_from <= slot.setup_starts(layout.setup_minutes)
+    invariant held_from == slot.setup_starts(layout.setup_minutes)
+      or loans.any(other => other.held_from == held_from)
     invariant every earlier in loans[..at] { held_from <= earlier.held_from }
 
     held_from = min(held_from, loan.held_from)

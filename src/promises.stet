@@ -69,6 +69,7 @@ pub spec fn lends_each_once(loans: [Loan], items: [Item]) -> Bool {
 }
 
 // The room suits the people, exactly what it lacks is wheeled in, and it's free for every setup.
+// It's held for the longest of those, and no longer.
 pub spec fn is_sound(
   placed: Placement,
   room: Room,
@@ -82,6 +83,8 @@ pub spec fn is_sound(
     and room.layouts.get(needs.layout) is some(layout)
     and placed.spare_seats == layout.seats - needs.headcount
     and placed.held_from <= slot.span.starts_at - 1m * layout.setup_minutes
+    and (placed.held_from == slot.span.starts_at - 1m * layout.setup_minutes
+      or placed.loans.any(loan => loan.held_from == placed.held_from))
     and is_free_from(room.holds, slot, placed.held_from)
     and lends_each_once(placed.loans, items)
     and (every kind: Tag {
