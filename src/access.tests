@@ -1,10 +1,10 @@
 // These find each route by themselves, including any that's added later.
 import server/access_test { Customer }
 import server/request_search
-import server/scenarios
+import server/scenarios { Reply }
 import server/two_worlds
 import ./office {
-  add_appointment, add_building, add_item, add_meeting, add_person, add_room, find_times,
+  Person, add_appointment, add_building, add_item, add_meeting, add_person, add_room, find_times,
   meeting_of, tuesday, with_screen, with_server,
 }
 
@@ -47,7 +47,7 @@ test "each route keeps members apart" {
     :shared("GET /rooms/*"),
     :shared("GET /items"),
 
-    // Anyone may invite anyone, to any room. The next test looks at what these replies give away.
+    // Anyone may invite anyone, to any room. The next tests look at what these replies give away.
     :shared("POST /meetings"),
     :shared("POST /searches"),
   ])
@@ -67,6 +67,107 @@ test "nobody can tell a meeting from an appointment at the same time" {
     _ = find_times(bo, meeting_of([ann.id, bo.id]), "09:00", "12:00")
     for time in ["10:00", "11:00"] { _ = add_meeting(bo, meeting_of([ann.id]), time, []) }
     worlds.also_get(["/people/{ann.id}/busy?from={tuesday("00:00")}&to={tuesday("23:00")}"])
+  })
+}
+
+// Books 10:00 in these rooms, and gives the `others` appointments then.
+fn keep_busy(
+  organizer: Person,
+  title: Str,
+  meeting: Str,
+  room_ids: [Int],
+  others: [Person],
+) -> Reply {
+  booked = add_meeting(organizer, meeting, "10:00", room_ids, title)
+  expect booked.status() == 201
+  for person in others {
+    expect add_appointment(person, "Dentist", "10:00", "11:00").status() == 201
+  }
+
+  booked
+}
+
+// In both worlds the same people are busy, and the same rooms and items are held for as many of
+// them. That's all that an outsider may know.
+test "a meeting's rooms, items and setups don't give away its title, organizer or attendees" {
+  set_time_limit(10m)
+  two_worlds.run(with_server, worlds => {
+    (north, south) = (add_building("North"), add_building("South"))
+    (ann, cy, di, ed) = (
+      add_person("ann", north),
+      add_person("cy", north),
+      add_person("di", south),
+      add_person("ed", none),
+    )
+    fay = add_person("fay", north, "facilities")  // She may do all that a member may, and more.
+    (attic, den) = (add_room(north, "Attic", 2, setup: 10), add_room(north, "Den", 3))
+    garden = add_room(south, "Garden", 2, "'fixtures': \{'screen': 1}")
+    screen = add_item(north, "Screen A", "screen", 20)
+
+    secret = worlds.secretly_either(
+      owner: ann.client,
+      outsiders: [fay.client],
+      () => keep_busy(
+        ann,
+        "Merger talks",
+        "{with_screen([ann.id, di.id])}, 'optional': [{ed.id}]",
+        [attic, garden],
+        others: [cy],
+      ),
+      () => keep_busy(di, "Layoffs", with_screen([cy.id, di.id]), [attic, garden], others: [
+        ann,
+        ed,
+      ]),
+    )
+
+    // She runs into each of its people, its room and its screen.
+    for person in [ann, cy, ed] {
+      pair = meeting_of([fay.id, person.id])
+      expect find_times(fay, pair, "09:00", "12:00").status() == 200
+      expect add_meeting(fay, pair, "10:00", [den]).text_at("code") == "person_busy"
+    }
+
+    anyone = "{with_screen([fay.id])}, 'optional': [{ann.id}, {cy.id}, {di.id}, {ed.id}]"
+    for wish in [anyone, anyone.replace("'screen': 1", "")] {
+      expect find_times(fay, wish, "09:00", "13:00").int_at("offers.size") > 0
+    }
+
+    for (wish, room) in [(meeting_of([fay.id]), attic), (with_screen([fay.id]), den)] {
+      expect add_meeting(fay, wish, "10:00", [room]).text_at("code") == "unavailable"
+    }
+
+    // She learns its id from its setups.
+    path = office.path_of(secret)
+    expect fay.client.get(path).status() == 404
+    expect fay.client.delete(path).status() == 404
+    expect fay.client.delete("{path}/attendance").status() == 404
+
+    // She shares a meeting of her own with its people, and spoils its setup.
+    shared = "{meeting_of([fay.id])}, 'optional': [{ann.id}, {cy.id}]"
+    expect add_meeting(fay, shared, "10:30", [den], "Lunch").status() == 201
+    expect fay.client.patch("/items/{screen}", `{"in_service": false}`).status() == 200
+    expect fay.client.get("/setups").json_at("items.0.problems") == `["equipment_missing"]`
+
+    day = "from={tuesday("00:00")}&to={tuesday("23:00")}"
+    worlds.also_get([ann, cy, di, ed].map(person => "/people/{person.id}/busy?{day}"))
+  })
+}
+
+test "while the rooms meet my access needs, no reply to a colleague depends on them" {
+  set_time_limit(10m)
+  two_worlds.run(with_server, worlds => {
+    north = add_building("North")
+    (ann, fay) = (add_person("ann", north), add_person("fay", north, "facilities"))
+    attic = add_room(north, "Attic", 2, "'access': ['step_free']")
+    _ = worlds.secretly(
+      owner: ann.client,
+      outsiders: [fay.client],
+      () => ann.client.patch("/me", `{"access_needs": ["step_free"]}`),
+    )
+
+    both = meeting_of([ann.id, fay.id])
+    expect find_times(fay, both, "10:00", "11:00").int_at("offers.size") == 1
+    expect add_meeting(fay, both, "10:00", [attic]).status() == 201
   })
 }
 
