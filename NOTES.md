@@ -29,6 +29,7 @@
 - Offers are ranked by their total spare seats, then by how many optional attendees are busy, and then
   by time. Between rooms with as many spare seats, the one that needs fewer items wins.
 - A booking may name any suitable rooms. Its items are chosen afresh, quickest to set up first.
+- Between rooms or items that are otherwise as good, the one with the lowest id is chosen.
 - Nothing is offered or booked if it, or its setup, would have to begin in the past.
 - An organizer attends only if they name themselves. Someone with no building joins remotely.
 - An optional attendee is counted for seats and access needs even when busy, and the meeting makes

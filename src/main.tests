@@ -1,219 +1,191 @@
-// The server against a slow, plain model of the spec, in generated offices. The model calls none of
-// the server's code. Its times are minutes after 09:00 on Tuesday.
-import json { Json }
+// The server against the plain model in model.tests, in generated offices. Each step is taken in
+// both, and their answers have to be the same.
+import json
 import keys
-import random
-import server/scenarios
-import ./office {
-  add_building, add_item, add_meeting, add_person, add_room, find_times, with_server,
-}
+import random { Rng }
+import server/scenarios { Reply, TestClient }
+import ./model { Item, Layout, Meeting, Model, Person, Results, Room, Window, Wish, midnight }
+import ./office { admin, created, with_server }
 
 with scenarios
 with Keys, keys.KeyChecks = office.fake_keys()
 
-data ModelPerson { building: Int, needs_ramp: Bool }
-data ModelRoom { building: Int, seats: Int, setup: Int, screens: Int, has_ramp: Bool }
-data ModelScreen { building: Int, setup: Int }
+// There are few of each, so that meetings often compete.
+const layouts: List<Text> = ["boardroom", "theater"]
+const kinds: List<Text> = ["screen", "microphone"]
+const needs: List<Text> = ["ramp", "hearing_loop"]
 
-// People are named by their positions, and rooms and screens by their ids, which count from 1.
-type Thing = person(Int) | room(Int) | screen(Int)
-data Taken { meeting: Text, thing: Thing, from: Int, to: Int }
-data Wish { required: List<Int>, optional: List<Int>, length: Int, screens: Int }
+type Trial { rng: Rng, model: Model = Model {}, clients: Map<Int, TestClient> = Map() }
 
-data Model {
-  people: List<ModelPerson>,
-  rooms: List<ModelRoom>,
-  screens: List<ModelScreen>,
-  taken: List<Taken> = [],
+// ## Random choices
+
+fn Trial.one_in(edit self, count: Int) -> Bool { @rng.below(count) == 0 }
+
+fn Trial.pick<T: Copy>(edit self, choices: [T]) -> T { choices[@rng.below(choices.size)] }
+
+// Times and lengths are in steps of five minutes, so that one thing often ends as another begins.
+// Some have passed already.
+fn Trial.random_time(edit self) -> Moment { midnight + 8h + 5m * @rng.below(48) }
+
+fn Trial.random_window(edit self, longest: Duration) -> Window {
+  from = @random_time()
+  Window { from, to: from + 5m * (1 + @rng.below(longest / 5m)) }
 }
 
-fn Model.is_free(self, thing: Thing, from: Int, to: Int) -> Bool {
-  @taken.all(other => other.thing != thing or max(from, other.from) >= min(to, other.to))
-}
-
-// Returns the room's spare seats, if the meeting could be held in it.
-fn Model.spare_seats(self, wish: Wish, room_id: Int, start: Int) -> Int? {
-  (room, end) = (@rooms[room_id - 1], start + wish.length)
-  locals = (wish.required + wish.optional)
-    .map(i => @people[i])
-    .filter(person => person.building == room.building)
-  if locals.size > room.seats or (locals.any(person => person.needs_ramp) and not room.has_ramp) {
-    return none
+fn Trial.random_equipment(edit self, most: Int) -> Map<Text, Int> {
+  var equipment = Map<Text, Int>()
+  for kind in kinds {
+    if not @one_in(4) { equipment[kind] = @rng.below(most + 1) }
   }
 
-  if not @is_free(:room(room_id), start - room.setup, end) { return none }
-
-  var screens = room.screens
-  for i, screen in @screens {
-    from = start - screen.setup
-    if screen.building == room.building
-        and @is_free(:screen(i + 1), from, end)
-        and @is_free(:room(room_id), from, end) {
-      screens += 1
-    }
-  }
-
-  if screens >= wish.screens { room.seats - locals.size } else { none }
+  equipment
 }
 
-fn Model.fewest_spare_seats(self, wish: Wish, start: Int) -> Int? {
-  if not wish.required.all(i => @is_free(:person(i), start, start + wish.length)) { return none }
-
-  var total = 0
-  for building in Set.of(wish.required.map(i => @people[i].building)) {
-    var choices = List<Int>()
-    for i, room in @rooms {
-      if room.building == building and @spare_seats(wish, i + 1, start) is some(spare) {
-        choices.push(spare)
-      }
-    }
-
-    total += try choices.min()
-  }
-
-  total
-}
-
-// Each offer of the morning, best first: its spare seats, its busy optional attendees and its
-// start.
-fn Model.offers(self, wish: Wish) -> List<(Int, Int, Int)> {
-  var offers = List<(Int, Int, Int)>()
-  for start in 0..=180 - wish.length by 15 {
-    spare = @fewest_spare_seats(wish, start) else continue
-    offers.push(
-      (spare, wish.optional.count(i => not @is_free(:person(i), start, start + wish.length)), start)
-    )
-  }
-
-  offers.sorted()
-}
-
-data SeenItem { id: Int }
-data SeenRoom { id: Int, spare_seats: Int, wheel_in: List<SeenItem> }
-data SeenOffer is Json { starts_at: Moment, busy_optional: List<Int>, rooms: List<SeenRoom> }
-
-fn SeenOffer.start(self) -> Int { @starts_at.seconds() % 86_400 / 60 - 9 * 60 }
-
-fn Model.hold(edit self, wanted: Taken) {
-  expect @is_free(wanted.thing, wanted.from, wanted.to)
-  @taken.push(wanted)
-}
-
-fn Model.book(edit self, meeting: Text, wish: Wish, offer: SeenOffer) {
-  (start, to) = (offer.start(), offer.start() + wish.length)
-  for seen in offer.rooms {
-    room = @rooms[seen.id - 1]
-    expect @spare_seats(wish, seen.id, start) == seen.spare_seats
-    expect seen.wheel_in.size == max(wish.screens - room.screens, 0)
-
-    var setup = room.setup
-    for item in seen.wheel_in {
-      screen = @screens[item.id - 1]
-      expect screen.building == room.building
-      @hold(Taken { meeting, thing: :screen(item.id), from: start - screen.setup, to })
-      setup = max(setup, screen.setup)
-    }
-
-    @hold(Taken { meeting, thing: :room(seen.id), from: start - setup, to })
-  }
-
-  for i in wish.required + wish.optional {
-    @taken.push(Taken { meeting, thing: :person(i), from: start, to })
+fn Trial.random_person(edit self) -> Person {
+  Person {
+    building_id: if @one_in(5) { none } else { 1 + @rng.below(2) },
+    access_needs: needs.filter(_ => @one_in(5)),
   }
 }
 
-fn random_model(edit rng: random.Rng) -> Model {
-  Model {
-    people: List.filled_by(8, i => ModelPerson {
-      building: 1 + i % 2,
-      needs_ramp: rng.below(5) == 0,
-    }),
-    rooms: List.filled_by(6, i => ModelRoom {
-      building: 1 + i % 2,
-      seats: 1 + rng.below(4),
-      setup: 10 * rng.below(3),
-      screens: rng.below(2),
-      has_ramp: rng.below(2) == 0,
-    }),
-    screens: List.filled_by(4, _ => ModelScreen {
-      building: 1 + rng.below(2),
-      setup: 5 * rng.below(8),
-    }),
+fn Trial.random_room(edit self, building_id: Int, name: Str) -> Room {
+  Room {
+    building_id,
+    name,
+    in_service: not @one_in(8),
+    access: needs.filter(_ => not @one_in(3)),
+    fixtures: @random_equipment(most: 1),
   }
 }
 
-fn random_wish(edit rng: random.Rng) -> Wish {
-  var order = List.filled_by(8, i => i)
-  rng.shuffle(edit order)
+fn Trial.random_item(edit self, name: Str) -> Item {
+  Item {
+    building_id: 1 + @rng.below(2),
+    name,
+    in_service: not @one_in(8),
+    kind: @pick(kinds),
+    setup_minutes: 5 * @rng.below(8),
+  }
+}
+
+fn Trial.random_wish(edit self) -> Wish {
+  var ids = @model.people.keys()
+  @rng.shuffle(edit ids)
   Wish {
-    required: order.first_items(1 + rng.below(2)),
-    optional: order.last_items(rng.below(3)),
-    length: 20 + 10 * rng.below(5),
-    screens: rng.below(3),
+    required: ids.first_items(1 + @rng.below(2)),
+    optional: ids.last_items(@rng.below(3)),
+    minutes: 20 + 10 * @rng.below(5),
+    layout: @pick(layouts),
+    equipment: @random_equipment(most: 2),
   }
 }
 
-fn set_up(model: Model) -> List<office.Person> {
-  for name in ["North", "South"] { _ = add_building(name) }
-  for i, screen in model.screens {
-    _ = add_item(screen.building, "Screen {i}", "screen", screen.setup)
+// ## The office
+
+fn Trial.set_up(edit self) {
+  for name in ["North", "South"] { _ = office.add_building(name) }
+  for i in 0..10 {
+    item = @random_item("Item {i}")
+    @model.items[created(admin().post("/items", json.encode(item)))] = item
   }
 
-  for i, room in model.rooms {
-    features = if room.has_ramp { "'ramp'" } else { "" }
-    more = "'access': [{features}], 'fixtures': \{'screen': {room.screens}}"
-    _ = add_room(room.building, "Room {i}", room.seats, more, room.setup)
-  }
-
-  var members = List<office.Person>()
-  for i, person in model.people {
-    members.push(add_person("person{i}", person.building))
-    if person.needs_ramp {
-      _ = members[i].client.patch("/me", `{"access_needs": ["ramp"]}`)
+  for i in 0..6 {
+    room = @random_room(1 + i % 2, "Room {i}")
+    id = created(admin().post("/rooms", json.encode(room)))
+    @model.rooms[id] = room
+    for name in layouts {
+      if not @one_in(6) { @set_layout(id, name) }
     }
   }
 
-  members
+  for i in 0..8 {
+    person = @random_person()
+    member = office.add_person("person{i}", person.building_id)
+    @model.people[member.id] = person
+    @clients[member.id] = member.client
+    @set_needs(member.id, person.access_needs)
+  }
 }
 
-test "searches, bookings and cancellations agree with a plain model" {
+fn Trial.client(self, id: Int) -> TestClient { @clients.get(id) else panic("everyone has a token") }
+
+fn Trial.set_layout(edit self, room_id: Int, name: Text) {
+  layout = Layout { seats: 1 + @rng.below(4), setup_minutes: 10 * @rng.below(3) }
+  expect admin().put("/rooms/{room_id}/layouts/{name}", json.encode(layout)).status() == 200
+  @model.layouts[(room_id, name)] = layout
+}
+
+fn Trial.set_needs(edit self, id: Int, access_needs: List<Text>) {
+  body = json.object().put("access_needs", access_needs).finish()
+  expect @client(id).patch("/me", body).status() == 200
+  @model.people[id] = Person { ..@model.person(id), access_needs }
+}
+
+// ## Searches and bookings
+
+// A request's body, with the wish's members and then these.
+fn body_of(wish: Wish, more: Str) -> Text {
+  office.object("{json.encode(wish).trim_prefix("\{").trim_suffix("}")}, {more}")
+}
+
+fn Trial.search(edit self, asker: Int, wish: Wish) -> Results {
+  windows = List.filled_by(1 + @rng.below(3), _ => @random_window(longest: 3h))
+  limit = @pick([1, 3, 50])
+  reply = @client(asker)
+    .post("/searches", body_of(wish, "'windows': {json.encode(windows)}, 'limit': {limit}"))
+
+  var found = json.decode<Results>(reply.body)
+  for edit offer in found.offers {
+    for edit held in offer.rooms { held.wheel_in.sort_by(lent => lent.id) }
+  }
+
+  expect found == @model.search(wish, windows, limit)
+  found
+}
+
+fn Trial.send_booking(
+  self,
+  organizer_id: Int,
+  wish: Wish,
+  starts_at: Moment,
+  room_ids: [Int],
+) -> Reply {
+  place = "'starts_at': '{starts_at}', 'room_ids': {json.encode(room_ids)}"
+  @client(organizer_id).post("/meetings", body_of(wish, "'title': 'Plans', {place}"))
+}
+
+// Whatever is offered can be booked.
+fn Trial.book_an_offer(edit self) {
+  (organizer_id, wish) = (@pick(@model.people.keys()), @random_wish())
+  offers = @search(organizer_id, wish).offers
+  if offers.is_empty() { return }
+
+  offer = @pick(offers)
+  booked = @send_booking(organizer_id, wish, offer.starts_at, offer.rooms.map(held => held.id))
+  expect booked.status() == 201
+  for i in 0..offer.rooms.size { expect booked.json_at("rooms.{i}.problems") == "[]" }
+
+  time = Window { from: offer.starts_at, to: offer.ends_at }
+  @model.book(Meeting { id: booked.text_at("id"), organizer_id, wish, time, rooms: offer.rooms })
+}
+
+fn Trial.cancel(edit self) {
+  if @model.meetings.is_empty() { return }
+  meeting = @model.meetings.remove(@rng.below(@model.meetings.size))
+  expect @client(meeting.organizer_id).delete("/meetings/{meeting.id}").status() == 204
+}
+
+test "the server agrees with a plain model" {
   set_time_limit(5m)
-  var rng = random.new(u64(each(0..12)))
+  seed = u64(each(0..12))
   with_server(() => {
-    var model = random_model(edit rng)
-    members = set_up(model)
+    var trial = Trial { rng: random.new(seed) }
+    trial.set_up()
     for _ in 0..25 {
-      wish = random_wish(edit rng)
-      request = """
-        'required': {json.encode(wish.required.map(i => members[i].id))},
-        'optional': {json.encode(wish.optional.map(i => members[i].id))},
-        'minutes': {wish.length}, 'layout': 'boardroom', 'equipment': \{'screen': {wish.screens}}
-        """
-      found = find_times(members[0], "{request}, 'limit': 50", "09:00", "12:00")
-      offers = json.decode<List<SeenOffer>>(found.json_at("offers"))
-      expect model.offers(wish) == offers.map(
-        offer => (
-          offer.rooms.sum(room => room.spare_seats),
-          offer.busy_optional.size,
-          offer.start(),
-        )
-      )
-      if offers.is_empty() { continue }
-
-      // Whatever is offered can be booked.
-      offer = offers[rng.below(offers.size)]
-      time = "{(9 + offer.start() / 60).zero_pad(2)}:{(offer.start() % 60).zero_pad(2)}"
-      booked = add_meeting(members[0], request, time, offer.rooms.map(room => room.id))
-      model.book(office.path_of(booked), wish, offer)
-      for i in 0..offer.rooms.size { expect booked.json_at("rooms.{i}.problems") == "[]" }
-
-      if rng.below(4) == 0 {
-        meeting = model.taken[rng.below(model.taken.size)].meeting
-        expect members[0].client.delete(meeting).status() == 204
-        model.taken.retain(taken => taken.meeting != meeting)
-      }
+      trial.book_an_offer()
+      if trial.one_in(6) { trial.cancel() }
     }
 
-    expect not model.taken.is_empty()
+    expect not trial.model.meetings.is_empty()
   })
 }

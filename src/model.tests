@@ -1,0 +1,203 @@
+// A slow, plain model of SPEC.md and NOTES.md, which main.tests compares with the server. It calls
+// none of the server's code. Its records have the API's field names, so that they can be sent as
+// requests and read from replies.
+import json { Json }
+
+pub data Person { building_id: Int?, access_needs: List<Text> }
+pub data Layout is Json { seats: Int, setup_minutes: Int }
+
+pub data Room is Json {
+  building_id: Int,
+  name: Text,
+  in_service: Bool,
+  access: List<Text>,
+  fixtures: Map<Text, Int>,
+}
+
+pub data Item is Json {
+  building_id: Int,
+  name: Text,
+  in_service: Bool,
+  kind: Text,
+  setup_minutes: Int,
+}
+
+pub data Wish is Json {
+  required: List<Int>,
+  optional: List<Int>,
+  minutes: Int,
+  layout: Text,
+  equipment: Map<Text, Int>,
+}
+
+pub data Window is Json { from: Moment, to: Moment }
+
+pub data LentItem { id: Int, held_from: Moment }
+pub data HeldRoom { id: Int, spare_seats: Int, held_from: Moment, wheel_in: List<LentItem> }
+
+pub data Offer {
+  starts_at: Moment,
+  ends_at: Moment,
+  busy_optional: List<Int>,
+  rooms: List<HeldRoom>,
+}
+
+pub data Results is Json { offers: List<Offer>, without_room: List<Int> }
+
+pub data Meeting { id: Text, organizer_id: Int, wish: Wish, time: Window, rooms: List<HeldRoom> }
+
+// People, rooms and items are kept by their ids, and layouts by their room's id and their name.
+pub data Model {
+  people: Map<Int, Person> = Map(),
+  rooms: Map<Int, Room> = Map(),
+  layouts: Map<(Int, Text), Layout> = Map(),
+  items: Map<Int, Item> = Map(),
+  meetings: List<Meeting> = [],
+}
+
+pub fn Model.person(self, id: Int) -> Person { @people.get(id) else panic("they were added") }
+pub fn Model.room(self, id: Int) -> Room { @rooms.get(id) else panic("it was added") }
+pub fn Model.item(self, id: Int) -> Item { @items.get(id) else panic("it was added") }
+
+pub fn Wish.attendees(self) -> List<Int> { (@required + @optional).sorted() }
+
+fn Window.overlaps(self, from: Moment, to: Moment) -> Bool { max(@from, from) < min(@to, to) }
+
+// ## Who and what is free
+
+fn Model.is_busy(self, person_id: Int, time: Window) -> Bool {
+  @meetings.any(
+    meeting => meeting.wish.attendees().has(person_id)
+      and time.overlaps(meeting.time.from, meeting.time.to)
+  )
+}
+
+fn Model.can_hold_room(self, id: Int, time: Window) -> Bool {
+  Clock.now() <= time.from and not @meetings.any(meeting => {
+    meeting.rooms.any(held => held.id == id and time.overlaps(held.held_from, meeting.time.to))
+  })
+}
+
+fn Model.is_lent(self, id: Int, time: Window) -> Bool {
+  @meetings.any(meeting => {
+    loans = meeting.rooms.flat_map(held => held.wheel_in)
+    loans.any(lent => lent.id == id and time.overlaps(lent.held_from, meeting.time.to))
+  })
+}
+
+// ## Searching
+
+fn Window.with_setup(self, minutes: Int) -> Window {
+  Window { from: @from - 1m * minutes, to: @to }
+}
+
+pub fn Model.buildings_for(self, wish: Wish) -> List<Int> {
+  Set.of(wish.required.filter_map(id => @person(id).building_id)).keys().sorted()
+}
+
+fn Model.locals(self, wish: Wish, room: Room) -> List<Person> {
+  wish.attendees().map(id => @person(id)).filter(person => person.building_id == room.building_id)
+}
+
+fn Model.meets_needs(self, wish: Wish, room: Room) -> Bool {
+  @locals(wish, room).all(person => person.access_needs.all(need => room.access.has(need)))
+}
+
+fn Model.suitable_layout(self, wish: Wish, room_id: Int) -> Layout? {
+  room = @room(room_id)
+  layout = try @layouts.get((room_id, wish.layout))
+  if room.in_service and @locals(wish, room).size <= layout.seats and @meets_needs(wish, room) {
+    layout
+  } else {
+    none
+  }
+}
+
+fn Model.place(self, wish: Wish, room_id: Int, time: Window) -> HeldRoom? {
+  room = @room(room_id)
+  layout = try @suitable_layout(wish, room_id)
+
+  var wheel_in = List<LentItem>(), longest_setup = layout.setup_minutes
+  for kind, wanted in wish.equipment {
+    var count = room.fixtures.get(kind) else 0
+    for id in @items.keys().sorted_by(id => (@item(id).setup_minutes, id)) {
+      item = @item(id)
+      needed = time.with_setup(item.setup_minutes)
+      if count < wanted and item.serves(room, kind) and not @is_lent(id, needed) {
+        wheel_in.push(LentItem { id, held_from: needed.from })
+        longest_setup = max(longest_setup, item.setup_minutes)
+        count += 1
+      }
+    }
+
+    if count < wanted { return none }
+  }
+
+  held = time.with_setup(longest_setup)
+  if not @can_hold_room(room_id, held) { return none }
+  HeldRoom {
+    id: room_id,
+    spare_seats: layout.seats - @locals(wish, room).size,
+    held_from: held.from,
+    wheel_in: wheel_in.sorted_by(lent => lent.id),
+  }
+}
+
+fn Item.serves(self, room: Room, kind: Str) -> Bool {
+  @in_service and @kind == kind and @building_id == room.building_id
+}
+
+pub fn Model.rooms_in(self, building_id: Int) -> List<Int> {
+  @rooms.keys().filter(id => @room(id).building_id == building_id)
+}
+
+fn Model.offer_at(self, wish: Wish, time: Window) -> Offer? {
+  if time.from < Clock.now() or wish.required.any(id => @is_busy(id, time)) { return none }
+
+  var rooms = List<HeldRoom>()
+  for building_id in @buildings_for(wish) {
+    choices = @rooms_in(building_id).filter_map(id => @place(wish, id, time))
+    rooms.push(try choices.min_by(held => (held.spare_seats, held.wheel_in.size, held.id)))
+  }
+
+  busy_optional = wish.optional.filter(id => @is_busy(id, time)).sorted()
+  Offer { starts_at: time.from, ends_at: time.to, busy_optional, rooms }
+}
+
+// The model only knows one day, which is the Monday on which scenes begin, just after 09:00.
+pub const midnight = Moment.from_seconds(1_803_859_200)
+
+pub fn Model.search(self, wish: Wish, windows: [Window], limit: Size) -> Results {
+  var offers = List<Offer>()
+  for quarter in 0..24 * 4 {
+    from = midnight + 15m * quarter
+    time = Window { from, to: from + 1m * wish.minutes }
+    if windows.any(window => window.from <= time.from and time.to <= window.to) {
+      offers.push(@offer_at(wish, time) else continue)
+    }
+  }
+
+  offers.sort_by(
+    offer => (offer.rooms.sum(held => held.spare_seats), offer.busy_optional.size, offer.starts_at)
+  )
+  offers.truncate(limit)
+  buildings = @buildings_for(wish)
+  without_room = wish.attendees()
+    .filter(id => buildings.all(building_id => @person(id).building_id != building_id))
+  Results { offers, without_room }
+}
+
+// ## Booking
+
+// Whatever was predicted, nothing may be booked twice.
+pub fn Model.book(edit self, meeting: Meeting) {
+  for id in meeting.wish.required { expect not @is_busy(id, meeting.time) }
+  for held in meeting.rooms {
+    expect @can_hold_room(held.id, Window { ..meeting.time, from: held.held_from })
+    for lent in held.wheel_in {
+      expect not @is_lent(lent.id, Window { ..meeting.time, from: lent.held_from })
+    }
+  }
+
+  @meetings.push(meeting)
+}
