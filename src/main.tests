@@ -1,10 +1,12 @@
 // The server against the plain model in model.tests, in generated offices. Each step is taken in
 // both, and their answers have to be the same.
-import json
+import json { Json }
 import keys
 import random { Rng }
 import server/scenarios { Reply, TestClient }
-import ./model { Item, Layout, Meeting, Model, Person, Results, Room, Window, Wish, midnight }
+import ./model {
+  Appointment, Item, Layout, Meeting, Model, Person, Results, Room, Window, Wish, midnight,
+}
 import ./office { admin, created, with_server }
 
 with scenarios
@@ -25,7 +27,7 @@ fn Trial.pick<T: Copy>(edit self, choices: [T]) -> T { choices[@rng.below(choice
 
 // Times and lengths are in steps of five minutes, so that one thing often ends as another begins.
 // Some have passed already.
-fn Trial.random_time(edit self) -> Moment { midnight + 8h + 5m * @rng.below(48) }
+fn Trial.random_time(edit self) -> Moment { midnight + 8h + 40m + 5m * @rng.below(42) }
 
 fn Trial.random_window(edit self, longest: Duration) -> Window {
   from = @random_time()
@@ -67,6 +69,8 @@ fn Trial.random_item(edit self, name: Str) -> Item {
     setup_minutes: 5 * @rng.below(8),
   }
 }
+
+fn Trial.someone(edit self) -> Int { @pick(@model.people.keys()) }
 
 fn Trial.random_wish(edit self) -> Wish {
   var ids = @model.people.keys()
@@ -156,7 +160,7 @@ fn Trial.send_booking(
 
 // Whatever is offered can be booked.
 fn Trial.book_an_offer(edit self) {
-  (organizer_id, wish) = (@pick(@model.people.keys()), @random_wish())
+  (organizer_id, wish) = (@someone(), @random_wish())
   offers = @search(organizer_id, wish).offers
   if offers.is_empty() { return }
 
@@ -169,10 +173,103 @@ fn Trial.book_an_offer(edit self) {
   @model.book(Meeting { id: booked.text_at("id"), organizer_id, wish, time, rooms: offer.rooms })
 }
 
+// This names any time, and usually a room in each building that needs one.
+fn Trial.book_blindly(edit self) {
+  (organizer_id, wish, from) = (@someone(), @random_wish(), @random_time())
+  var room_ids = @model.buildings_for(wish).map(id => @pick(@model.rooms_in(id)))
+  if @one_in(8) { _ = room_ids.pop() }
+  if @one_in(8) { room_ids.push(@pick(@model.rooms.keys())) }
+  @rng.shuffle(edit room_ids)
+
+  time = Window { from, to: from + 1m * wish.minutes }
+  refusals = @model.refusals(wish, time, room_ids)
+  reply = @send_booking(organizer_id, wish, from, room_ids)
+  if not refusals.is_empty() {
+    expect reply.status() == 409 and refusals.has(reply.text_at("code"))
+    return
+  }
+
+  expect reply.status() == 201
+  rooms = room_ids.filter_map(id => @model.place(wish, id, time))
+  @model.book(Meeting { id: reply.text_at("id"), organizer_id, wish, time, rooms })
+}
+
 fn Trial.cancel(edit self) {
   if @model.meetings.is_empty() { return }
-  meeting = @model.meetings.remove(@rng.below(@model.meetings.size))
-  expect @client(meeting.organizer_id).delete("/meetings/{meeting.id}").status() == 204
+  meeting = @pick(@model.meetings)
+  caller = if @one_in(2) { meeting.organizer_id } else { @someone() }
+  status = @client(caller).delete("/meetings/{meeting.id}").status()
+  if caller == meeting.organizer_id {
+    expect status == 204
+    @model.meetings.retain(other => other.id != meeting.id)
+  } else {
+    expect status == if meeting.is_shown_to(caller) { 403 } else { 404 }
+  }
+}
+
+fn Trial.decline(edit self) {
+  if @model.meetings.is_empty() { return }
+  at = @rng.below(@model.meetings.size)
+  attendees = @model.meetings[at].wish.attendees()
+  caller = if attendees.is_empty() or @one_in(4) { @someone() } else { @pick(attendees) }
+  expect @client(caller).delete("/meetings/{@model.meetings[at].id}/attendance").status()
+    == if attendees.has(caller) { 204 } else { 404 }
+
+  edit wish = @model.meetings[at].wish
+  wish.required.retain(id => id != caller)
+  wish.optional.retain(id => id != caller)
+}
+
+// ## Calendars
+
+fn Trial.add_appointment(edit self) {
+  (person_id, time) = (@someone(), @random_window(longest: 1h))
+  body = office.object("'title': 'Dentist', 'starts_at': '{time.from}', 'ends_at': '{time.to}'")
+  id = @client(person_id).post("/appointments", body).text_at("id")
+  @model.appointments.push(Appointment { id, person_id, time })
+}
+
+fn Trial.remove_appointment(edit self) {
+  if @model.appointments.is_empty() { return }
+  appointment = @pick(@model.appointments)
+  caller = if @one_in(2) { appointment.person_id } else { @someone() }
+  is_theirs = caller == appointment.person_id
+  expect @client(caller).delete("/appointments/{appointment.id}").status()
+    == if is_theirs { 204 } else { 404 }
+  if is_theirs {
+    @model.appointments.retain(other => other.id != appointment.id)
+  }
+}
+
+data Listed is Json { id: Text = "", starts_at: Moment, ends_at: Moment }
+
+fn listed(reply: Reply, member: Str) -> List<(Text, Window)> {
+  json.decode<List<Listed>>(reply.json_at(member))
+    .map(row => (row.id, Window { from: row.starts_at, to: row.ends_at }))
+}
+
+fn Trial.compare_calendar(edit self, id: Int) {
+  (asker, window) = (@someone(), @random_window(longest: 4h))
+  told = @client(asker).get("/people/{id}/busy?from={window.from}&to={window.to}")
+  expect listed(told, "busy").map(((_, time)) => time) == @model.busy_times(id, window)
+
+  expect Map.of_pairs(listed(@client(id).get("/meetings?from={midnight}&limit=100"), "items"))
+    == Map.of(@model.meetings.filter(one => one.is_shown_to(id)), one => (one.id, one.time))
+  expect Map.of_pairs(listed(@client(id).get("/appointments?from={midnight}&limit=100"), "items"))
+    == Map.of(@model.appointments.filter(one => one.person_id == id), one => (one.id, one.time))
+}
+
+// ## The test
+
+type Change = cancel | decline | add_appointment | remove_appointment
+
+fn Trial.make(edit self, change: Change) {
+  match change {
+    :cancel => @cancel()
+    :decline => @decline()
+    :add_appointment => @add_appointment()
+    :remove_appointment => @remove_appointment()
+  }
 }
 
 test "the server agrees with a plain model" {
@@ -181,9 +278,11 @@ test "the server agrees with a plain model" {
   with_server(() => {
     var trial = Trial { rng: random.new(seed) }
     trial.set_up()
-    for _ in 0..25 {
+    for _ in 0..50 {
       trial.book_an_offer()
-      if trial.one_in(6) { trial.cancel() }
+      trial.book_blindly()
+      trial.make(trial.pick(Change.all))
+      trial.compare_calendar(trial.someone())
     }
 
     expect not trial.model.meetings.is_empty()

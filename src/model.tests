@@ -45,6 +45,7 @@ pub data Offer {
 pub data Results is Json { offers: List<Offer>, without_room: List<Int> }
 
 pub data Meeting { id: Text, organizer_id: Int, wish: Wish, time: Window, rooms: List<HeldRoom> }
+pub data Appointment { id: Text, person_id: Int, time: Window }
 
 // People, rooms and items are kept by their ids, and layouts by their room's id and their name.
 pub data Model {
@@ -53,6 +54,7 @@ pub data Model {
   layouts: Map<(Int, Text), Layout> = Map(),
   items: Map<Int, Item> = Map(),
   meetings: List<Meeting> = [],
+  appointments: List<Appointment> = [],
 }
 
 pub fn Model.person(self, id: Int) -> Person { @people.get(id) else panic("they were added") }
@@ -66,10 +68,28 @@ fn Window.overlaps(self, from: Moment, to: Moment) -> Bool { max(@from, from) < 
 // ## Who and what is free
 
 fn Model.is_busy(self, person_id: Int, time: Window) -> Bool {
-  @meetings.any(
-    meeting => meeting.wish.attendees().has(person_id)
-      and time.overlaps(meeting.time.from, meeting.time.to)
+  @appointments.any(
+    other => other.person_id == person_id and time.overlaps(other.time.from, other.time.to)
   )
+    or @meetings.any(
+      other => time.overlaps(other.time.from, other.time.to)
+        and other.wish.attendees().has(person_id)
+    )
+}
+
+// Every time in a test is a multiple of five minutes.
+pub fn Model.busy_times(self, person_id: Int, window: Window) -> List<Window> {
+  var busy = List<Window>(), from = window.from
+  while from < window.to {
+    time = Window { from, to: from + 5m }
+    if @is_busy(person_id, time) {
+      if busy.last()?.to == from { busy[busy.size - 1].to = time.to } else { busy.push(time) }
+    }
+
+    from = time.to
+  }
+
+  busy
 }
 
 fn Model.can_hold_room(self, id: Int, time: Window) -> Bool {
@@ -113,7 +133,7 @@ fn Model.suitable_layout(self, wish: Wish, room_id: Int) -> Layout? {
   }
 }
 
-fn Model.place(self, wish: Wish, room_id: Int, time: Window) -> HeldRoom? {
+pub fn Model.place(self, wish: Wish, room_id: Int, time: Window) -> HeldRoom? {
   room = @room(room_id)
   layout = try @suitable_layout(wish, room_id)
 
@@ -189,6 +209,22 @@ pub fn Model.search(self, wish: Wish, windows: [Window], limit: Size) -> Results
 
 // ## Booking
 
+// Lists the code of each reason to refuse this booking. The spec doesn't say which comes first.
+pub fn Model.refusals(self, wish: Wish, time: Window, room_ids: [Int]) -> List<Text> {
+  suitable = room_ids.filter(id => @suitable_layout(wish, id) is not none)
+  buildings = room_ids.map(id => @room(id).building_id).sorted()
+
+  var codes = List<Text>()
+  if time.from < Clock.now() { codes.push("too_late") }
+  if wish.required.any(id => @is_busy(id, time)) { codes.push("person_busy") }
+  if buildings != @buildings_for(wish) or suitable.size < room_ids.size {
+    codes.push("wrong_rooms")
+  }
+
+  if suitable.any(id => @place(wish, id, time) is none) { codes.push("unavailable") }
+  codes
+}
+
 // Whatever was predicted, nothing may be booked twice.
 pub fn Model.book(edit self, meeting: Meeting) {
   for id in meeting.wish.required { expect not @is_busy(id, meeting.time) }
@@ -200,4 +236,8 @@ pub fn Model.book(edit self, meeting: Meeting) {
   }
 
   @meetings.push(meeting)
+}
+
+pub fn Meeting.is_shown_to(self, person_id: Int) -> Bool {
+  @organizer_id == person_id or @wish.attendees().has(person_id)
 }
