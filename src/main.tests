@@ -5,7 +5,7 @@ import keys
 import random { Rng }
 import server/scenarios { Reply, TestClient }
 import ./model {
-  Appointment, Item, Layout, Meeting, Model, Person, Results, Room, Window, Wish, midnight,
+  Appointment, Item, Layout, Meeting, Model, Person, Results, Room, Setup, Window, Wish, midnight,
 }
 import ./office { admin, created, with_server }
 
@@ -17,7 +17,12 @@ const layouts: List<Text> = ["boardroom", "theater"]
 const kinds: List<Text> = ["screen", "microphone"]
 const needs: List<Text> = ["ramp", "hearing_loop"]
 
-type Trial { rng: Rng, model: Model = Model {}, clients: Map<Int, TestClient> = Map() }
+type Trial {
+  rng: Rng,
+  model: Model = Model {},
+  clients: Map<Int, TestClient> = Map(),
+  problems_seen: Set<Text> = Set(),
+}
 
 // ## Random choices
 
@@ -88,12 +93,12 @@ fn Trial.random_wish(edit self) -> Wish {
 
 fn Trial.set_up(edit self) {
   for name in ["North", "South"] { _ = office.add_building(name) }
-  for i in 0..10 {
+  for i in 0..14 {
     item = @random_item("Item {i}")
     @model.items[created(admin().post("/items", json.encode(item)))] = item
   }
 
-  for i in 0..6 {
+  for i in 0..8 {
     room = @random_room(1 + i % 2, "Room {i}")
     id = created(admin().post("/rooms", json.encode(room)))
     @model.rooms[id] = room
@@ -133,7 +138,7 @@ fn body_of(wish: Wish, more: Str) -> Text {
 }
 
 fn Trial.search(edit self, asker: Int, wish: Wish) -> Results {
-  windows = List.filled_by(1 + @rng.below(3), _ => @random_window(longest: 3h))
+  windows = List.filled_by(1 + @rng.below(3), _ => @random_window(longest: 4h))
   limit = @pick([1, 3, 50])
   reply = @client(asker)
     .post("/searches", body_of(wish, "'windows': {json.encode(windows)}, 'limit': {limit}"))
@@ -259,9 +264,94 @@ fn Trial.compare_calendar(edit self, id: Int) {
     == Map.of(@model.appointments.filter(one => one.person_id == id), one => (one.id, one.time))
 }
 
+// ## Later changes to the office
+
+// Most changes are to something that's booked. Each keeps some of the fields, so that it can spoil
+// a booking in just one way.
+fn Trial.usually(edit self, booked: [Int], all: [Int]) -> Int {
+  if booked.is_empty() or @one_in(4) { @pick(all) } else { @pick(booked) }
+}
+
+fn Trial.held_rooms(self) -> List<model.HeldRoom> {
+  @model.meetings.flat_map(meeting => meeting.rooms)
+}
+
+fn Trial.room_to_change(edit self) -> Int {
+  @usually(@held_rooms().map(held => held.id), @model.rooms.keys())
+}
+
+fn Trial.change_room(edit self) {
+  id = @room_to_change()
+  was = @model.room(id)
+  drawn = @random_room(was.building_id, was.name)
+  var room = Room { ..drawn, access: @pick([was.access, drawn.access]) }
+  expect admin().patch("/rooms/{id}", json.encode(room)).status() == 200
+
+  // A PATCH keeps the fixtures that it doesn't name.
+  for kind, count in was.fixtures { _ = room.fixtures.get_or_insert(kind, count) }
+  @model.rooms[id] = room
+}
+
+fn Trial.change_item(edit self) {
+  loans = @held_rooms().flat_map(held => held.wheel_in)
+  id = @usually(loans.map(lent => lent.id), @model.items.keys())
+  was = @model.item(id)
+  drawn = @random_item(was.name)
+  item = Item {
+    ..drawn,
+    building_id: @pick([was.building_id, drawn.building_id]),
+    kind: @pick([was.kind, drawn.kind]),
+  }
+
+  expect admin().patch("/items/{id}", json.encode(item)).status() == 200
+  @model.items[id] = item
+}
+
+fn Trial.change_person(edit self) {
+  (id, drawn) = (@someone(), @random_person())
+  if @one_in(2) { return @set_needs(id, drawn.access_needs) }
+
+  body = office.object("'building_id': {json.encode(drawn.building_id)}")
+  expect admin().patch("/people/{id}", body).status() == 200
+  @model.people[id] = Person { ..@model.person(id), building_id: drawn.building_id }
+}
+
+fn Trial.change_layout(edit self) {
+  (room_id, name) = (@room_to_change(), @pick(layouts))
+  if not @one_in(4) { return @set_layout(room_id, name) }
+
+  removed = @model.layouts.swap_remove((room_id, name))
+  expect admin().delete("/rooms/{room_id}/layouts/{name}").status()
+    == if removed is none { 404 } else { 204 }
+}
+
+// Staff see every setup, and an organizer sees their own meeting's.
+fn Trial.compare_setups(edit self) {
+  setups = @model.meetings.flat_map(meeting => @model.setups(meeting))
+  expect json.decode<List<Setup>>(admin().get("/setups?limit=100").json_at("items"))
+    == setups.sorted_by(setup => (setup.held_from, setup.room_id))
+  for setup in setups { @problems_seen.add_all(setup.problems) }
+  if @model.meetings.is_empty() { return }
+
+  meeting = @pick(@model.meetings)
+  shown = @client(meeting.organizer_id).get("/meetings/{meeting.id}")
+  expect shown.json_at("required") == json.encode(meeting.wish.required.sorted())
+  expect shown.json_at("optional") == json.encode(meeting.wish.optional.sorted())
+  expect json.decode<List<Setup>>(shown.json_at("rooms"))
+    == @model.setups(meeting).sorted_by(setup => @model.room(setup.room_id).building_id)
+}
+
 // ## The test
 
-type Change = cancel | decline | add_appointment | remove_appointment
+type Change =
+  | cancel
+  | decline
+  | add_appointment
+  | remove_appointment
+  | room
+  | item
+  | person
+  | layout
 
 fn Trial.make(edit self, change: Change) {
   match change {
@@ -269,6 +359,10 @@ fn Trial.make(edit self, change: Change) {
     :decline => @decline()
     :add_appointment => @add_appointment()
     :remove_appointment => @remove_appointment()
+    :room => @change_room()
+    :item => @change_item()
+    :person => @change_person()
+    :layout => @change_layout()
   }
 }
 
@@ -281,10 +375,12 @@ test "the server agrees with a plain model" {
     for _ in 0..50 {
       trial.book_an_offer()
       trial.book_blindly()
-      trial.make(trial.pick(Change.all))
+      for _ in 0..2 { trial.make(trial.pick(Change.all)) }
       trial.compare_calendar(trial.someone())
+      trial.compare_setups()
     }
 
-    expect not trial.model.meetings.is_empty()
+    // A run in which little was booked or spoiled would show little.
+    expect trial.model.meetings.size >= 5 and trial.problems_seen.size >= 3
   })
 }

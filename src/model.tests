@@ -241,3 +241,52 @@ pub fn Model.book(edit self, meeting: Meeting) {
 pub fn Meeting.is_shown_to(self, person_id: Int) -> Bool {
   @organizer_id == person_id or @wish.attendees().has(person_id)
 }
+
+// ## Setups
+
+pub data Setup is Json {
+  meeting_id: Text,
+  room_id: Int,
+  held_from: Moment,
+  starts_at: Moment,
+  ends_at: Moment,
+  headcount: Int,
+  layout: Text,
+  equipment: Map<Text, Int>,
+  wheel_in: List<LentItem>,
+  problems: Set<Text>,
+}
+
+pub fn Model.setups(self, meeting: Meeting) -> List<Setup> {
+  meeting.rooms.map(held => Setup {
+    meeting_id: meeting.id,
+    room_id: held.id,
+    held_from: held.held_from,
+    starts_at: meeting.time.from,
+    ends_at: meeting.time.to,
+    headcount: @locals(meeting.wish, @room(held.id)).size,
+    layout: meeting.wish.layout,
+    equipment: meeting.wish.equipment,
+    wheel_in: held.wheel_in,
+    problems: @problems(meeting, held),
+  })
+}
+
+fn Model.problems(self, meeting: Meeting, held: HeldRoom) -> Set<Text> {
+  (wish, room) = (meeting.wish, @room(held.id))
+  layout = @layouts.get((held.id, wish.layout)) else Layout { seats: 0, setup_minutes: 0 }
+
+  var problems = Set<Text>()
+  if not room.in_service { problems.add("room_out_of_service") }
+  if layout.seats < @locals(wish, room).size { problems.add("too_few_seats") }
+  if not @meets_needs(wish, room) { problems.add("access_needs_unmet") }
+  for kind, wanted in wish.equipment {
+    wheeled_in = held.wheel_in.count(lent => @item(lent.id).serves(room, kind))
+    if (room.fixtures.get(kind) else 0) + wheeled_in < wanted { problems.add("equipment_missing") }
+  }
+
+  ready_times = [held.held_from + 1m * layout.setup_minutes]
+    + held.wheel_in.map(lent => lent.held_from + 1m * @item(lent.id).setup_minutes)
+  if ready_times.any(ready => ready > meeting.time.from) { problems.add("setup_too_short") }
+  problems
+}
