@@ -50,6 +50,24 @@ test "a booked item is taken from when its setup begins until the meeting ends" 
   })
 }
 
+test "a setup of a whole day runs into the meeting of the day before" {
+  is_for_item = each(false, true)
+  with_server(() => {
+    ann = add_person("ann", add_building("North"))
+    (attic, hall) =
+      (add_room(1, "Attic", 2), add_room(1, "Hall", 2, setup: if is_for_item { 0 } else { 1_440 }))
+    _ = add_item(1, "Screen A", "screen", if is_for_item { 1_440 } else { 0 })
+    wish = with_screen([ann.id])
+    expect add_meeting(ann, wish, "10:00", [if is_for_item { attic } else { hall }]).status() == 201
+
+    for (time, expected) in [("10:59", "409 unavailable"), ("11:00", "201")] {
+      place = "'starts_at': '2027-03-03T{time}:00Z', 'room_ids': [{hall}]"
+      body = office.object("'title': 'Gala', {wish}, {place}")
+      expect outcome(ann.client.post("/meetings", body)) == expected
+    }
+  })
+}
+
 test "a required person has to be free of appointments and meetings, and an optional one doesn't" {
   with_server(() => {
     [ann, bo, cy] = set_up() else panic("there are three")

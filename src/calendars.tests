@@ -127,6 +127,18 @@ test "in any window, I'm told just when a colleague is busy, however that's spli
   })
 }
 
+test "a single microsecond of busy time is shown, and stops a booking" {
+  with_server(() => {
+    (ann, bo) = (add_person("ann", none), add_person("bo", none))
+    times = "'starts_at':'2027-03-02T10:59:59.999999Z','ends_at':'{tuesday("11:00")}'"
+    expect ann.client.post("/appointments", office.object("'title': 'Blink', {times}")).status()
+      == 201
+    expect ask(bo, ann, "10:00", "12:00") == office.object("'busy':[\{{times}}]")
+    expect add_meeting(bo, meeting_of([ann.id]), "10:00", []).text_at("code") == "person_busy"
+    expect add_meeting(bo, meeting_of([ann.id]), "11:00", []).status() == 201
+  })
+}
+
 test "only its owner lists or removes an appointment, and not even an admin does" {
   with_server(() => {
     ann = add_person("ann", none)

@@ -58,3 +58,15 @@ test "an attendee who declines is free again, and the meeting goes on for the ot
     expect add_meeting(bo, meeting_of([bo.id]), "10:00", []).status() == 201
   })
 }
+
+test "a meeting keeps its room when everyone declines, and its organizer's token is revoked" {
+  with_server(() => {
+    north = add_building("North")
+    (ann, bo, attic) =
+      (add_person("ann", north), add_person("bo", north), add_room(north, "Attic", 2))
+    path = path_of(add_meeting(ann, meeting_of([ann.id]), "10:00", [attic]))
+    expect ann.client.delete("{path}/attendance").status() == 204
+    expect admin().delete("/people/{ann.id}/token").status() == 204
+    expect add_meeting(bo, meeting_of([bo.id]), "10:00", [attic]).text_at("code") == "unavailable"
+  })
+}

@@ -24,6 +24,29 @@ test "only admins add people and hand out tokens" {
   })
 }
 
+test "facilities staff maintain rooms, layouts and items, until they lose that role" {
+  with_server(() => {
+    fay = add_person("fay", add_building("North"), "facilities")
+    expect maintain(fay.client) == [201, 200, 200, 204, 201, 200, 200]
+    expect admin().patch("/people/{fay.id}", `{"role": "member"}`).status() == 200
+    expect maintain(fay.client) == List.filled(7, 403)
+  })
+}
+
+fn maintain(client: scenarios.TestClient) -> List<Int> {
+  replies = [
+    client.post("/rooms", `{"building_id": 1, "name": "Attic"}`),
+    client.patch("/rooms/1", `{"in_service": false}`),
+    client.put("/rooms/1/layouts/theater", `{"seats": 9}`),
+    client.delete("/rooms/1/layouts/theater"),
+    client.post("/items", `{"building_id": 1, "name": "Screen A", "kind": "screen"}`),
+    client.patch("/items/1", `{"in_service": false}`),
+    client.get("/setups"),
+  ]
+
+  replies.map(reply => reply.status())
+}
+
 test "a token ends when it's replaced or revoked" {
   with_server(() => {
     (ann, bo) = (add_person("ann", none), add_person("bo", none))
