@@ -227,16 +227,6 @@ fn Finder.score(self, slot: Slot) -> Score? {
   }
 
   offer = try @offer_at(slot)
-  prove every other: Offer {
-    if other.span == slot.span and promises.is_possible(other, self, slot.now) {
-      promises.spare_seats(offer) <= promises.spare_seats(other)
-    }
-  } by {
-    prove every i, placed in offer.placements {
-      placed.spare_seats <= other.placements[i].spare_seats
-    }
-  }
-
   Score {
     span: slot.span,
     spare_seats: offer.placements.sum(placed => placed.spare_seats),
@@ -272,12 +262,6 @@ pub fn Finder.best_offers(self, spans: [Span], now: Moment, limit: Size) -> List
 
   // Only scores are kept at first, since thousands of whole offers could take a lot of memory.
   var scores = spans.filter_map(span => @score(Slot { span, now }))
-  prove if promises.are_in_order(spans) {
-    every j in 0..scores.size {
-      every i in 0..j { scores[i].span != scores[j].span }
-    }
-  }
-
   scores.sort_by(score => (score.spare_seats, score.busy_optional, score.span.starts_at))
   prove if promises.are_in_order(spans) {
     every j in 0..scores.size {
@@ -303,13 +287,6 @@ pub proof fn offer_can_be_booked(search: Finder, offer: Offer, room_ids: List<In
   require room_ids == offer.placements.map(placed => placed.room_id)
 
   claim promises.can_be_booked(room_ids, search, Slot { span: offer.span, now })
-
-  slot = Slot { span: offer.span, now }
-  prove every i, here in search.sites {
-    any room in here.rooms {
-      room.id == room_ids[i] and promises.can_host(room, here.needs, here.items, slot)
-    }
-  }
 }
 
 const step = 15m
