@@ -4,6 +4,10 @@
 - **Is a room's use part of a colleague's calendar?** Assumed not. Searches show when a room is taken,
   and facilities staff see each setup's times and headcount. Neither names anyone, but in a small
   building they can suggest that someone's busy hour is a meeting.
+- **Should facilities staff see `access_needs_unmet`?** Assumed so, since they have to know when a
+  change to a room shuts someone out. But it's at odds with rule 6. They can take a tag off a booked
+  room and watch for the flag, and if just one person in the building has that need, they've learned
+  whether that person attends. Showing it only to the organizer and attendees would stop that.
 
 ## Rules that must always hold
 1. A room that I'm offered, or book, seats everyone who attends from its building in the layout that I

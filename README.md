@@ -68,24 +68,50 @@ marks a field that can be left out.
   `unavailable`.
 
 ## What's proved, and what's tested
-**Proved,** given the people, rooms, items and busy times that were loaded (src/promises.stet and
-src/timeline.stet have the terms):
-- Every offer and booking has a room in each required person's building. It seats that building's
-  attendees in the requested layout, and meets their access needs.
-- Exactly what a room's fixtures lack is wheeled in, from its building's working items.
-- Those rooms and items are free from the start of their setup until the meeting ends, and the
-  required people are free for the meeting.
-- No room that could be had at an offered time has fewer spare seats than the one offered. A search
-  returns as many offers as there are times that work, among those that it tries and up to its
-  limit, in order of spare seats.
+The numbers are those of the rules in NOTES.md.
+
+**Proved,** given the present time and the people, rooms, items and busy times that were loaded
+(src/promises.stet and src/timeline.stet have the terms):
+- Every offer and booking has one room in each required person's building. It seats that building's
+  attendees in the requested layout, and meets their access needs. (1)
+- Exactly what a room's fixtures lack is wheeled in, from its building's working items. (2)
+- Those rooms and items are free from the start of their setup until the meeting ends, and are held
+  for no longer. Neither the meeting nor a setup begins in the past. (3)
+- The required people are free for the meeting. (4)
+- A search tries just the quarter hours at which the meeting fits in a window. Up to its limit, it
+  offers each one that works, once, in order of spare seats, busy optional attendees and time. No
+  time that the limit leaves out could beat one that it keeps, and no room that could be had at an
+  offered time has fewer spare seats than the one offered. (5)
+- A search's results have just those times, rooms and items, and name the right people as busy or as
+  being without a room.
+- A booking is accepted if it names a suitable room for each building, and its time, people, rooms
+  and items can be had. It's only refused for a reason that's true. So an offer can be booked until
+  the rows or the time change, given that no two rooms have the same id.
 - Someone's busy times are exact inside the window that was asked about, and none reaches outside it.
   They're in order and joined, and come out the same however they're split into appointments and
-  meetings.
+  meetings. (6, 7)
 
-**Checked by Postgres on every write:** no room or item has two holds that overlap.
+It's also proved that searches and bookings ask for the busy times of their whole period, with the
+longest setup before it, and that a booking loads and checks before it adds attendees and holds, in
+the same transaction.
 
-**Only tested:** loading and saving rows, and writing replies; which times a search tries, and that
-its limit keeps the best; that an offer can be booked; bookings that race or are retried; the
-`problems` of a setup; and who may see or change what, including that no other reply gives away more
-of a calendar than free or busy. One test compares the whole server with a plain model of the spec,
-and another does so for the busy times of generated calendars.
+The proofs stop at SQL and HTTP. They don't see which rows a statement reads or writes, or the JSON
+of a request or a reply, and they don't rule out a panic or a timeout.
+
+**Checked by Postgres on every write:** no room or item has two holds that overlap (3), and nobody is
+required in two meetings at once (4). No constraint keeps a required person clear of their
+appointments and optional invitations, since those may be added on top later. That rests on the
+proved check, and on serializable transactions.
+
+**Only tested:**
+- Reading requests, loading rows and handing them to the finder, saving rows, and writing replies and
+  the codes of refusals. So are the choice among rooms with as many spare seats, which items are
+  lent, and the `problems` of a setup. src/main.tests compares the server with a plain model of the
+  spec, through searches, bookings, cancellations, declines, appointments, and later changes to rooms,
+  items and people. Another model covers the busy times of generated calendars.
+- Bookings that race or are retried, in simulation, and races between two real servers.
+- Who may see or change what, and that no other reply gives away more of a calendar than free or
+  busy (6). src/access.tests compares what an outsider is told in two worlds. They differ in whether
+  someone has a meeting or an appointment, in a meeting's title, organizer and attendees, or in
+  someone's access needs. In both, the same rooms are held for as many people and meet all of their
+  needs, so these tests leave out the two open questions in NOTES.md.

@@ -22,8 +22,8 @@ import ./rooms
 import ./buildings
 import ./people
 
-// Whatever the route, nobody is added to a meeting, and nothing is held, until the same transaction
-// has loaded the calendars and had the finder accept the booking.
+// Whatever the route, a booking adds no attendee and holds nothing until the same transaction has
+// loaded the calendars and had the finder accept it.
 claim before access.attendees_to_add() inside db.change {
   planning.load returned _ and finder.Finder.offer_in returned _
 }
