@@ -1,5 +1,6 @@
 import keys
-import server/scenarios { anonymous }
+import tasks
+import server/scenarios { Reply, anonymous }
 import ./office { add_building, add_person, admin, with_server, with_token }
 
 with scenarios
@@ -54,6 +55,29 @@ test "a token ends when it's replaced or revoked" {
     expect ann.client.get("/me").status() == 401 and bo.client.get("/me").status() == 200
     expect admin().delete("/people/{bo.id}/token").status() == 204
     expect bo.client.get("/me").status() == 401
+  })
+}
+
+// Sends the second request while the first one's body is on its way, and returns both statuses.
+fn overtaken(slow: fn() -> Reply, by: concurrent fn() -> Reply) -> (Int, Int) {
+  tasks.all(
+    () => slow().status(),
+    () => {
+      scenarios.wait(1s)
+      by().status()
+    },
+  )
+}
+
+test "a demoted admin can't take the role back with a request that they had already begun" {
+  with_server(() => {
+    eve = add_person("eve", none, "admin")
+    path = "/people/{eve.id}"
+    expect overtaken(
+      () => eve.client.with_slow_body(2s).patch(path, `{"role": "admin"}`),
+      by: () => admin().patch(path, `{"role": "member"}`),
+    ) == (403, 200)
+    expect eve.client.get("/me").text_at("role") == "member"
   })
 }
 
