@@ -9,5 +9,9 @@ limits src/main.stet
   only src/access may use server/tables
   nobody may use db.unchecked
 
+  // The library's callers keep the rights that they had when the request's headers arrived. So every
+  // route takes one from src/access, which looks again.
+  nobody may use http.SignedIn.admit, http.IfSignedIn.admit, http.Staff.admit, http.MaybeStaff.admit, verbs.HasRole.admit
+
   // Nothing is booked without the checks in that one module.
   only src/booking may use src/access.attendees_to_add, src/access.room_holds_to_add, src/access.item_holds_to_add

@@ -1,7 +1,10 @@
 import keys
 import tasks
 import server/scenarios { Reply, anonymous }
-import ./office { add_building, add_person, admin, with_server, with_token }
+import server/test_db
+import ./office {
+  add_building, add_person, admin, meeting_of, object, tuesday, with_server, with_token,
+}
 
 with scenarios
 with Keys, keys.KeyChecks = office.fake_keys()
@@ -78,6 +81,65 @@ test "a demoted admin can't take the role back with a request that they had alre
       by: () => admin().patch(path, `{"role": "member"}`),
     ) == (403, 200)
     expect eve.client.get("/me").text_at("role") == "member"
+  })
+}
+
+type Loss = made_facilities | made_member | token_revoked | token_replaced
+
+fn Loss.inflict(self, id: Int) -> Reply {
+  match self {
+    :made_facilities => admin().patch("/people/{id}", `{"role": "facilities"}`)
+    :made_member => admin().patch("/people/{id}", `{"role": "member"}`)
+    :token_revoked => admin().delete("/people/{id}/token")
+    :token_replaced => admin().post("/people/{id}/token", "")
+  }
+}
+
+// A read and a write for each role that has them. Person 2 is Ann, who has no building.
+fn requests() -> List<(Str, Str, Text)> {
+  window = "\{'from': '{tuesday("10:00")}', 'to': '{tuesday("11:00")}'}"
+  place = "'starts_at': '{tuesday("10:00")}', 'room_ids': []"
+  [
+    ("POST", "/searches", object("{meeting_of([2])}, 'windows': [{window}]")),
+    ("POST", "/meetings", object("'title': 'Farewell', {meeting_of([2])}, {place}")),
+    ("GET", "/setups", object("")),
+    ("POST", "/buildings", object("'name': 'Folly'")),
+    ("POST", "/people/2/token", object("")),
+    ("POST", "/people", object("'name': 'Friend', 'role': 'admin'")),
+  ]
+}
+
+test "a request has only the rights that its caller still has when it's carried out" {
+  loss = each(Loss.all)
+  with_server(() => {
+    _ = add_person("ann", none)
+    statuses = requests().map(((method, path, body)) => {
+      eve = add_person("eve", none, "admin")
+      (status, _) = overtaken(
+        () => eve.client.with_slow_body(2s).call(method, path, body),
+        by: () => loss.inflict(eve.id),
+      )
+      status
+    })
+
+    expect statuses == match loss {
+      :made_facilities => [200, 201, 200, 201, 403, 403]
+      :made_member => [200, 201, 403, 403, 403, 403]
+      :token_revoked | :token_replaced => [401, 401, 401, 401, 401, 401]
+    }
+  })
+}
+
+test "of two admins who demote each other at once, one is refused" {
+  set_time_limit(5m)
+  with_server(() => {
+    admins = ["ann", "bo"].map(name => add_person(name, none, "admin"))
+    statuses = simulate(only: [], () => tasks.map_index(2, i => {
+      admins[i].client.patch("/people/{admins[1 - i].id}", `{"role": "member"}`).status()
+    }))
+
+    expect statuses.sorted() == [200, 403]
+    expect test_db.rows("select id from person where role = 'member'").size == 1
   })
 }
 
