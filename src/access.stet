@@ -1,12 +1,14 @@
 // Who is calling, and which rows they may reach. A statement takes each table from one of these
 // functions, so a handler can't forget whose rows it may see.
 
+import error
 import json { AsText, Json }
 import keys
 import sql { Row }
 import uuid { Uuid }
 import server/auth
-import server/http { SignedIn, Staff }
+import server/db { Tx }
+import server/http
 import server/row_ids { Id }
 import server/tables
 import server/verbs
@@ -19,18 +21,10 @@ pub type Role = member | facilities | admin
 pub Role is Json
 pub Role is Row
 
-// Anyone who is signed in, whatever their role.
-pub type Member = SignedIn<Text>
+// Who signed in, and with which stored token. ADMIN_TOKEN isn't stored, so it has no hash.
+pub type Bearer { id: Int, token_hash: [u8; 32]? }
 
-// Facilities staff, or an admin.
-pub type Facilities = Staff<Text>
-
-pub type Admin = verbs.HasRole<Text, 2>
-expect Int(Role.admin) == 2
-
-pub fn id_of(caller: Member) -> Int {
-  caller.id.to_int() else panic("sign_in names each caller by the number of their row")
-}
+pub type Router = http.Router<Bearer>
 
 // The first migration adds this person, who is an admin.
 pub const first_admin = 1
@@ -38,19 +32,50 @@ pub const first_admin = 1
 data TokenOwner is Row { id: Int, role: Role }
 
 // The admin's token is a setting. Every other is stored, as its hash.
-pub fn sign_in(request: http.SignInRequest, admin_token: keys.Key) -> auth.SignIn<Text> {
+pub fn sign_in(request: http.SignInRequest, admin_token: keys.Key) -> auth.SignIn<Bearer> {
   proof = auth.verify_key("ADMIN_TOKEN", request.bearer(), admin_token) catch e {
     return auth.key_unavailable(e)
   }
 
   if proof is not none {
-    return auth.by_proof_lookup(proof, _ => :found("{first_admin}", Int(Role.admin)))
+    admin = Bearer { id: first_admin, token_hash: none }
+    return auth.by_proof_lookup_with_id(proof, _ => :found(admin, Int(Role.admin)), account_of)
   }
 
-  auth.by_hash(request.bearer(), hash => {
-    owner = People.whole().find_by_token<TokenOwner>("token_hash", hash) else return :unknown
-    :found("{owner.id}", Int(owner.role))
-  })
+  auth.by_hash_with_id(request.bearer(), find_bearer, account_of)
+}
+
+fn find_bearer(take hash: [u8; 32]) -> auth.LookupResult<Bearer> {
+  owner = People.whole().find_by_token<TokenOwner>("token_hash", hash) else return :unknown
+  :found(Bearer { id: owner.id, token_hash: hash }, Int(owner.role))
+}
+
+fn account_of(bearer: Bearer) -> Text { "{bearer.id}" }
+
+// Someone whose token still works, and whose role is still at least `least`.
+pub check Caller<least> { pub readonly id: Int }
+
+pub type Member = Caller<0>
+pub type Facilities = Caller<1>
+pub type Admin = Caller<2>
+expect Role.all == [:member, :facilities, :admin]
+
+// A request signs in when its headers arrive, and its sender can delay the rest. So the token and
+// the role are read again here, which for a change or a query is in the handler's own transaction.
+pub Caller<least> is verbs.Caller<Bearer> {
+  checks = ["token", "role"]
+  role = least
+
+  fn admit(take by: http.SignedIn<Bearer>, _: (), edit tx: Tx) -> Caller<least> {
+    if by.id.token_hash is some(hash) {
+      now = tx.one<Role>(
+        "select role from {people()} where id = {by.id.id} and token_hash = {hash}"
+      ) else fail error.new(401)
+      if Int(now) < least { fail error.forbidden() }
+    }
+
+    Caller { id: by.id.id }
+  }
 }
 
 // Rows that the caller may change.
@@ -66,9 +91,7 @@ pub People is row_ids.Table {
   fn column() -> row_ids.Column { People.whole().ids_in("id") }
 }
 
-pub fn own_profile(caller: Member) -> Editable<People> {
-  People.rows().where("id = {id_of(caller)}")
-}
+pub fn own_profile(caller: Member) -> Editable<People> { People.rows().where("id = {caller.id}") }
 
 pub fn people() -> sql.Rows<People> { People.rows().read_only() }
 pub fn people_for(_: Admin) -> Editable<People> { People.rows() }
@@ -129,7 +152,7 @@ pub Appointments is row_ids.Table {
 }
 
 pub fn own_appointments(caller: Member) -> Editable<Appointments> {
-  Appointments.rows().restrict_to("person_id = {id_of(caller)}")
+  Appointments.rows().restrict_to("person_id = {caller.id}")
 }
 
 // A time when a person, a room or an item is taken. It's all that this module gives out about
@@ -175,17 +198,17 @@ pub type ItemHolds {}
 ItemHolds is tables.Shared { name = "item_hold" }
 
 pub fn organized_meetings(caller: Member) -> Editable<Meetings> {
-  Meetings.rows().restrict_to("organizer_id = {id_of(caller)}")
+  Meetings.rows().restrict_to("organizer_id = {caller.id}")
 }
 
 pub fn own_attendance(caller: Member) -> Editable<Attendees> {
-  Attendees.rows().where("person_id = {id_of(caller)}")
+  Attendees.rows().where("person_id = {caller.id}")
 }
 
 pub fn visible_meetings(caller: Member) -> sql.Rows<Meetings> {
   Meetings.rows()
     .where_any([
-      "organizer_id = {id_of(caller)}",
+      "organizer_id = {caller.id}",
       "id in (select attendee.meeting_id from {own_attendance(caller)})",
     ])
     .read_only()

@@ -52,7 +52,7 @@ pub fn book(edit tx: Tx, organizer: Member, new: NewMeeting) -> Uuid {
   meeting_id = row.required(tx.execute_one<Uuid>("""
     insert into {access.organized_meetings(organizer)}
       (organizer_id, title, starts_at, ends_at, layout, equipment)
-    values ({access.id_of(organizer)}, {new.title}, {span.starts_at}, {span.ends_at},
+    values ({organizer.id}, {new.title}, {span.starts_at}, {span.ends_at},
       {request.layout}, {AsText(request.equipment)})
     returning id
     """))

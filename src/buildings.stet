@@ -10,7 +10,7 @@ import server/verbs { Verbs }
 import ./access { Buildings, Facilities, Member }
 import ./fields { Name, Paging }
 
-pub fn add_routes(edit router: http.Router<Text>) {
+pub fn add_routes(edit router: access.Router) {
   router.read("GET /buildings", list_buildings)
   router.change("POST /buildings", create_building)
   router.change("PATCH /buildings/:id", rename_building)

@@ -12,7 +12,7 @@ import ./access { Appointments, Busy, Member }
 import ./fields { Name, Paging, Since, Time }
 import ./timeline { Span, Timeline }
 
-pub fn add_routes(edit router: http.Router<Text>) {
+pub fn add_routes(edit router: access.Router) {
   router.read("GET /appointments", list_appointments)
   router.change("POST /appointments", create_appointment)
   router.change("DELETE /appointments/:id", remove_appointment)
@@ -37,7 +37,7 @@ fn create_appointment(caller: Member, edit tx: Tx, new: NewAppointment) -> Creat
   error.check(new.starts_at < new.ends_at, "an appointment has to end after it starts")
   Created(row.required(tx.execute_one<Appointment>("""
     insert into {access.own_appointments(caller)} (person_id, title, starts_at, ends_at)
-    values ({access.id_of(caller)}, {new.title}, {new.starts_at}, {new.ends_at}) returning *
+    values ({caller.id}, {new.title}, {new.starts_at}, {new.ends_at}) returning *
     """)))
 }
 

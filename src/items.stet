@@ -12,7 +12,7 @@ import ./access { Facilities, Items, Member }
 import ./buildings { InBuilding }
 import ./fields { Name, Paging, SetupMinutes, Tag }
 
-pub fn add_routes(edit router: http.Router<Text>) {
+pub fn add_routes(edit router: access.Router) {
   router.read("GET /items", list_items)
   router.change("POST /items", create_item)
   router.change("PATCH /items/:id", change_item)

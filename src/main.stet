@@ -9,7 +9,7 @@ import system
 import server/config
 import server/db { Db, Tx }
 import server/http
-import ./access { Role }
+import ./access
 import ./database
 import ./finder
 import ./planning
@@ -36,7 +36,7 @@ claim before access.item_holds_to_add() inside db.change {
   planning.load returned _ and finder.Finder.offer_in returned _
 }
 
-fn add_routes(edit router: http.Router<Text>) {
+fn add_routes(edit router: access.Router) {
   people.add_routes(edit router)
   buildings.add_routes(edit router)
   rooms.add_routes(edit router)
@@ -58,7 +58,7 @@ pub fn main() {
     fail config.invalid("ADMIN_TOKEN", "it's under 16 bytes, so it could be guessed")
   }
 
-  http_config = http.Config { max_body: 65_536, staff_role: Int(Role.facilities) }
+  http_config = http.Config { max_body: 65_536 }
 
   // Check the settings first, since a migration can't be undone.
   http_config.validate(host)

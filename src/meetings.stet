@@ -13,7 +13,7 @@ import ./booking { NewMeeting }
 import ./fields { Paging, Since }
 import ./setups
 
-pub fn add_routes(edit router: http.Router<Text>) {
+pub fn add_routes(edit router: access.Router) {
   router.read("GET /meetings", list_meetings)
   router.query("GET /meetings/:id", show_meeting)
   router.change("POST /meetings", create_meeting)
@@ -63,7 +63,7 @@ fn create_meeting(caller: Member, edit tx: Tx, new: NewMeeting) -> Created<Meeti
 // Its attendees and holds are deleted with it.
 fn cancel(caller: Member, edit tx: Tx, id: Uuid) {
   meeting = error.found(tx.find<Summary>(access.visible_meetings(caller), Id<Meetings>(id)))
-  if meeting.organizer_id != access.id_of(caller) {
+  if meeting.organizer_id != caller.id {
     fail error.forbidden("only its organizer can cancel a meeting")
   }
 

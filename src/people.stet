@@ -14,7 +14,7 @@ import ./access { Admin, Member, People, Role }
 import ./buildings
 import ./fields { Name, Paging, Tags }
 
-pub fn add_routes(edit router: http.Router<Text>) {
+pub fn add_routes(edit router: access.Router) {
   router.read("GET /me", show_me)
   router.change("PATCH /me", set_own_needs)
   router.read("GET /people", list_people)

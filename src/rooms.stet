@@ -13,7 +13,7 @@ import ./buildings { InBuilding }
 import ./fields { Equipment, Name, Paging, Tag, Tags }
 import ./placement { Layout }
 
-pub fn add_routes(edit router: http.Router<Text>) {
+pub fn add_routes(edit router: access.Router) {
   router.read("GET /rooms", list_rooms)
   router.query("GET /rooms/:id", show_room)
   router.change("POST /rooms", create_room)

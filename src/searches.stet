@@ -13,7 +13,7 @@ import ./placement { Placement }
 import ./planning { Facts }
 import ./timeline { Span }
 
-pub fn add_routes(edit router: http.Router<Text>) {
+pub fn add_routes(edit router: access.Router) {
   // A month's search for thousands of people takes longer than a request's usual share of CPU.
   router.with(http.Options { slow: :finish }, group => group.read("POST /searches", search))
 }

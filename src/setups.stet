@@ -2,13 +2,12 @@
 // doesn't say what its meeting is about or who attends.
 import uuid { Uuid }
 import server/db { Page, Tx }
-import server/http
 import server/verbs { Verbs }
 import ./access { Facilities, Member, Setup }
 import ./buildings { InBuilding }
 import ./fields { Paging, Since }
 
-pub fn add_routes(edit router: http.Router<Text>) { router.query("GET /setups", list_setups) }
+pub fn add_routes(edit router: access.Router) { router.query("GET /setups", list_setups) }
 
 fn list_setups(
   staff: Facilities,
