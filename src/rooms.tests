@@ -48,3 +48,14 @@ test "rooms and layouts that make no sense are refused" {
     expect admin().put("/rooms/9/layouts/theater", `{"seats": 1}`).status() == 404
   })
 }
+
+test "a fixture that has been removed makes way for another" {
+  with_server(() => {
+    fifty = List.filled_by(50, i => "'kind_{i}': 1").join(", ")
+    id = add_room(add_building("North"), "Attic", 8, "'fixtures': \{{fifty}}")
+    add_screen = `{"fixtures": {"screen": 1}}`
+    expect admin().patch("/rooms/{id}", add_screen).status() == 400
+    expect admin().patch("/rooms/{id}", `{"fixtures": {"kind_0": 0}}`).status() == 200
+    expect admin().patch("/rooms/{id}", add_screen).status() == 200
+  })
+}
