@@ -1,4 +1,6 @@
+import json
 import keys
+import random { Rng }
 import server/scenarios
 import ./office { add_building, add_person, add_room, admin, with_server }
 
@@ -57,5 +59,38 @@ test "a fixture that has been removed makes way for another" {
     expect admin().patch("/rooms/{id}", add_screen).status() == 400
     expect admin().patch("/rooms/{id}", `{"fixtures": {"kind_0": 0}}`).status() == 200
     expect admin().patch("/rooms/{id}", add_screen).status() == 200
+  })
+}
+
+type Fixtures = Map<Text, Int>
+
+// Some of 70 kinds, of which about a third have a count of 0.
+fn random_fixtures(edit rng: Rng, draws: Size) -> Fixtures {
+  var fixtures = Fixtures()
+  for _ in 0..draws { fixtures["kind_{rng.below(70)}"] = rng.below(3) }
+  fixtures
+}
+
+test "a room lists just the fixtures that it has, and only those count toward its limit" {
+  with_server(() => {
+    var rng = random.new(1), refusals = 0
+    var expected = random_fixtures(edit rng, 40)
+    id = add_room(add_building("North"), "Attic", 8, "'fixtures': {json.encode(expected)}")
+    expected.retain((_, count) => count > 0)
+
+    for _ in 0..200 {
+      expect json.decode<Fixtures>(admin().get("/rooms/{id}").json_at("fixtures")) == expected
+
+      changes = random_fixtures(edit rng, 10)
+      var wanted = copy expected
+      for kind, count in changes { wanted[kind] = count }
+      wanted.retain((_, count) => count > 0)
+
+      reply = admin().patch("/rooms/{id}", office.object("'fixtures': {json.encode(changes)}"))
+      expect reply.status() == if wanted.size <= 50 { 200 } else { 400 }
+      if wanted.size <= 50 { expected = wanted } else { refusals += 1 }
+    }
+
+    expect refusals > 0  // or the limit wasn't reached
   })
 }
