@@ -10,7 +10,7 @@ import server/row_ids { Id }
 import server/verbs { Verbs }
 import ./access { Facilities, Member, Rooms }
 import ./buildings { InBuilding }
-import ./fields { Equipment, Name, Paging, Tag, Tags }
+import ./fields { Name, Paging, Quantity, Tag, Tags }
 import ./placement { Layout }
 
 pub fn add_routes(edit router: access.Router) {
@@ -22,12 +22,22 @@ pub fn add_routes(edit router: access.Router) {
   router.change("DELETE /rooms/:id/layouts/:name", remove_layout)
 }
 
+// A count of 0 is how a PATCH removes a fixture, so it doesn't count toward the limit.
+pub type Fixtures = Map<Tag, Quantity>
+  where it.count((_, count) => count > 0) <= 50, "must have at most 50 kinds"
+
+fn without_removed(fixtures: AsText<Fixtures>) -> AsText<Fixtures> {
+  var kept: Map<Tag, Quantity> = copy fixtures.value
+  kept.retain((_, count) => count > 0)
+  AsText(kept)
+}
+
 pub data Details is Json, Row {
   building_id: Int,
   name: Name,
   in_service: Bool = true,
   access: Tags = [],
-  fixtures: AsText<Equipment> = AsText(Map()),
+  fixtures: AsText<Fixtures> = AsText(Map()),
 }
 
 pub data Listing is Json, Row {
@@ -60,7 +70,8 @@ fn create_room(staff: Facilities, edit tx: Tx, new: Details) -> Created<Listing>
   buildings.check_id(edit tx, new.building_id)
   id = row.required(tx.execute_one<Int>("""
     insert into {access.rooms_for(staff)} (building_id, name, in_service, access, fixtures)
-    values ({new.building_id}, {new.name}, {new.in_service}, {new.access}::text[], {new.fixtures})
+    values ({new.building_id}, {new.name}, {new.in_service}, {new.access}::text[],
+      {without_removed(new.fixtures)})
     returning id
     """))
   Created(find_room(edit tx, id))
@@ -70,7 +81,8 @@ data Saved is Row { id: Int, details: Details }
 
 fn change_room(staff: Facilities, edit tx: Tx, id: Int, patch: Patch<Details>) -> Listing {
   before = error.found(tx.find<Saved>(access.rooms(), id))
-  details = patch.applied_to(before.details)
+  var details = patch.applied_to(before.details)
+  details.fixtures = without_removed(details.fixtures)
   error.check(
     details.building_id == before.details.building_id,
     "a room can't move to another building",

@@ -62,11 +62,11 @@ test "a fixture that has been removed makes way for another" {
   })
 }
 
-type Fixtures = Map<Text, Int>
+type Counts = Map<Text, Int>
 
 // Some of 70 kinds, of which about a third have a count of 0.
-fn random_fixtures(edit rng: Rng, draws: Size) -> Fixtures {
-  var fixtures = Fixtures()
+fn random_fixtures(edit rng: Rng, draws: Size) -> Counts {
+  var fixtures = Counts()
   for _ in 0..draws { fixtures["kind_{rng.below(70)}"] = rng.below(3) }
   fixtures
 }
@@ -79,7 +79,7 @@ test "a room lists just the fixtures that it has, and only those count toward it
     expected.retain((_, count) => count > 0)
 
     for _ in 0..200 {
-      expect json.decode<Fixtures>(admin().get("/rooms/{id}").json_at("fixtures")) == expected
+      expect json.decode<Counts>(admin().get("/rooms/{id}").json_at("fixtures")) == expected
 
       changes = random_fixtures(edit rng, 10)
       var wanted = copy expected
