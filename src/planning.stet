@@ -56,6 +56,8 @@ spec fn covers_setups(loaded: Span, period: Span) -> Bool {
 data Person is Row { id: Int, building_id: Int?, access_needs: List<Tag> }
 
 fn load_attendees(edit tx: Tx, request: Request, period: Span) -> List<Attendee> {
+  claim before calendars.load(_, _, _, loaded) { loaded == period }
+
   ids = request.required + request.optional
   error.check(not request.required.is_empty(), "at least one attendee has to be required")
   error.check(Set.of(ids).size == ids.size, "an attendee is named twice")
@@ -74,6 +76,8 @@ fn load_attendees(edit tx: Tx, request: Request, period: Span) -> List<Attendee>
 }
 
 fn load_rooms(edit tx: Tx, building_ids: [Int], period: Span) -> List<Room> {
+  claim before calendars.load(_, _, _, loaded) { loaded == period }
+
   found = tx.all<rooms.Listing>(
     "select * from {rooms.listings()} room where building_id = any({building_ids})"
   )
@@ -91,6 +95,8 @@ fn load_rooms(edit tx: Tx, building_ids: [Int], period: Span) -> List<Room> {
 }
 
 fn load_items(edit tx: Tx, building_ids: [Int], kinds: [Tag], period: Span) -> List<Item> {
+  claim before calendars.load(_, _, _, loaded) { loaded == period }
+
   found = tx.all<items.Listing>("""
     select * from {access.items()}
     where building_id = any({building_ids}) and kind = any({kinds}::text[])

@@ -54,6 +54,13 @@ fn search(_: Member, request: http.Request, wanted: Search) -> Results {
     }
   }
 
+  // It searches the organizer's own windows, and not the gaps between them.
+  claim before find_results(_, searched, _, _) {
+    searched.size == wanted.windows.size and every i, window in wanted.windows {
+      searched[i].starts_at == window.from and searched[i].ends_at == window.to
+    }
+  }
+
   windows = wanted.windows.map(window => window.span())
   period = covering(windows)
   error.check(
