@@ -8,6 +8,18 @@
   change to a room shuts someone out. But it's at odds with rule 6. They can take a tag off a booked
   room and watch for the flag, and if just one person in the building has that need, they've learned
   whether that person attends. Showing it only to the organizer and attendees would stop that.
+- **May a colleague work out my access needs?** Assumed so, since any search that's honest about rooms
+  allows it. A member can search for a meeting of just me, and see which smaller rooms are passed over.
+  Hiding rooms' `access` tags from members would make that harder.
+- **Should a meeting be flagged when an attendee moves to a building where it has no room?** Assumed
+  not. But they drop out of its headcount and its `problems` stay empty, so a required person can be
+  left with no seat, and nobody is told. The meeting could list them as `without_room`, as a search does.
+- **Who frees a room that's booked and not wanted?** Assumed only the organizer. If they've left, an
+  admin has to issue a token for them and cancel with that, and facilities staff can't even see whose
+  meeting it is. Staff could be allowed to cancel by a setup's `meeting_id`.
+- **Should there be quotas?** Assumed not. But any member can hold any room, or make any colleague
+  busy, for a week at a time. And 1,500 bookings that each invite the same 1,000 people take under two
+  minutes to send, after which a search for those people over those days fails with 507.
 
 ## Rules that must always hold
 1. A room that I'm offered, or book, seats everyone who attends from its building in the layout that I
@@ -19,6 +31,8 @@
 6. Other people learn only whether I'm free or busy. Apart from the meetings that we share, nothing
    that they're told about me depends on how my busy time is split into appointments and meetings.
 7. Inside the window that I ask about, a colleague is shown as busy exactly when they are.
+8. A request has only the rights that its caller still has when it's carried out, even if it began
+   before their token was revoked or their role was lowered.
 
 ## Other rules
 - A portable item serves only the building where it's kept, until facilities staff move it.
@@ -28,7 +42,7 @@
 - There are no office hours. The organizer lists the windows to search.
 - Access needs are shown only to their owner and to admins, though the offered rooms may hint at them.
 - Admins are trusted. No route shows them another's calendar, but they can issue a token for anyone.
-  There are no quotas.
+  Such a token outlasts the admin who issued it. There are no quotas.
 - A search tries each quarter hour in its windows, and holds nothing. A booking may start at any time.
 - Offers are ranked by their total spare seats, then by how many optional attendees are busy, and then
   by time. Between rooms with as many spare seats, the one that needs fewer items wins.
@@ -51,4 +65,4 @@
 - Rooms and items are taken out of service, and never deleted. Their names are unique in a building.
 - A request may have 1,000 required and 1,000 optional attendees, 50 kinds of equipment, 50 access
   tags, and 100 windows within 31 days, and ask for 50 offers. A meeting lasts up to a week, and a
-  setup up to a day.
+  setup up to a day. A room may have 50 kinds of fixture at a time.

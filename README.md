@@ -91,9 +91,9 @@ The numbers are those of the rules in NOTES.md.
   They're in order and joined, and come out the same however they're split into appointments and
   meetings. (6, 7)
 
-It's also proved that searches and bookings ask for the busy times of their whole period, with the
-longest setup before it, and that a booking loads and checks before it adds attendees and holds, in
-the same transaction.
+It's also proved that searches and bookings ask for the busy times of their whole period, and for
+rooms and items the longest setup before it. And a booking loads and checks before it adds attendees
+and holds, in the same transaction.
 
 The proofs stop at SQL and HTTP. They don't see which rows a statement reads or writes, or the JSON
 of a request or a reply, and they don't rule out a panic or a timeout.
@@ -103,6 +103,9 @@ required in two meetings at once (4). No constraint keeps a required person clea
 appointments and optional invitations, since those may be added on top later. That rests on the
 proved check, and on serializable transactions.
 
+**Checked by the compiler:** no route can take one of the server library's signed-in callers, whose
+rights aren't read again (8).
+
 **Only tested:**
 - Reading requests, loading rows and handing them to the finder, saving rows, and writing replies and
   the codes of refusals. So are the choice among rooms with as many spare seats, which items are
@@ -110,8 +113,9 @@ proved check, and on serializable transactions.
   spec, through searches, bookings, cancellations, declines, appointments, and later changes to rooms,
   items and people. Another model covers the busy times of generated calendars.
 - Bookings that race or are retried, in simulation, and races between two real servers.
+- That a request which is under way loses its rights when its caller does (8).
 - Who may see or change what, and that no other reply gives away more of a calendar than free or
   busy (6). src/access.tests compares what an outsider is told in two worlds. They differ in whether
   someone has a meeting or an appointment, in a meeting's title, organizer and attendees, or in
   someone's access needs. In both, the same rooms are held for as many people and meet all of their
-  needs, so these tests leave out the two open questions in NOTES.md.
+  needs, so these tests leave out NOTES.md's open questions about privacy.
