@@ -1,25 +1,13 @@
 # Notes
 
 ## Open questions
-- **Is a room's use part of a colleague's calendar?** Assumed not. Searches show when a room is taken,
-  and facilities staff see each setup's times and headcount. Neither names anyone, but in a small
-  building they can suggest that someone's busy hour is a meeting.
 - **Should facilities staff see `access_needs_unmet`?** Assumed so, since they have to know when a
   change to a room shuts someone out. But it's at odds with rule 6. They can take a tag off a booked
   room and watch for the flag, and if just one person in the building has that need, they've learned
   whether that person attends. Showing it only to the organizer and attendees would stop that.
-- **May a colleague work out my access needs?** Assumed so, since any search that's honest about rooms
-  allows it. A member can search for a meeting of just me, and see which smaller rooms are passed over.
-  Hiding rooms' `access` tags from members would make that harder.
 - **Should a meeting be flagged when an attendee moves to a building where it has no room?** Assumed
   not. But they drop out of its headcount and its `problems` stay empty, so a required person can be
   left with no seat, and nobody is told. The meeting could list them as `without_room`, as a search does.
-- **Who frees a room that's booked and not wanted?** Assumed only the organizer. If they've left, an
-  admin has to issue a token for them and cancel with that, and facilities staff can't even see whose
-  meeting it is. Staff could be allowed to cancel by a setup's `meeting_id`.
-- **Should there be quotas?** Assumed not. But any member can hold any room, or make any colleague
-  busy, for a week at a time. And 1,500 bookings that each invite the same 1,000 people take under two
-  minutes to send, after which a search for those people over those days fails with 507.
 
 ## Rules that must always hold
 1. A room that I'm offered, or book, seats everyone who attends from its building in the layout that I
@@ -33,6 +21,7 @@
 7. Inside the window that I ask about, a colleague is shown as busy exactly when they are.
 8. A request has only the rights that its caller still has when it's carried out, even if it began
    before their token was revoked or their role was lowered.
+9. Only its organizer or an admin can cancel a meeting.
 
 ## Other rules
 - A portable item serves only the building where it's kept, until facilities staff move it.
@@ -40,9 +29,11 @@
   an item for its own. There's no time for clearing up.
 - A building with only optional attendees gets no room, and they're listed as being without one.
 - There are no office hours. The organizer lists the windows to search.
-- Access needs are shown only to their owner and to admins, though the offered rooms may hint at them.
-- Admins are trusted. No route shows them another's calendar, but they can issue a token for anyone.
-  Such a token outlasts the admin who issued it. There are no quotas.
+- Access needs are shown only to their owner and to admins.
+- Admins are trusted. No route shows them another's calendar, but they can issue a token for anyone,
+  or cancel a meeting and see who becomes free.
+- An admin cancels any meeting just as its organizer would, by a setup's `meeting_id`. Anyone else,
+  facilities staff included, gets 403 if they attend it, and 404 if they have no part in it.
 - A search tries each quarter hour in its windows, and holds nothing. A booking may start at any time.
 - Offers are ranked by their total spare seats, then by how many optional attendees are busy, and then
   by time. Between rooms with as many spare seats, the one that needs fewer items wins.

@@ -67,6 +67,14 @@ marks a field that can be left out.
 - A booking that can't be had gets 409, with the `code` `too_late`, `person_busy`, `wrong_rooms` or
   `unavailable`.
 
+## Limits
+- A room's use isn't part of a colleague's calendar, so long as no title or name is shown. Searches
+  show when a room is taken, and staff see its headcount, which can suggest who's in a meeting.
+- A member may be able to work out a colleague's access needs from the rooms that a search offers.
+  Rooms' access tags are visible to all.
+- There are no quotas, and a flood of bookings can make a large search fail.
+- A token outlasts the admin who issued it, so replace those tokens when an admin is dismissed.
+
 ## What's proved, and what's tested
 The numbers are those of the rules in NOTES.md.
 
