@@ -101,3 +101,46 @@ pub fn path_of(meeting: Reply) -> Text {
   expect meeting.status() == 201
   "/meetings/{meeting.text_at("id")}"
 }
+
+// North has the Attic and a screen, and South has the Cellar. Only Ann needs `step_free`, which
+// only the Attic has. Cy is in South, Dee has no building, and Fay is facilities staff.
+pub data SmallOffice {
+  south: Int,
+  attic: Int,
+  cellar: Int,
+  ann: Person,
+  bob: Person,
+  cy: Person,
+  dee: Person,
+  fay: Person,
+}
+
+pub fn SmallOffice.new() -> SmallOffice {
+  (north, south) = (add_building("North"), add_building("South"))
+  _ = add_item(north, "Screen A", "screen")
+  ann = add_person("ann", north)
+  expect ann.client.patch("/me", `{"access_needs": ["step_free"]}`).status() == 200
+  SmallOffice {
+    south,
+    attic: add_room(north, "Attic", 6, "'access': ['step_free']"),
+    cellar: add_room(south, "Cellar", 4),
+    ann,
+    bob: add_person("bob", north),
+    cy: add_person("cy", south),
+    dee: add_person("dee", none),
+    fay: add_person("fay", north, "facilities"),
+  }
+}
+
+// Ann and Bob are required, and Cy and Dee are optional.
+pub fn SmallOffice.usual_meeting(self) -> Text {
+  "{with_screen([@ann.id, @bob.id])}, 'optional': [{@cy.id}, {@dee.id}]"
+}
+
+pub fn SmallOffice.book_attic(self) -> Reply {
+  add_meeting(@bob, @usual_meeting(), "10:00", [@attic])
+}
+
+pub fn SmallOffice.change_attic(self, members: Str) {
+  expect @fay.client.patch("/rooms/{@attic}", object(members)).status() == 200
+}

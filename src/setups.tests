@@ -2,8 +2,8 @@ import json
 import keys
 import server/scenarios
 import ./office {
-  add_building, add_item, add_meeting, add_person, add_room, meeting_of, tuesday, with_screen,
-  with_server,
+  SmallOffice, add_building, add_item, add_meeting, add_person, add_room, meeting_of, path_of,
+  tuesday, with_screen, with_server,
 }
 
 with scenarios
@@ -83,4 +83,29 @@ fn expect_problems(organizer: office.Person, expected: Str) {
   id = organizer.client.get("/meetings").text_at("items.0.id")
   expect organizer.client.get("/meetings/{id}").json_at("rooms.0.problems") == expected
   expect office.admin().get("/setups").json_at("items.0.problems") == expected
+}
+
+test "unmet access needs show on the meeting, and never in the list of setups" {
+  with_server(() => {
+    here = SmallOffice()
+    path = path_of(here.book_attic())
+    for (change, listed, on_meeting) in [
+      ("'access': []", "[]", `["access_needs_unmet"]`),
+      ("'access': ['step_free']", "[]", "[]"),
+      (
+        "'access': [], 'in_service': false",
+        `["room_out_of_service"]`,
+        `["room_out_of_service","access_needs_unmet"]`,
+      ),
+    ] {
+      here.change_attic(change)
+      for staff in [here.fay.client, office.admin()] {
+        expect staff.get("/setups").json_at("items.0.problems") == listed
+      }
+
+      for person in [here.bob, here.cy] {
+        expect person.client.get(path).json_at("rooms.0.problems") == on_meeting
+      }
+    }
+  })
 }
