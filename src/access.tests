@@ -100,7 +100,10 @@ test "a meeting's rooms, items and setups don't give away its title, organizer o
       add_person("ed", none),
     )
     fay = add_person("fay", north, "facilities")  // She may do all that a member may, and more.
-    (attic, den) = (add_room(north, "Attic", 2, setup: 10), add_room(north, "Den", 3))
+    expect ann.client.patch("/me", `{"access_needs": ["step_free"]}`).status() == 200
+    step_free = "'access': ['step_free']"
+    attic = add_room(north, "Attic", 2, step_free, setup: 10)
+    den = add_room(north, "Den", 3, step_free)
     garden = add_room(south, "Garden", 2, "'fixtures': \{'screen': 1}")
     screen = add_item(north, "Screen A", "screen", 20)
 
@@ -147,6 +150,9 @@ test "a meeting's rooms, items and setups don't give away its title, organizer o
     expect add_meeting(fay, shared, "10:30", [den], "Lunch").status() == 201
     expect fay.client.patch("/items/{screen}", `{"in_service": false}`).status() == 200
     expect fay.client.get("/setups").json_at("items.0.problems") == `["equipment_missing"]`
+
+    // She shuts Ann out of the Attic, where Ann's seat is in just one of the worlds.
+    expect fay.client.patch("/rooms/{attic}", `{"access": []}`).status() == 200
 
     day = "from={tuesday("00:00")}&to={tuesday("23:00")}"
     worlds.also_get([ann, cy, di, ed].map(person => "/people/{person.id}/busy?{day}"))

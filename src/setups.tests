@@ -1,9 +1,10 @@
 import json
 import keys
+import random { Rng }
 import server/scenarios
 import ./office {
-  SmallOffice, add_building, add_item, add_meeting, add_person, add_room, meeting_of, path_of,
-  tuesday, with_screen, with_server,
+  SmallOffice, add_building, add_item, add_meeting, add_person, add_room, meeting_of, object,
+  path_of, tuesday, with_screen, with_server,
 }
 
 with scenarios
@@ -105,6 +106,69 @@ test "unmet access needs show on the meeting, and never in the list of setups" {
 
       for person in [here.bob, here.cy] {
         expect person.client.get(path).json_at("rooms.0.problems") == on_meeting
+      }
+    }
+  })
+}
+
+const tags: List<Text> = ["ramp", "hearing_loop", "braille"]
+
+fn some_tags(edit rng: Rng) -> Text { json.encode(tags.filter(_ => rng.below(3) == 0)) }
+
+// Changes anything about the first room or the first item that facilities staff can.
+fn tamper(edit rng: Rng, staff: scenarios.TestClient) {
+  in_service = "'in_service': {rng.below(2) == 0}"
+  setup = "'setup_minutes': {rng.below(2)}"
+  reply = match rng.below(5) {
+    0 => staff.patch("/rooms/1", object("'access': {some_tags(edit rng)}"))
+    1 => staff.patch("/rooms/1", object("{in_service}, 'fixtures': \{'screen': {rng.below(2)}}"))
+    2 => staff.put("/rooms/1/layouts/boardroom", object("'seats': {1 + rng.below(4)}, {setup}"))
+    3 => {
+      _ = staff.put("/rooms/1/layouts/boardroom", `{"seats": 1}`)
+      expect staff.delete("/rooms/1/layouts/boardroom").status() == 204
+      return
+    }
+    else => staff.patch("/items/1", object("{in_service}, {setup}"))
+  }
+
+  expect reply.status() == 200
+}
+
+// The meetings differ only in their times and their people. There are more of them than there are
+// possible headcounts, so some are always compared.
+test "whatever staff change, a room's setups are alike if as many attend from its building" {
+  seed = u64(each(0..4))
+  with_server(() => {
+    var rng = random.new(seed)
+    (north, south) = (add_building("North"), add_building("South"))
+    attic = add_room(north, "Attic", 4, "'access': {json.encode(tags)}")
+    _ = add_item(north, "Screen A", "screen")
+    fay = add_person("fay", north, "facilities").client
+    people = List.filled_by(8, i => add_person("person{i}", north))
+    for hour in 10..20 {
+      var ids = people.map(person => person.id)
+      rng.shuffle(edit ids)
+      optional = json.encode(ids.last_items(rng.below(3)))
+      wish = "{with_screen(ids.first_items(1 + rng.below(2)))}, 'optional': {optional}"
+      expect add_meeting(people[rng.below(8)], wish, "{hour}:00", [attic]).status() == 201
+    }
+
+    buildings: List<Int?> = [north, north, south, none]
+    for _ in 0..40 {
+      home = json.encode(buildings[rng.below(4)])
+      details = object("'building_id': {home}, 'access_needs': {some_tags(edit rng)}")
+      expect office.admin().patch("/people/{people[rng.below(8)].id}", details).status() == 200
+      tamper(edit rng, fay)
+
+      listed = fay.get("/setups")
+      var by_headcount = Map<Int, Text>()
+      for i in 0..10 {
+        var shown = listed.json_at("items.{i}")
+        for own in ["meeting_id", "starts_at", "ends_at"] {
+          shown = shown.replace(listed.text_at("items.{i}.{own}"), own)
+        }
+
+        expect shown == by_headcount.get_or_insert(listed.int_at("items.{i}.headcount"), shown)
       }
     }
   })
