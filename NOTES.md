@@ -1,10 +1,6 @@
 # Notes
 
 ## Open questions
-- **Should facilities staff see `access_needs_unmet`?** Assumed so, since they have to know when a
-  change to a room shuts someone out. But it's at odds with rule 6. They can take a tag off a booked
-  room and watch for the flag, and if just one person in the building has that need, they've learned
-  whether that person attends. Showing it only to the organizer and attendees would stop that.
 - **Should a meeting be flagged when an attendee moves to a building where it has no room?** Assumed
   not. But they drop out of its headcount and its `problems` stay empty, so a required person can be
   left with no seat, and nobody is told. The meeting could list them as `without_room`, as a search does.
@@ -22,6 +18,8 @@
 8. A request has only the rights that its caller still has when it's carried out, even if it began
    before their token was revoked or their role was lowered.
 9. Only its organizer or an admin can cancel a meeting.
+10. Whatever facilities staff change about a booked room, what its setup then shows them doesn't depend
+    on which people attend, only on how many attend from its building.
 
 ## Other rules
 - A portable item serves only the building where it's kept, until facilities staff move it.
@@ -53,6 +51,7 @@
   `room_out_of_service`, `too_few_seats`, `access_needs_unmet`, `equipment_missing` or
   `setup_too_short`. Someone who moves to a building where the meeting has no room isn't flagged.
 - Facilities staff see each booked room's times, headcount and equipment, but no title or names.
+  `GET /setups` never lists `access_needs_unmet`, whoever asks. Only the meeting itself shows that.
 - Rooms and items are taken out of service, and never deleted. Their names are unique in a building.
 - A request may have 1,000 required and 1,000 optional attendees, 50 kinds of equipment, 50 access
   tags, and 100 windows within 31 days, and ask for 50 offers. A meeting lasts up to a week, and a

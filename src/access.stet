@@ -255,7 +255,9 @@ pub type Problem =
 
 pub Problem is Json, Row
 
-fn setups() -> sql.Rows<Setup> {
+// Whether a room meets its people's needs depends on who they are. So `with_needs` is only for
+// those who may know who attends.
+fn setups(with_needs: Bool) -> sql.Rows<Setup> {
   """
     select room_hold.*, room.name as room_name, room.building_id,
       meeting.starts_at, meeting.layout, meeting.equipment,
@@ -263,7 +265,7 @@ fn setups() -> sql.Rows<Setup> {
       array_remove(array[
         case when not room.in_service then 'room_out_of_service' end,
         case when locals.headcount > coalesce(layout.seats, 0) then 'too_few_seats' end,
-        case when not locals.are_needs_met then 'access_needs_unmet' end,
+        case when {with_needs} and not locals.are_needs_met then 'access_needs_unmet' end,
         case when exists (
           select 1 from jsonb_each_text(meeting.equipment) wanted
           where wanted.value::int > coalesce((room.fixtures ->> wanted.key)::int, 0)
@@ -295,9 +297,9 @@ fn setups() -> sql.Rows<Setup> {
     """
 }
 
-pub fn setups_for(_: Facilities) -> sql.Rows<Setup> { setups() }
+pub fn setups_for(_: Facilities) -> sql.Rows<Setup> { setups(with_needs: false) }
 
 pub fn setups_of_meeting(caller: Member, id: Uuid) -> sql.Rows<Setup> {
   visible = visible_meetings(caller).where("id = {id}")
-  setups().where("meeting_id = (select meeting.id from {visible})")
+  setups(with_needs: true).where("meeting_id = (select meeting.id from {visible})")
 }

@@ -329,11 +329,12 @@ fn Trial.change_layout(edit self) {
 fn Trial.compare_setups(edit self) {
   setups = @model.meetings.flat_map(meeting => @model.setups(meeting))
   expect json.decode<List<Setup>>(admin().get("/setups?limit=100").json_at("items"))
-    == setups.sorted_by(setup => (setup.held_from, setup.room_id))
+    == setups.map(setup => setup.for_staff()).sorted_by(setup => (setup.held_from, setup.room_id))
   for setup in setups { @problems_seen.add_all(setup.problems) }
-  if @model.meetings.is_empty() { return }
+  for meeting in @model.meetings { @compare_meeting(meeting) }
+}
 
-  meeting = @pick(@model.meetings)
+fn Trial.compare_meeting(self, meeting: Meeting) {
   shown = @client(meeting.organizer_id).get("/meetings/{meeting.id}")
   expect shown.json_at("required") == json.encode(meeting.wish.required.sorted())
   expect shown.json_at("optional") == json.encode(meeting.wish.optional.sorted())

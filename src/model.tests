@@ -272,6 +272,10 @@ pub fn Model.setups(self, meeting: Meeting) -> List<Setup> {
   })
 }
 
+pub fn Setup.for_staff(self) -> Setup {
+  Setup { ..self, problems: @problems.difference(Set.of(["access_needs_unmet"])) }
+}
+
 fn Model.problems(self, meeting: Meeting, held: HeldRoom) -> Set<Text> {
   (wish, room) = (meeting.wish, @room(held.id))
   layout = @layouts.get((held.id, wish.layout)) else Layout { seats: 0, setup_minutes: 0 }

@@ -36,7 +36,7 @@ test "facilities staff see what to set up and when, but not for whom or why" {
   })
 }
 
-test "a change that spoils a booking shows on its setup, for the organizer and for staff" {
+test "a change that spoils a booking shows to its organizer, and to staff unless it's a need" {
   with_server(() => {
     (north, staff) = (add_building("North"), office.admin())
     _ = add_building("South")
@@ -83,7 +83,8 @@ test "a change that spoils a booking shows on its setup, for the organizer and f
 fn expect_problems(organizer: office.Person, expected: Str) {
   id = organizer.client.get("/meetings").text_at("items.0.id")
   expect organizer.client.get("/meetings/{id}").json_at("rooms.0.problems") == expected
-  expect office.admin().get("/setups").json_at("items.0.problems") == expected
+  expect office.admin().get("/setups").json_at("items.0.problems")
+    == if expected == `["access_needs_unmet"]` { "[]" } else { expected }
 }
 
 test "unmet access needs show on the meeting, and never in the list of setups" {
