@@ -1,8 +1,9 @@
+import json
 import keys
 import server/scenarios
 import ./office {
-  add_building, add_item, add_meeting, add_person, add_room, admin, meeting_of, path_of, tuesday,
-  with_screen, with_server,
+  Person, SmallOffice, add_building, add_item, add_meeting, add_person, add_room, admin, meeting_of,
+  move, path_of, tuesday, with_screen, with_server,
 }
 
 with scenarios
@@ -68,5 +69,31 @@ test "a meeting keeps its room when everyone declines, and its organizer's token
     expect ann.client.delete("{path}/attendance").status() == 204
     expect admin().delete("/people/{ann.id}/token").status() == 204
     expect add_meeting(bo, meeting_of([bo.id]), "10:00", [attic]).text_at("code") == "unavailable"
+  })
+}
+
+// Checks a meeting as this person reads it, and its entry in their list.
+fn expect_state(reader: Person, path: Str, without_room: [Person], has_problems: Bool) {
+  shown = reader.client.get(path)
+  expect shown.json_at("without_room") == json.encode(without_room.map(person => person.id))
+  expect shown.json_at("has_problems") == "{has_problems}"
+
+  listed = reader.client.get("/meetings?from={shown.text_at("starts_at")}")
+  expect listed.text_at("items.0.id") == shown.text_at("id")
+  expect listed.json_at("items.0.has_problems") == "{has_problems}"
+}
+
+test "a meeting says so when a required person moves to a building where it has no room" {
+  with_server(() => {
+    here = SmallOffice()
+    path = path_of(here.book_attic())
+    move(here.ann, here.south)
+    expect_state(here.bob, path, [here.ann, here.cy, here.dee], has_problems: true)
+    shown = here.bob.client.get(path)
+    expect shown.int_at("rooms.0.headcount") == 1 and shown.json_at("rooms.0.problems") == "[]"
+
+    // With no building she joins remotely, and needs no seat.
+    move(here.ann, none)
+    expect_state(here.bob, path, [here.ann, here.cy, here.dee], has_problems: false)
   })
 }

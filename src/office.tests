@@ -144,3 +144,8 @@ pub fn SmallOffice.book_attic(self) -> Reply {
 pub fn SmallOffice.change_attic(self, members: Str) {
   expect @fay.client.patch("/rooms/{@attic}", object(members)).status() == 200
 }
+
+pub fn move(person: Person, building_id: Int?) {
+  body = object("'building_id': {json.encode(building_id)}")
+  expect admin().patch("/people/{person.id}", body).status() == 200
+}
