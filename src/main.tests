@@ -22,6 +22,7 @@ type Trial {
   model: Model = Model {},
   clients: Map<Int, TestClient> = Map(),
   problems_seen: Set<Text> = Set(),
+  saw_only_a_lost_seat: Bool = false,
 }
 
 // ## Random choices
@@ -166,13 +167,16 @@ fn Trial.send_booking(
 // Whatever is offered can be booked.
 fn Trial.book_an_offer(edit self) {
   (organizer_id, wish) = (@someone(), @random_wish())
-  offers = @search(organizer_id, wish).offers
+  found = @search(organizer_id, wish)
+  offers = found.offers
   if offers.is_empty() { return }
 
   offer = @pick(offers)
   booked = @send_booking(organizer_id, wish, offer.starts_at, offer.rooms.map(held => held.id))
   expect booked.status() == 201
   for i in 0..offer.rooms.size { expect booked.json_at("rooms.{i}.problems") == "[]" }
+  expect booked.json_at("without_room") == json.encode(found.without_room)
+  expect booked.json_at("has_problems") == "false"
 
   time = Window { from: offer.starts_at, to: offer.ends_at }
   @model.book(Meeting { id: booked.text_at("id"), organizer_id, wish, time, rooms: offer.rooms })
@@ -309,11 +313,20 @@ fn Trial.change_item(edit self) {
 
 fn Trial.change_person(edit self) {
   (id, drawn) = (@someone(), @random_person())
-  if @one_in(2) { return @set_needs(id, drawn.access_needs) }
+  if @one_in(2) { @set_needs(id, drawn.access_needs) } else { @move(id, drawn.building_id) }
+}
 
-  body = office.object("'building_id': {json.encode(drawn.building_id)}")
+// Someone who's required in a sound meeting goes to the other building.
+fn Trial.move_required(edit self) {
+  sound = @model.meetings.filter(meeting => not @model.has_problems(meeting))
+  id = @usually(sound.flat_map(meeting => meeting.wish.required), @model.people.keys())
+  @move(id, if @model.person(id).building_id == 1 { 2 } else { 1 })
+}
+
+fn Trial.move(edit self, id: Int, building_id: Int?) {
+  body = office.object("'building_id': {json.encode(building_id)}")
   expect admin().patch("/people/{id}", body).status() == 200
-  @model.people[id] = Person { ..@model.person(id), building_id: drawn.building_id }
+  @model.people[id] = Person { ..@model.person(id), building_id }
 }
 
 fn Trial.change_layout(edit self) {
@@ -332,6 +345,9 @@ fn Trial.compare_setups(edit self) {
     == setups.map(setup => setup.for_staff()).sorted_by(setup => (setup.held_from, setup.room_id))
   for setup in setups { @problems_seen.add_all(setup.problems) }
   for meeting in @model.meetings { @compare_meeting(meeting) }
+  if @model.meetings.any(one => @model.lacks_a_room(one) and not @model.has_spoiled_room(one)) {
+    @saw_only_a_lost_seat = true
+  }
 }
 
 fn Trial.compare_meeting(self, meeting: Meeting) {
@@ -340,6 +356,19 @@ fn Trial.compare_meeting(self, meeting: Meeting) {
   expect shown.json_at("optional") == json.encode(meeting.wish.optional.sorted())
   expect json.decode<List<Setup>>(shown.json_at("rooms"))
     == @model.setups(meeting).sorted_by(setup => @model.room(setup.room_id).building_id)
+  expect shown.json_at("without_room") == json.encode(@model.without_room(meeting))
+  expect shown.json_at("has_problems") == "{@model.has_problems(meeting)}"
+}
+
+data Marked is Json { id: Text, has_problems: Bool }
+
+fn Trial.compare_marks(self, id: Int) {
+  reply = @client(id).get("/meetings?from={midnight}&limit=100")
+  theirs = @model.meetings.filter(one => one.is_shown_to(id))
+  expect Map.of(
+    json.decode<List<Marked>>(reply.json_at("items")),
+    one => (one.id, one.has_problems),
+  ) == Map.of(theirs, one => (one.id, @model.has_problems(one)))
 }
 
 // ## The test
@@ -352,6 +381,7 @@ type Change =
   | room
   | item
   | person
+  | move_required
   | layout
 
 fn Trial.make(edit self, change: Change) {
@@ -363,6 +393,7 @@ fn Trial.make(edit self, change: Change) {
     :room => @change_room()
     :item => @change_item()
     :person => @change_person()
+    :move_required => @move_required()
     :layout => @change_layout()
   }
 }
@@ -379,9 +410,11 @@ test "the server agrees with a plain model" {
       for _ in 0..2 { trial.make(trial.pick(Change.all)) }
       trial.compare_calendar(trial.someone())
       trial.compare_setups()
+      for id in trial.model.people.keys() { trial.compare_marks(id) }
     }
 
     // A run in which little was booked or spoiled would show little.
     expect trial.model.meetings.size >= 5 and trial.problems_seen.size >= 3
+    expect trial.saw_only_a_lost_seat
   })
 }

@@ -294,3 +294,24 @@ fn Model.problems(self, meeting: Meeting, held: HeldRoom) -> Set<Text> {
   if ready_times.any(ready => ready > meeting.time.from) { problems.add("setup_too_short") }
   problems
 }
+
+// ## Whether a meeting is still sound
+
+pub fn Model.without_room(self, meeting: Meeting) -> List<Int> {
+  meeting.wish.attendees().filter(id => {
+    meeting.rooms.all(held => @person(id).building_id != @room(held.id).building_id)
+  })
+}
+
+pub fn Model.has_spoiled_room(self, meeting: Meeting) -> Bool {
+  meeting.rooms.any(held => not @problems(meeting, held).is_empty())
+}
+
+pub fn Model.lacks_a_room(self, meeting: Meeting) -> Bool {
+  booked = meeting.rooms.map(held => @room(held.id).building_id)
+  @buildings_for(meeting.wish).any(id => not booked.has(id))
+}
+
+pub fn Model.has_problems(self, meeting: Meeting) -> Bool {
+  @has_spoiled_room(meeting) or @lacks_a_room(meeting)
+}
