@@ -1,9 +1,7 @@
 # Notes
 
 ## Open questions
-- **Should a meeting be flagged when an attendee moves to a building where it has no room?** Assumed
-  not. But they drop out of its headcount and its `problems` stay empty, so a required person can be
-  left with no seat, and nobody is told. The meeting could list them as `without_room`, as a search does.
+None.
 
 ## Rules that must always hold
 1. A room that I'm offered, or book, seats everyone who attends from its building in the layout that I
@@ -20,6 +18,8 @@
 9. Only its organizer or an admin can cancel a meeting.
 10. Whatever facilities staff change about a booked room, what its setup then shows them doesn't depend
     on which people attend, only on how many attend from its building.
+11. My list of meetings marks exactly those where a room has a problem or a required person's building
+    has no room.
 
 ## Other rules
 - A portable item serves only the building where it's kept, until facilities staff move it.
@@ -49,7 +49,12 @@
 - Rule 1 and rule 2 hold when a meeting is booked. A later change to a room, an item or a person is
   never refused for a meeting's sake, and moves nothing. The booked room lists it under `problems`, as
   `room_out_of_service`, `too_few_seats`, `access_needs_unmet`, `equipment_missing` or
-  `setup_too_short`. Someone who moves to a building where the meeting has no room isn't flagged.
+  `setup_too_short`.
+- A meeting's `without_room` lists its present attendees, required or optional, who have no building or
+  whose building has none of its rooms, lowest id first. Optional attendees without a room, and people
+  who join remotely, don't make `has_problems` true.
+- `problems`, `without_room` and `has_problems` describe things as they are now, even for a meeting
+  that has ended. But a booking that's repeated under its idempotency key gets its first reply again.
 - Facilities staff see each booked room's times, headcount and equipment, but no title or names.
   `GET /setups` never lists `access_needs_unmet`, whoever asks. Only the meeting itself shows that.
 - Rooms and items are taken out of service, and never deleted. Their names are unique in a building.

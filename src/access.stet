@@ -303,3 +303,36 @@ pub fn setups_of_meeting(caller: Member, id: Uuid) -> sql.Rows<Setup> {
   visible = visible_meetings(caller).where("id = {id}")
   setups(with_needs: true).where("meeting_id = (select meeting.id from {visible})")
 }
+
+// ## Whether a meeting is still sound
+
+// An attendee who has no building, or whose building has none of the meeting's rooms.
+pub data Roomless is Row { meeting_id: Uuid, person_id: Int, is_required: Bool, building_id: Int? }
+
+fn roomless() -> sql.Rows<Roomless> {
+  """
+    select attendee.meeting_id, attendee.person_id, attendee.is_required, person.building_id
+    from {Attendees.rows()} join {people()} on person.id = attendee.person_id
+    where not exists (
+      select 1 from {RoomHolds.rows()} join {rooms()} on room.id = room_hold.room_id
+      where room_hold.meeting_id = attendee.meeting_id and room.building_id = person.building_id)
+    """
+}
+
+pub fn roomless_of_meeting(caller: Member, id: Uuid) -> sql.Rows<Roomless> {
+  visible = visible_meetings(caller).where("id = {id}")
+  roomless().where("meeting_id = (select meeting.id from {visible})")
+}
+
+// Those in which a room has a problem, or a required person's building has no room.
+pub fn meetings_with_problems(caller: Member) -> sql.Rows<Meetings> {
+  visible_meetings(caller).where("""
+    exists (
+      select 1 from {setups(with_needs: true)} setup
+      where setup.meeting_id = meeting.id and cardinality(setup.problems) > 0
+      union all
+      select 1 from {roomless()} roomless
+      where roomless.meeting_id = meeting.id
+        and roomless.is_required and roomless.building_id is not null)
+    """)
+}

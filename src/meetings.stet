@@ -14,7 +14,7 @@ import ./fields { Paging, Since }
 import ./setups
 
 pub fn add_routes(edit router: access.Router) {
-  router.read("GET /meetings", list_meetings)
+  router.query("GET /meetings", list_meetings)
   router.query("GET /meetings/:id", show_meeting)
   router.change("POST /meetings", create_meeting)
   router.change("DELETE /meetings/:id", cancel)
@@ -29,16 +29,31 @@ data Summary is Json, Row {
   ends_at: Moment,
 }
 
-fn list_meetings(caller: Member, since: Since, paging: Paging) -> Page<Summary> {
+data Listing is Json { summary: Flat<Summary>, has_problems: Bool }
+
+// Finding problems is costly, so it's only done for the meetings that will be shown.
+fn with_marks(edit tx: Tx, caller: Member, summaries: [Summary]) -> List<Listing> {
+  ids = summaries.map(summary => summary.id.value)
+  marked =
+    tx.all<Uuid>("select id from {access.meetings_with_problems(caller)} where id = any({ids})")
+  summaries.map(summary => Listing {
+    summary: Flat(summary),
+    has_problems: marked.has(summary.id.value),
+  })
+}
+
+fn list_meetings(caller: Member, edit tx: Tx, since: Since, paging: Paging) -> Page<Listing> {
   rows = access.visible_meetings(caller).where("ends_at > {since.time()}")
-  db.page<Summary>(rows, "starts_at, id", paging.page())
+  page = tx.page<Summary>(rows, "starts_at, id", paging.page())
+  Page { items: with_marks(edit tx, caller, page.items), next: page.next }
 }
 
 data Meeting is Json {
-  summary: Flat<Summary>,
+  listing: Flat<Listing>,
   required: List<Int>,
   optional: List<Int>,
   rooms: List<Setup>,
+  without_room: List<Int>,
 }
 
 data Attendee is Row { person_id: Int, is_required: Bool }
@@ -48,10 +63,13 @@ fn show_meeting(caller: Member, edit tx: Tx, id: Uuid) -> Meeting {
   attendees =
     tx.all<Attendee>("select * from {access.attendees_of_meeting(caller, id)} order by person_id")
   Meeting {
-    summary: Flat(summary),
+    listing: Flat(with_marks(edit tx, caller, [summary])[0]),
     required: attendees.filter(person => person.is_required).map(person => person.person_id),
     optional: attendees.filter(person => not person.is_required).map(person => person.person_id),
     rooms: setups.of_meeting(edit tx, caller, id),
+    without_room: tx.all<Int>(
+      "select person_id from {access.roomless_of_meeting(caller, id)} roomless order by person_id"
+    ),
   }
 }
 

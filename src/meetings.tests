@@ -97,3 +97,69 @@ test "a meeting says so when a required person moves to a building where it has 
     expect_state(here.bob, path, [here.ann, here.cy, here.dee], has_problems: false)
   })
 }
+
+test "a meeting is booked without problems, and names the same people without a room as a search" {
+  with_server(() => {
+    here = SmallOffice()
+    found = office.find_times(here.bob, here.usual_meeting(), "10:00", "11:00")
+    booked = here.book_attic()
+    expect booked.json_at("without_room") == found.json_at("without_room")
+    expect here.bob.client.get(path_of(booked)).body == booked.body
+    expect_state(here.bob, path_of(booked), [here.cy, here.dee], has_problems: false)
+  })
+}
+
+test "a meeting is marked for as long as its room shuts someone out" {
+  with_server(() => {
+    here = SmallOffice()
+    path = path_of(here.book_attic())
+    for (access, has_problems) in [("[]", true), ("['step_free']", false)] {
+      here.change_attic("'access': {access}")
+      for reader in [here.bob, here.cy] {
+        expect_state(reader, path, [here.cy, here.dee], has_problems)
+      }
+    }
+  })
+}
+
+test "someone who has declined needs no room" {
+  with_server(() => {
+    here = SmallOffice()
+    path = path_of(here.book_attic())
+    move(here.ann, here.south)
+    expect here.ann.client.delete("{path}/attendance").status() == 204
+    expect_state(here.bob, path, [here.cy, here.dee], has_problems: false)
+  })
+}
+
+test "someone who moves to another of the meeting's buildings brings their needs to its room" {
+  with_server(() => {
+    here = SmallOffice()
+    _ = here.book_attic()
+    wish = meeting_of([here.ann.id, here.bob.id, here.cy.id])
+    path = path_of(add_meeting(here.bob, wish, "14:00", [here.attic, here.cellar]))
+    move(here.ann, here.south)
+    expect_state(here.bob, path, [], has_problems: true)
+
+    shown = here.bob.client.get(path)
+    expect shown.int_at("rooms.1.headcount") == 2
+    expect shown.json_at("rooms.1.problems") == `["access_needs_unmet"]`
+    listed = here.fay.client.get("/setups?building_id={here.south}")
+    expect listed.int_at("items.0.headcount") == 2 and listed.json_at("items.0.problems") == "[]"
+  })
+}
+
+test "a meeting with no rooms is marked once a required person has a building, on any page" {
+  with_server(() => {
+    (north, ann, bo) = (add_building("North"), add_person("ann", none), add_person("bo", none))
+    first = path_of(add_meeting(ann, "{meeting_of([ann.id])}, 'optional': [{bo.id}]", "10:00", []))
+    second = path_of(add_meeting(ann, meeting_of([ann.id, bo.id]), "14:00", []))
+    expect_state(ann, second, [ann, bo], has_problems: false)
+    move(bo, north)
+    expect_state(ann, first, [ann, bo], has_problems: false)
+    expect_state(ann, second, [ann, bo], has_problems: true)
+
+    next = ann.client.get("/meetings?limit=1").text_at("next")
+    expect ann.client.get("/meetings?after={next}").json_at("items.0.has_problems") == "true"
+  })
+}
