@@ -45,7 +45,7 @@ marks a field that can be left out.
 | member | `POST /searches` | `required`, `optional?`, `minutes`, `layout`, `equipment?`, `windows`, `limit?` |
 | | `POST /meetings` | The same first five, and `title`, `starts_at`, `room_ids` |
 | | `GET /meetings`, `GET /meetings/:id` | Those that you organize or attend |
-| | `DELETE /meetings/:id` | Cancels one that you organized |
+| | `DELETE /meetings/:id` | Cancels one that you organized. An admin may cancel any, by a setup's `meeting_id` |
 | | `DELETE /meetings/:id/attendance` | Declines one |
 | | `GET`, `POST /appointments`, `DELETE /appointments/:id` | Your other busy times: `title`, `starts_at`, `ends_at` |
 | | `GET /people/:id/busy?from=…&to=…` | When someone is busy between those times |

@@ -53,7 +53,7 @@ fn find_bearer(take hash: [u8; 32]) -> auth.LookupResult<Bearer> {
 fn account_of(bearer: Bearer) -> Text { "{bearer.id}" }
 
 // Someone whose token still works, and whose role is still at least `least`.
-pub check Caller<least> { pub readonly id: Int }
+pub check Caller<least> { pub readonly id: Int, is_admin: Bool }
 
 pub type Member = Caller<0>
 pub type Facilities = Caller<1>
@@ -67,14 +67,12 @@ pub Caller<least> is verbs.Caller<Bearer> {
   role = least
 
   fn admit(take by: http.SignedIn<Bearer>, _: (), edit tx: Tx) -> Caller<least> {
-    if by.id.token_hash is some(hash) {
-      now = tx.one<Role>(
-        "select role from {people()} where id = {by.id.id} and token_hash = {hash}"
-      ) else fail error.new(401)
-      if Int(now) < least { fail error.forbidden() }
-    }
-
-    Caller { id: by.id.id }
+    hash = by.id.token_hash else return Caller { id: by.id.id, is_admin: by.id.id == first_admin }
+    now = tx.one<Role>(
+      "select role from {people()} where id = {by.id.id} and token_hash = {hash}"
+    ) else fail error.new(401)
+    if Int(now) < least { fail error.forbidden() }
+    Caller { id: by.id.id, is_admin: now == :admin }
   }
 }
 
@@ -199,6 +197,11 @@ ItemHolds is tables.Shared { name = "item_hold" }
 
 pub fn organized_meetings(caller: Member) -> Editable<Meetings> {
   Meetings.rows().restrict_to("organizer_id = {caller.id}")
+}
+
+// Facilities staff get no more than members, since seeing who became free would tell who attended.
+pub fn meetings_to_cancel(caller: Member) -> Editable<Meetings> {
+  if caller.is_admin { Meetings.rows() } else { organized_meetings(caller) }
 }
 
 pub fn own_attendance(caller: Member) -> Editable<Attendees> {

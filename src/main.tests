@@ -207,8 +207,10 @@ fn Trial.cancel(edit self) {
   if @model.meetings.is_empty() { return }
   meeting = @pick(@model.meetings)
   caller = if @one_in(2) { meeting.organizer_id } else { @someone() }
-  status = @client(caller).delete("/meetings/{meeting.id}").status()
-  if caller == meeting.organizer_id {
+  is_admin = @one_in(4)
+  client = if is_admin { admin() } else { @client(caller) }
+  status = client.delete("/meetings/{meeting.id}").status()
+  if is_admin or caller == meeting.organizer_id {
     expect status == 204
     @model.meetings.retain(other => other.id != meeting.id)
   } else {

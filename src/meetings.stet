@@ -1,4 +1,5 @@
-// The routes for booked meetings. To anyone but its organizer and attendees, a meeting gets 404.
+// The routes for booked meetings. To anyone but its organizer and attendees, a meeting gets 404,
+// except that an admin may cancel it.
 import error
 import format { Flat }
 import json { Json }
@@ -80,12 +81,13 @@ fn create_meeting(caller: Member, edit tx: Tx, new: NewMeeting) -> Created<Meeti
 
 // Its attendees and holds are deleted with it.
 fn cancel(caller: Member, edit tx: Tx, id: Uuid) {
-  meeting = error.found(tx.find<Summary>(access.visible_meetings(caller), Id<Meetings>(id)))
-  if meeting.organizer_id != caller.id {
-    fail error.forbidden("only its organizer can cancel a meeting")
+  deleted = tx.execute_one<Uuid>(
+    "delete from {access.meetings_to_cancel(caller)} where id = {id} returning id"
+  )
+  if deleted is none {
+    _ = error.found(tx.find<Summary>(access.visible_meetings(caller), Id<Meetings>(id)))
+    fail error.forbidden("only its organizer or an admin can cancel a meeting")
   }
-
-  tx.must_change("delete from {access.organized_meetings(caller)} where id = {id}")
 }
 
 fn decline(caller: Member, edit tx: Tx, id: Uuid) {

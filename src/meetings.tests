@@ -1,5 +1,6 @@
 import json
 import keys
+import tasks
 import server/scenarios
 import ./office {
   Person, SmallOffice, add_building, add_item, add_meeting, add_person, add_room, admin, meeting_of,
@@ -27,15 +28,16 @@ test "a meeting is shown to its organizer and attendees, and to nobody else" {
       expect person.client.get("/meetings").int_at("items.size") == 1
     }
 
-    for outsider in [add_person("di", north).client, admin()] {
+    di = add_person("di", north).client
+    expect di.delete(path).status() == 404
+    for outsider in [di, admin()] {
       expect outsider.get(path).status() == 404
-      expect outsider.delete(path).status() == 404
       expect outsider.get("/meetings").int_at("items.size") == 0
     }
   })
 }
 
-test "only the organizer cancels, which frees the people, the room and the items" {
+test "the organizer cancels, which frees the people, the room and the items" {
   with_server(() => {
     north = add_building("North")
     (ann, bo, attic) =
@@ -46,6 +48,55 @@ test "only the organizer cancels, which frees the people, the room and the items
     expect bo.client.delete(path).status() == 403
     expect ann.client.delete(path).status() == 204
     expect add_meeting(bo, with_screen([ann.id, bo.id]), "10:00", [attic]).status() == 201
+  })
+}
+
+test "an admin frees a room whose organizer has left, and still can't read the meeting" {
+  with_server(() => {
+    here = SmallOffice()
+    _ = here.book_attic()
+    expect admin().delete("/people/{here.bob.id}/token").status() == 204
+    path = "/meetings/{admin().get("/setups").text_at("items.0.meeting_id")}"
+    expect here.fay.client.delete(path).status() == 404
+    expect here.ann.client.delete(path).status() == 403
+    expect admin().get(path).status() == 404
+
+    canceled = admin().delete(path)
+    expect canceled.status() == 204 and canceled.body.is_empty()
+    expect admin().delete(path).status() == 404
+    expect admin().get("/setups").json_at("items") == "[]"
+    hour = "from={tuesday("10:00")}&to={tuesday("11:00")}"
+    expect here.ann.client.get("/people/{here.ann.id}/busy?{hour}").json_at("busy") == "[]"
+    expect add_meeting(here.ann, with_screen([here.ann.id]), "10:00", [here.attic]).status() == 201
+  })
+}
+
+test "only its organizer or an admin cancels a meeting, whatever their role and their part in it" {
+  role = each("member", "facilities", "admin")
+  with_server(() => {
+    (ann, eve) = (add_person("ann", none), add_person("eve", none, role))
+    for (organizer, wish, time, unless_admin) in [
+      (eve, meeting_of([ann.id]), "10:00", 204),
+      (ann, meeting_of([ann.id, eve.id]), "11:00", 403),
+      (ann, "{meeting_of([ann.id])}, 'optional': [{eve.id}]", "12:00", 403),
+      (ann, meeting_of([ann.id]), "13:00", 404),
+    ] {
+      path = path_of(add_meeting(organizer, wish, time, []))
+      expected = if role == "admin" { 204 } else { unless_admin }
+      expect eve.client.delete(path).status() == expected
+      expect ann.client.get(path).status() == if expected == 204 { 404 } else { 200 }
+    }
+  })
+}
+
+test "of an organizer and an admin who cancel at once, one finds the meeting gone" {
+  set_time_limit(5m)
+  with_server(() => {
+    ann = add_person("ann", none)
+    path = path_of(add_meeting(ann, meeting_of([ann.id]), "10:00", []))
+    callers = [ann.client, admin()]
+    statuses = simulate(only: [], () => tasks.map_index(2, i => callers[i].delete(path).status()))
+    expect statuses.sorted() == [204, 404]
   })
 }
 

@@ -130,6 +130,24 @@ test "a request has only the rights that its caller still has when it's carried 
   })
 }
 
+test "an admin who's dismissed can't cancel another's meeting with a request they had begun" {
+  loss = each(Loss.all)
+  with_server(() => {
+    (ann, eve) = (add_person("ann", none), add_person("eve", none, "admin"))
+    path = office.path_of(office.add_meeting(ann, meeting_of([ann.id]), "10:00", []))
+    (status, _) = overtaken(
+      () => eve.client.with_slow_body(2s).call("DELETE", path, object("")),
+      by: () => loss.inflict(eve.id),
+    )
+    expect status == match loss {
+      :made_facilities | :made_member => 404
+      :token_revoked | :token_replaced => 401
+    }
+
+    expect ann.client.get(path).status() == 200
+  })
+}
+
 test "of two admins who demote each other at once, one is refused" {
   set_time_limit(5m)
   with_server(() => {
