@@ -260,6 +260,8 @@ pub Problem is Json, Row
 
 // Whether a room meets its people's needs depends on who they are. So `with_needs` is only for
 // those who may know who attends.
+//
+// `locals` has a subquery for each column, so that Postgres works them out only for a page's rows.
 fn setups(with_needs: Bool) -> sql.Rows<Setup> {
   """
     select room_hold.*, room.name as room_name, room.building_id,
@@ -282,9 +284,14 @@ fn setups(with_needs: Bool) -> sql.Rows<Setup> {
       join {Meetings.rows()} on meeting.id = room_hold.meeting_id
       left join {layouts()} on layout.room_id = room.id and layout.name = meeting.layout
       cross join lateral (
-        select count(*) as headcount, bool_and(person.access_needs <@ room.access) as are_needs_met
-        from {Attendees.rows()} join {people()} on person.id = attendee.person_id
-        where attendee.meeting_id = meeting.id and person.building_id = room.building_id
+        select
+          (select count(*) from {Attendees.rows()} join {people()} on person.id = attendee.person_id
+            where attendee.meeting_id = meeting.id and person.building_id = room.building_id
+          ) as headcount,
+          (select bool_and(person.access_needs <@ room.access)
+            from {Attendees.rows()} join {people()} on person.id = attendee.person_id
+            where attendee.meeting_id = meeting.id and person.building_id = room.building_id
+          ) as are_needs_met
       ) locals
       cross join lateral (
         select

@@ -132,5 +132,7 @@ pub Migrations is db.Schema {
           where (is_required)
         """,
     ).ignorable(),
+    // Without this, each of a meeting's rooms goes through all of its attendees to find its own.
+    db.step("index_person_building", "create index on person (building_id)").ignorable(),
   ]
 }

@@ -117,6 +117,16 @@ def largest():
     assert busy == [{"starts_at": "2099-01-01T00:00:00.000Z", "ends_at": "2099-01-01T00:01:00.000Z"},
                     {"starts_at": "2099-01-01T00:30:00.000Z", "ends_at": "2099-01-08T00:30:00.000Z"}], busy
 
+    def marks():
+        return [meeting["has_problems"] for meeting in timed("GET", "/meetings?from=2099-01-01T00:00:00Z")["items"]]
+
+    assert marks() == [False, False]
+    ok("PATCH", f"/people/{people[0]}", building_id=add("/buildings", name="Annex"))
+    assert marks() == [True, True]
+    assert timed("GET", f"/meetings/{booked['id']}")["without_room"] == [people[0]]
+    assert call("DELETE", f"/meetings/{booked['id']}") == (204, b"")
+    assert marks() == [True]
+
 
 servers = []
 try:
