@@ -55,7 +55,7 @@ marks a field that can be left out.
 | | `POST /rooms`, `PATCH /rooms/:id` | `building_id`, `name`, `access?`, `fixtures?`, `in_service?` |
 | | `PUT`, `DELETE /rooms/:id/layouts/:name` | `seats`, `setup_minutes?` |
 | | `POST /items`, `PATCH /items/:id` | `building_id`, `name`, `kind`, `setup_minutes?`, `in_service?` |
-| | `GET /setups` | What to set up and wheel in, where and when, and any `problems` |
+| | `GET /setups` | What to set up and wheel in, where and when, and any `problems` but `access_needs_unmet` |
 | admin | `POST /people`, `PATCH /people/:id` | `name`, `role`, `building_id?`, `access_needs?` |
 | | `POST`, `DELETE /people/:id/token` | Replaces or revokes a token |
 
@@ -64,6 +64,9 @@ marks a field that can be left out.
 - A PATCH changes only the fields that it's sent. To remove a fixture, set its count to 0.
 - A list takes `limit`, and `after` with the last page's `next`. Rooms, items and setups also take
   `building_id`. Meetings, appointments and setups leave out what has ended by `from`, or by now.
+- A later change can spoil a meeting. Each of its `rooms` lists its `problems`, and `without_room` lists
+  the attendees who have no building, or no room in theirs. `has_problems`, which is in your list of
+  meetings too, is true if a room has a problem or a required person's building has no room.
 - A booking that can't be had gets 409, with the `code` `too_late`, `person_busy`, `wrong_rooms` or
   `unavailable`.
 
@@ -74,6 +77,8 @@ marks a field that can be left out.
   Rooms' access tags are visible to all.
 - There are no quotas, and a flood of bookings can make a large search fail.
 - A token outlasts the admin who issued it, so replace those tokens when an admin is dismissed.
+- A list of meetings checks every attendee of each. A page of 100 that each have 2,000 people with 50
+  access needs takes about 12 seconds, so ask for a smaller `limit` if yours are like that.
 
 ## What's proved, and what's tested
 The numbers are those of the rules in NOTES.md.
@@ -117,13 +122,17 @@ rights aren't read again (8).
 **Only tested:**
 - Reading requests, loading rows and handing them to the finder, saving rows, and writing replies and
   the codes of refusals. So are the choice among rooms with as many spare seats, which items are
-  lent, and the `problems` of a setup. src/main.tests compares the server with a plain model of the
-  spec, through searches, bookings, cancellations, declines, appointments, and later changes to rooms,
-  items and people. Another model covers the busy times of generated calendars.
+  lent, the `problems` of a setup, and a booked meeting's `without_room` and `has_problems` (11).
+  src/main.tests compares the server with a plain model of the spec, through searches, bookings,
+  cancellations, declines, appointments, and later changes to rooms, items and people. Another model
+  covers the busy times of generated calendars.
 - Bookings that race or are retried, in simulation, and races between two real servers.
 - That a request which is under way loses its rights when its caller does (8).
+- That only its organizer or an admin cancels a meeting (9), for each role and each part in it.
+- That what staff see of a setup depends only on how many attend (10). src/setups.tests compares the
+  setups of drawn groups of people, through drawn changes to their room.
 - Who may see or change what, and that no other reply gives away more of a calendar than free or
   busy (6). src/access.tests compares what an outsider is told in two worlds. They differ in whether
   someone has a meeting or an appointment, in a meeting's title, organizer and attendees, or in
-  someone's access needs. In both, the same rooms are held for as many people and meet all of their
-  needs, so these tests leave out NOTES.md's open questions about privacy.
+  someone's access needs. In both, the same rooms are held for as many people, and a search is offered
+  the same rooms, so these tests leave out the first two of the limits above.
