@@ -68,9 +68,8 @@ pub Caller<least> is verbs.Caller<Bearer> {
 
   fn admit(take by: http.SignedIn<Bearer>, _: (), edit tx: Tx) -> Caller<least> {
     hash = by.id.token_hash else return Caller { id: by.id.id, is_admin: by.id.id == first_admin }
-    now = tx.one<Role>(
-      "select role from {people()} where id = {by.id.id} and token_hash = {hash}"
-    ) else fail error.new(401)
+    now = tx.one<Role>("select role from {people()} where id = {by.id.id} and token_hash = {hash}")
+      else fail error.new(401)
     if Int(now) < least { fail error.forbidden() }
     Caller { id: by.id.id, is_admin: now == :admin }
   }
