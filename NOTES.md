@@ -8,7 +8,9 @@ None.
    asked for, and meets all of their access needs.
 2. The equipment that I asked for is in each room, either as a fixture or on the list to wheel in.
 3. No room or portable item is booked twice at once, counting setup time.
-4. I'm never offered a time, and can't book one, at which a required person is busy.
+4. I'm never offered a time, and can't book one, at which a required person is busy. Nor can I move or
+   lengthen a meeting into one. But if a rebooked meeting keeps its start and end, those who were
+   already required needn't be free.
 5. If a time works, the search finds it, with the rooms that have the fewest spare seats.
 6. Other people learn only whether I'm free or busy. Apart from the meetings that we share, nothing
    that they're told about me depends on how my busy time is split into appointments and meetings.
@@ -20,6 +22,13 @@ None.
     on which people attend, only on how many attend from its building.
 11. My list of meetings marks exactly those where a room has a problem or a required person's building
     has no room.
+12. Only its organizer can change a meeting, or search for its replacement.
+13. A change happens whole or not at all. If it's refused, or loses a race, my meeting is as it was, and
+    nobody could have taken its rooms or items meanwhile.
+14. No change books a room or an item twice at once, counting setup time, or alters another meeting. A
+    rebooked meeting's rooms seat its people, meet their access needs and have its equipment.
+15. A search that replaces my meeting offers just what it would if I'd canceled it, and I can change the
+    meeting to any of those offers.
 
 ## Other rules
 - A portable item serves only the building where it's kept, until facilities staff move it.
@@ -44,17 +53,29 @@ None.
 - An appointment may overlap anything, including a meeting that's already booked.
 - Whoever asks, someone's busy times are listed in order, joined where they touch or overlap, and cut
   off at `from` and `to`. Busy time that only touches an edge of the window isn't listed.
-- A meeting can't be edited, only canceled and booked again. It keeps its rooms whoever declines, and
-  when its organizer's token is revoked.
-- Rule 1 and rule 2 hold when a meeting is booked. A later change to a room, an item or a person is
-  never refused for a meeting's sake, and moves nothing. The booked room lists it under `problems`, as
-  `room_out_of_service`, `too_few_seats`, `access_needs_unmet`, `equipment_missing` or
+- A meeting keeps its rooms whoever declines, and when its organizer's token is revoked.
+- A meeting has begun from the very moment of its start, and an end has passed from its very moment.
+- A change of only `title` or `minutes` keeps the meeting's rooms, its items and when each is first
+  held. A title can always be changed. `minutes`, even with its present value, gets `too_late` if the
+  old or the new end has passed. Otherwise shortening is never refused.
+- Lengthening looks only at the added time. It gets `person_busy` if a required person is busy then,
+  and otherwise `unavailable` if a room or an item is held then or is out of service. Nothing else
+  prevents it, not even that an item has been moved to another building.
+- A change with any other field is checked as a new booking would be without this meeting, and gets
+  `too_late` once the meeting has begun. Someone who has declined, or was optional, doesn't count as
+  already required. If all who were required have declined, it gets 400 unless it sends `required`.
+- A change gets 403 or 404 before its body is looked at. A null in it gets 400, but a search's
+  `replacing` may be null, which is like leaving it out.
+- Rule 1 and rule 2 hold when a meeting is booked or rebooked. A later change to a room, an item or a
+  person is never refused for a meeting's sake, and moves nothing. The booked room lists it under
+  `problems`, as `room_out_of_service`, `too_few_seats`, `access_needs_unmet`, `equipment_missing` or
   `setup_too_short`.
 - A meeting's `without_room` lists its present attendees, required or optional, who have no building or
   whose building has none of its rooms, lowest id first. Optional attendees without a room, and people
   who join remotely, don't make `has_problems` true.
 - `problems`, `without_room` and `has_problems` describe things as they are now, even for a meeting
-  that has ended. But a booking that's repeated under its idempotency key gets its first reply again.
+  that has ended. But a booking or a change that's repeated under its idempotency key gets its first
+  reply again.
 - Facilities staff see each booked room's times, headcount and equipment, but no title or names.
   `GET /setups` never lists `access_needs_unmet`, whoever asks. Only the meeting itself shows that.
 - Rooms and items are taken out of service, and never deleted. Their names are unique in a building.
