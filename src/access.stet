@@ -13,6 +13,7 @@ import server/row_ids { Id }
 import server/tables
 import server/verbs
 import ./fields { Equipment, Tag }
+import ./timeline { Span }
 
 // ## Callers
 
@@ -156,19 +157,27 @@ pub fn own_appointments(caller: Member) -> Editable<Appointments> {
 // somebody else's calendar.
 pub data Busy is Row { id: Int, starts_at: Moment, ends_at: Moment }
 
-pub fn busy_people() -> sql.Rows<Busy> {
+// These three leave out the meeting that's being replaced, and nothing that overlaps it.
+pub fn busy_people(replacing: OwnMeeting?) -> sql.Rows<Busy> {
   """
     select person_id as id, starts_at, ends_at from {Appointments.rows()}
     union all select person_id, starts_at, ends_at from {Attendees.rows()}
+      where meeting_id is distinct from {replacing?.id}
     """
 }
 
-pub fn busy_rooms() -> sql.Rows<Busy> {
-  "select room_id as id, held_from as starts_at, ends_at from {RoomHolds.rows()}"
+pub fn busy_rooms(replacing: OwnMeeting?) -> sql.Rows<Busy> {
+  """
+    select room_id as id, held_from as starts_at, ends_at from {RoomHolds.rows()}
+    where meeting_id is distinct from {replacing?.id}
+    """
 }
 
-pub fn busy_items() -> sql.Rows<Busy> {
-  "select item_id as id, held_from as starts_at, ends_at from {ItemHolds.rows()}"
+pub fn busy_items(replacing: OwnMeeting?) -> sql.Rows<Busy> {
+  """
+    select item_id as id, held_from as starts_at, ends_at from {ItemHolds.rows()}
+    where meeting_id is distinct from {replacing?.id}
+    """
 }
 
 // ## Meetings
@@ -219,6 +228,21 @@ pub fn visible_meetings(caller: Member) -> sql.Rows<Meetings> {
 pub fn attendees_of_meeting(caller: Member, id: Uuid) -> sql.Rows<Attendees> {
   visible = visible_meetings(caller).where("id = {id}")
   Attendees.rows().where("meeting_id = (select meeting.id from {visible})").read_only()
+}
+
+// A meeting that the caller organizes. Only `own_meeting` makes one, since anyone else who could
+// set a meeting aside would learn who attends it.
+pub check OwnMeeting { pub readonly id: Uuid, pub readonly span: Span }
+
+data Scheduled is Row { organizer_id: Int, starts_at: Moment, ends_at: Moment }
+
+pub fn own_meeting(edit tx: Tx, caller: Member, id: Uuid) -> OwnMeeting {
+  found = error.found(tx.one<Scheduled>("select * from {visible_meetings(caller)} where id = {id}"))
+  if found.organizer_id != caller.id {
+    fail error.forbidden("only its organizer can change a meeting")
+  }
+
+  OwnMeeting { id, span: Span { starts_at: found.starts_at, ends_at: found.ends_at } }
 }
 
 // package.stet lets only booking.stet call these.

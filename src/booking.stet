@@ -44,7 +44,7 @@ pub fn book(edit tx: Tx, organizer: Member, new: NewMeeting) -> Uuid {
 
   request = new.meeting.value
   span = Span { starts_at: new.starts_at, ends_at: new.starts_at + request.length() }
-  planner = planning.load(edit tx, request, span).finder(request)
+  planner = planning.load(edit tx, request, span, replacing: none).finder(request)
   offer = planner.offer_in(new.room_ids, Slot { span, now: Clock.now() }) catch refusal {
     fail explain(refusal)
   }

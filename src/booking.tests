@@ -4,7 +4,7 @@ import server/scenarios
 import server/test_db
 import ./office {
   Person, add_appointment, add_building, add_item, add_meeting, add_person, add_room, find_times,
-  meeting_of, tuesday, with_screen, with_server,
+  meeting_of, outcome, tuesday, with_screen, with_server,
 }
 
 with scenarios
@@ -94,10 +94,6 @@ test "if one building's room is taken, nothing is booked in the other" {
     expect add_meeting(ann, both, "11:00", [garden, 1]).status() == 201
     expect test_db.rows("select * from room_hold").size == 3
   })
-}
-
-fn outcome(booking: scenarios.Reply) -> Text {
-  if booking.status() == 201 { "201" } else { "{booking.status()} {booking.text_at("code")}" }
 }
 
 type Prize = room | person | screens

@@ -56,7 +56,8 @@ data BusyTimes is Json { busy: List<Span> }
 
 fn show_busy(_: Member, edit tx: Tx, id: Int, window: Window) -> BusyTimes {
   _ = error.found(tx.one<Int>("select id from {access.people()} where id = {id}"))
-  BusyTimes { busy: load(edit tx, access.busy_people(), [id], window.span()).of(id).busy }
+  rows = access.busy_people(replacing: none)
+  BusyTimes { busy: load(edit tx, rows, [id], window.span()).of(id).busy }
 }
 
 // The busy times of several people, rooms or items during one period.

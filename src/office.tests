@@ -3,7 +3,7 @@
 import json
 import keys { FakeKeys }
 import server/db { Schema }
-import server/scenarios { Reply, TestClient, as_user }
+import server/scenarios { Reply, TestClient, as_user, wait }
 import server/test_db
 import ./database
 import ./main
@@ -148,4 +148,62 @@ pub fn SmallOffice.change_attic(self, members: Str) {
 pub fn move(person: Person, building_id: Int?) {
   body = object("'building_id': {json.encode(building_id)}")
   expect admin().patch("/people/{person.id}", body).status() == 200
+}
+
+// North has the Attic for 2 and the Hall for 10, which take 5 minutes to set, and Screens A and B,
+// which take 10 and 20. South has the Cellar, with a fixed screen. Cy is in South, and Fay is
+// facilities staff. Bob has booked the Attic and Screen A for Ann and himself, from 10:00 to 11:00.
+pub data BookedOffice {
+  attic: Int,
+  hall: Int,
+  cellar: Int,
+  screen_a: Int,
+  ann: Person,
+  bob: Person,
+  cy: Person,
+  dee: Person,
+  fay: Person,
+  booked: Reply,
+}
+
+pub fn BookedOffice.new() -> BookedOffice {
+  (north, south) = (add_building("North"), add_building("South"))
+  attic = add_room(north, "Attic", 2, "'access': ['step_free']", setup: 5)
+  screen_a = add_item(north, "Screen A", "screen", 10)
+  _ = add_item(north, "Screen B", "screen", 20)
+  (ann, bob) = (add_person("ann", north), add_person("bob", north))
+  expect ann.client.patch("/me", `{"access_needs": ["step_free"]}`).status() == 200
+  booked = add_meeting(bob, with_screen([ann.id, bob.id]), "10:00", [attic])
+  BookedOffice {
+    attic,
+    hall: add_room(north, "Hall", 10, "'access': ['step_free']", setup: 5),
+    cellar: add_room(south, "Cellar", 4, "'fixtures': \{'screen': 1}"),
+    screen_a,
+    ann,
+    bob,
+    cy: add_person("cy", south),
+    dee: add_person("dee", north),
+    fay: add_person("fay", north, "facilities"),
+    booked,
+  }
+}
+
+pub fn BookedOffice.path(self) -> Text { path_of(@booked) }
+pub fn BookedOffice.wish(self) -> Text { with_screen([@ann.id, @bob.id]) }
+
+pub fn BookedOffice.replacing(self, wish: Str) -> Text {
+  "{wish}, 'replacing': '{@booked.text_at("id")}'"
+}
+
+pub fn BookedOffice.find_replacement(self, from: Str, to: Str) -> Reply {
+  find_times(@bob, @replacing(@wish()), from, to)
+}
+
+// The status, and for a conflict its code too.
+pub fn outcome(reply: Reply) -> Text {
+  if reply.status() == 409 { "409 {reply.text_at("code")}" } else { "{reply.status()}" }
+}
+
+pub fn wait_until(time: Str) {
+  wait(json.decode<Moment>(json.quote(tuesday(time))) - Clock.now())
 }

@@ -4,7 +4,7 @@ import error
 import json { Json }
 import sql { Row }
 import server/db { Tx }
-import ./access
+import ./access { OwnMeeting }
 import ./calendars
 import ./fields { Equipment, SetupMinutes, Tag, max_setup_minutes }
 import ./finder { Attendee, Finder }
@@ -32,19 +32,24 @@ pub fn Facts.finder(self, request: Request) -> Finder {
   Finder(@attendees, request.layout, request.equipment, @rooms, @items)
 }
 
-// The result is only good for meetings that lie inside `period`.
-pub fn load(edit tx: Tx, request: Request, period: Span) -> Facts {
-  claim before load_attendees(_, _, loaded) { timeline.is_inside(period, loaded) }
-  claim before load_rooms(_, _, loaded) { covers_setups(loaded, period) }
-  claim before load_items(_, _, _, loaded) { covers_setups(loaded, period) }
+// The result is only good for meetings that lie inside `period`. It's what would be loaded if the
+// meeting that's being replaced had been canceled.
+pub fn load(edit tx: Tx, request: Request, period: Span, replacing: OwnMeeting?) -> Facts {
+  claim before load_attendees(_, _, loaded, _) { timeline.is_inside(period, loaded) }
+  claim before load_rooms(_, _, loaded, _) { covers_setups(loaded, period) }
+  claim before load_items(_, _, _, loaded, _) { covers_setups(loaded, period) }
 
-  attendees = load_attendees(edit tx, request, period)
+  if replacing is some(meeting) and meeting.span.starts_at <= Clock.now() {
+    fail error.conflict("the meeting has begun", code: "too_late")
+  }
+
+  attendees = load_attendees(edit tx, request, period, replacing)
   building_ids = finder.required_buildings(attendees)
   with_setup = Span { ..period, starts_at: period.starts_at - 1m * max_setup_minutes }
   Facts {
     attendees,
-    rooms: load_rooms(edit tx, building_ids, with_setup),
-    items: load_items(edit tx, building_ids, request.equipment.keys(), with_setup),
+    rooms: load_rooms(edit tx, building_ids, with_setup, replacing),
+    items: load_items(edit tx, building_ids, request.equipment.keys(), with_setup, replacing),
   }
 }
 
@@ -55,7 +60,12 @@ spec fn covers_setups(loaded: Span, period: Span) -> Bool {
 
 data Person is Row { id: Int, building_id: Int?, access_needs: List<Tag> }
 
-fn load_attendees(edit tx: Tx, request: Request, period: Span) -> List<Attendee> {
+fn load_attendees(
+  edit tx: Tx,
+  request: Request,
+  period: Span,
+  replacing: OwnMeeting?,
+) -> List<Attendee> {
   claim before calendars.load(_, _, _, loaded) { loaded == period }
 
   ids = request.required + request.optional
@@ -65,7 +75,7 @@ fn load_attendees(edit tx: Tx, request: Request, period: Span) -> List<Attendee>
   people = tx.all<Person>("select * from {access.people()} where id = any({ids}) order by id")
   error.check(people.size == ids.size, "an attendee isn't in the directory")
 
-  busy = calendars.load(edit tx, access.busy_people(), ids, period)
+  busy = calendars.load(edit tx, access.busy_people(replacing), ids, period)
   people.map(person => Attendee {
     id: person.id,
     building_id: person.building_id,
@@ -75,13 +85,19 @@ fn load_attendees(edit tx: Tx, request: Request, period: Span) -> List<Attendee>
   })
 }
 
-fn load_rooms(edit tx: Tx, building_ids: [Int], period: Span) -> List<Room> {
+fn load_rooms(
+  edit tx: Tx,
+  building_ids: [Int],
+  period: Span,
+  replacing: OwnMeeting?,
+) -> List<Room> {
   claim before calendars.load(_, _, _, loaded) { loaded == period }
 
   found = tx.all<rooms.Listing>(
     "select * from {rooms.listings()} room where building_id = any({building_ids})"
   )
-  holds = calendars.load(edit tx, access.busy_rooms(), found.map(room => room.id.value), period)
+  holds =
+    calendars.load(edit tx, access.busy_rooms(replacing), found.map(room => room.id.value), period)
   found.map(room => Room {
     id: room.id.value,
     name: room.details.value.name,
@@ -94,14 +110,21 @@ fn load_rooms(edit tx: Tx, building_ids: [Int], period: Span) -> List<Room> {
   })
 }
 
-fn load_items(edit tx: Tx, building_ids: [Int], kinds: [Tag], period: Span) -> List<Item> {
+fn load_items(
+  edit tx: Tx,
+  building_ids: [Int],
+  kinds: [Tag],
+  period: Span,
+  replacing: OwnMeeting?,
+) -> List<Item> {
   claim before calendars.load(_, _, _, loaded) { loaded == period }
 
   found = tx.all<items.Listing>("""
     select * from {access.items()}
     where building_id = any({building_ids}) and kind = any({kinds}::text[])
     """)
-  holds = calendars.load(edit tx, access.busy_items(), found.map(item => item.id.value), period)
+  holds =
+    calendars.load(edit tx, access.busy_items(replacing), found.map(item => item.id.value), period)
   found.map(item => Item {
     id: item.id.value,
     name: item.details.value.name,

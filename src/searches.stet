@@ -3,6 +3,7 @@
 import error
 import format { Flat }
 import json { Json }
+import uuid { Uuid }
 import server/db
 import server/http
 import server/verbs { Verbs }
@@ -23,7 +24,12 @@ const max_days = 31
 type Windows = List<Window> where 1 <= it.size <= 100
 type Limit = Int where 1 <= it <= 50
 
-data Search is Json { meeting: Flat<planning.Request>, windows: Windows, limit: Limit = 10 }
+data Search is Json {
+  meeting: Flat<planning.Request>,
+  windows: Windows,
+  limit: Limit = 10,
+  replacing: Uuid? = none,
+}
 
 // `without_room` lists the attendees who have no building, or whose building gets no room.
 data Results is Json { offers: List<OfferedTime>, without_room: List<Int> }
@@ -46,9 +52,9 @@ data OfferedRoom {
 
 data OfferedItem { id: Int, name: Text, kind: Text, held_from: Moment }
 
-fn search(_: Member, request: http.Request, wanted: Search) -> Results {
+fn search(caller: Member, request: http.Request, wanted: Search) -> Results {
   // Outside the period that's loaded, everyone and everything would seem free.
-  claim before planning.load(_, _, loaded) {
+  claim before planning.load(_, _, loaded, _) {
     every window in wanted.windows {
       loaded.starts_at <= window.from and window.to <= loaded.ends_at
     }
@@ -69,7 +75,11 @@ fn search(_: Member, request: http.Request, wanted: Search) -> Results {
   )
 
   // The connection is given back before the search itself, which may be long.
-  facts = db.snapshot(tx => planning.load(edit tx, wanted.meeting.value, period))
+  facts = db.snapshot(tx => {
+    replacing = wanted.replacing.map(id => access.own_meeting(edit tx, caller, id))
+    planning.load(edit tx, wanted.meeting.value, period, replacing)
+  })
+
   now = Clock.now()
   request.compute(() => find_results(wanted, windows, facts, now))
 }
