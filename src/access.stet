@@ -183,11 +183,7 @@ pub fn busy_items(replacing: OwnMeeting?) -> sql.Rows<Busy> {
 // ## Meetings
 
 pub type Meetings {}
-
-Meetings is tables.Shared {
-  name = "meeting"
-  fixed = ["starts_at", "ends_at"]
-}
+Meetings is tables.Shared { name = "meeting" }
 
 pub Meetings is row_ids.Table {
   Key = Uuid
@@ -245,10 +241,39 @@ pub fn own_meeting(edit tx: Tx, caller: Member, id: Uuid) -> OwnMeeting {
   OwnMeeting { id, span: Span { starts_at: found.starts_at, ends_at: found.ends_at } }
 }
 
-// package.stet lets only booking.stet call these.
+pub fn OwnMeeting.attendees(self) -> sql.Rows<Attendees> {
+  Attendees.rows().where("meeting_id = {@id}").read_only()
+}
+
+pub fn OwnMeeting.room_holds(self) -> sql.Rows<RoomHolds> {
+  RoomHolds.rows().where("meeting_id = {@id}").read_only()
+}
+
+pub fn OwnMeeting.item_holds(self) -> sql.Rows<ItemHolds> {
+  ItemHolds.rows().where("meeting_id = {@id}").read_only()
+}
+
+// package.stet lets only booking.stet call the rest of these.
 pub fn attendees_to_add() -> Editable<Attendees> { Attendees.rows() }
 pub fn room_holds_to_add() -> Editable<RoomHolds> { RoomHolds.rows() }
 pub fn item_holds_to_add() -> Editable<ItemHolds> { ItemHolds.rows() }
+
+// A change reaches no other meeting's rows.
+pub fn meeting_to_change(meeting: OwnMeeting) -> Editable<Meetings> {
+  Meetings.rows().restrict_to("id = {meeting.id}")
+}
+
+pub fn attendees_to_change(meeting: OwnMeeting) -> Editable<Attendees> {
+  Attendees.rows().restrict_to("meeting_id = {meeting.id}")
+}
+
+pub fn room_holds_to_change(meeting: OwnMeeting) -> Editable<RoomHolds> {
+  RoomHolds.rows().restrict_to("meeting_id = {meeting.id}")
+}
+
+pub fn item_holds_to_change(meeting: OwnMeeting) -> Editable<ItemHolds> {
+  ItemHolds.rows().restrict_to("meeting_id = {meeting.id}")
+}
 
 // ## Setups
 

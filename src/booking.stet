@@ -1,4 +1,4 @@
-// Books a meeting with all of its rooms and items, or else books nothing.
+// Books or changes a meeting with all of its rooms and items, or else does nothing.
 import error
 import format { Flat }
 import json { AsText, Json }
@@ -6,11 +6,12 @@ import sql { Row }
 import uuid { Uuid }
 import server/db { Tx }
 import server/row
-import ./access { Member }
+import ./access { Member, OwnMeeting }
 import ./fields { Name, Time }
 import ./finder { Offer, Refusal }
 import ./placement { Slot }
-import ./planning { Ids }
+import ./planning { Ids, Minutes }
+import ./resizing
 import ./timeline { Span }
 
 pub data NewMeeting is Json {
@@ -71,6 +72,49 @@ pub fn book(edit tx: Tx, organizer: Member, new: NewMeeting) -> Uuid {
 
   hold(edit tx, meeting_id, offer)
   meeting_id
+}
+
+pub fn rename(edit tx: Tx, meeting: OwnMeeting, title: Name) {
+  tx.execute("update {access.meeting_to_change(meeting)} set title = {title}")
+}
+
+// Only the end moves, so this works even while the meeting is under way.
+pub fn resize(edit tx: Tx, meeting: OwnMeeting, minutes: Minutes) {
+  claim before resizing.Commitments.approve(_, was, ends_at, _) {
+    was == meeting.span
+      and ends_at == was.starts_at + 1m * minutes
+      and any planning.load_commitments(_, _, period) returned _ {
+        period.starts_at <= was.ends_at and ends_at <= period.ends_at
+      }
+  }
+
+  claim before set_end(_, _, saved) { resizing.Commitments.approve(ends_at: saved) returned _ }
+
+  span = Span { ..meeting.span, ends_at: meeting.span.starts_at + 1m * minutes }
+  commitments = planning.load_commitments(edit tx, meeting, span)
+  commitments.approve(meeting.span, span.ends_at, Clock.now()) catch refusal {
+    fail explain(refusal)
+  }
+
+  set_end(edit tx, meeting, span.ends_at)
+}
+
+fn set_end(edit tx: Tx, meeting: OwnMeeting, ends_at: Moment) {
+  tx.execute("update {access.meeting_to_change(meeting)} set ends_at = {ends_at}")
+
+  // An update can't say "do nothing", so one that loses a race may hear of it from a constraint.
+  {
+    _ = tx.try_execute("update {access.attendees_to_change(meeting)} set ends_at = {ends_at}")
+    _ = tx.try_execute("update {access.room_holds_to_change(meeting)} set ends_at = {ends_at}")
+    _ = tx.try_execute("update {access.item_holds_to_change(meeting)} set ends_at = {ends_at}")
+  } catch e {
+    fail match e.cause {
+      :duplicate("person_required_once") => explain(:person_busy)
+      :duplicate("room_held_once") | :duplicate("item_held_once") =>
+        error.conflict("one of its rooms or items has just been taken", code: "unavailable")
+      else => e
+    }
+  }
 }
 
 fn explain(refusal: Refusal) -> error.Error {

@@ -78,8 +78,8 @@ pub Migrations is db.Schema {
         create index on appointment (person_id, ends_at)
         """,
     ),
-    // A meeting's times never change. They're repeated in its attendees and holds, so that an index
-    // finds when each is busy without going through its whole history.
+    // A meeting's times are repeated in its attendees and holds, so that an index finds when each
+    // is busy without going through its whole history. booking.stet changes them all together.
     db.step(
       "create_meeting",
       """

@@ -6,11 +6,12 @@ import json { Json }
 import sql { Row }
 import uuid { Uuid }
 import server/db { Page, Tx }
-import server/http { Created }
+import server/http { Created, Later }
 import server/row_ids { Id }
 import server/verbs { Verbs }
 import ./access { Meetings, Member, Setup }
 import ./booking { NewMeeting }
+import ./changes { Change }
 import ./fields { Paging, Since }
 import ./setups
 
@@ -18,6 +19,7 @@ pub fn add_routes(edit router: access.Router) {
   router.query("GET /meetings", list_meetings)
   router.query("GET /meetings/:id", show_meeting)
   router.change("POST /meetings", create_meeting)
+  router.change("PATCH /meetings/:id", change_meeting)
   router.change("DELETE /meetings/:id", cancel)
   router.change("DELETE /meetings/:id/attendance", decline)
 }
@@ -77,6 +79,12 @@ fn show_meeting(caller: Member, edit tx: Tx, id: Uuid) -> Meeting {
 fn create_meeting(caller: Member, edit tx: Tx, new: NewMeeting) -> Created<Meeting> {
   id = booking.book(edit tx, caller, new)
   Created(show_meeting(caller, edit tx, id))
+}
+
+fn change_meeting(caller: Member, edit tx: Tx, id: Uuid, change: Later<Change>) -> Meeting {
+  meeting = access.own_meeting(edit tx, caller, id)
+  changes.apply(edit tx, meeting, change.read())
+  show_meeting(caller, edit tx, id)
 }
 
 // Its attendees and holds are deleted with it.

@@ -148,6 +148,17 @@ test "an admin who's dismissed can't cancel another's meeting with a request the
   })
 }
 
+test "an organizer whose token is revoked can't change a meeting with a request they had begun" {
+  with_server(() => {
+    ann = add_person("ann", none)
+    path = office.path_of(office.add_meeting(ann, meeting_of([ann.id]), "10:00", []))
+    expect overtaken(
+      () => ann.client.with_slow_body(2s).patch(path, `{"minutes": 90}`),
+      by: () => Loss.token_revoked.inflict(ann.id),
+    ) == (401, 204)
+  })
+}
+
 test "of two admins who demote each other at once, one is refused" {
   set_time_limit(5m)
   with_server(() => {
