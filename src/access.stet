@@ -241,6 +241,10 @@ pub fn own_meeting(edit tx: Tx, caller: Member, id: Uuid) -> OwnMeeting {
   OwnMeeting { id, span: Span { starts_at: found.starts_at, ends_at: found.ends_at } }
 }
 
+pub fn OwnMeeting.row(self) -> sql.Rows<Meetings> {
+  Meetings.rows().where("id = {@id}").read_only()
+}
+
 pub fn OwnMeeting.attendees(self) -> sql.Rows<Attendees> {
   Attendees.rows().where("meeting_id = {@id}").read_only()
 }

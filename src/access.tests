@@ -50,6 +50,9 @@ test "each route keeps members apart" {
     // Anyone may invite anyone, to any room. The next tests look at what these replies give away.
     :shared("POST /meetings"),
     :shared("POST /searches"),
+
+    // So may a change. changes.tests checks that it has to be to one's own meeting.
+    :shared("PATCH /meetings/:id"),
   ])
 }
 
@@ -143,6 +146,9 @@ test "a meeting's rooms, items and setups don't give away its title, organizer o
     path = office.path_of(secret)
     expect fay.client.get(path).status() == 404
     expect fay.client.delete(path).status() == 404
+    expect fay.client.patch(path, `{"minutes": 30}`).status() == 404
+    replacing = "{anyone}, 'replacing': '{secret.text_at("id")}'"
+    expect find_times(fay, replacing, "09:00", "12:00").status() == 404
     expect fay.client.delete("{path}/attendance").status() == 404
 
     // She shares a meeting of her own with its people, and spoils its setup.

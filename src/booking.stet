@@ -8,7 +8,7 @@ import server/db { Tx }
 import server/row
 import ./access { Member, OwnMeeting }
 import ./fields { Name, Time }
-import ./finder { Offer, Refusal }
+import ./finder { Attendee, Offer, Refusal }
 import ./placement { Slot }
 import ./planning { Ids, Minutes }
 import ./resizing
@@ -21,12 +21,8 @@ pub data NewMeeting is Json {
   meeting: Flat<planning.Request>,
 }
 
-data AttendeeRow is Row {
-  meeting_id: Uuid,
-  person_id: Int,
-  is_required: Bool,
-  starts_at: Moment,
-  ends_at: Moment,
+fn NewMeeting.span(self) -> Span {
+  Span { starts_at: @starts_at, ends_at: @starts_at + @meeting.value.length() }
 }
 
 // Returns the meeting's id. Nothing that a search said is trusted, since it may be out of date.
@@ -43,8 +39,7 @@ pub fn book(edit tx: Tx, organizer: Member, new: NewMeeting) -> Uuid {
     any finder.Finder.offer_in(_, _, _) returned accepted { held == accepted }
   }
 
-  request = new.meeting.value
-  span = Span { starts_at: new.starts_at, ends_at: new.starts_at + request.length() }
+  (request, span) = (new.meeting.value, new.span())
   planner = planning.load(edit tx, request, span, replacing: none).finder(request)
   offer = planner.offer_in(new.room_ids, Slot { span, now: Clock.now() }) catch refusal {
     fail explain(refusal)
@@ -58,20 +53,43 @@ pub fn book(edit tx: Tx, organizer: Member, new: NewMeeting) -> Uuid {
     returning id
     """))
 
-  attendees = planner.attendees.map(person => AttendeeRow {
-    meeting_id,
-    person_id: person.id,
-    is_required: person.is_required,
-    starts_at: span.starts_at,
-    ends_at: span.ends_at,
-  })
-
-  // As in `hold`, "do nothing" has the loser of a race run again, and so learn who's busy.
-  added = tx.insert_all(access.attendees_to_add(), attendees, on_conflict: "do nothing")
-  if added != attendees.size { panic("an offer clashes with a calendar that it was shown") }
-
+  invite(edit tx, meeting_id, planner.attendees, span)
   hold(edit tx, meeting_id, offer)
   meeting_id
+}
+
+// Books `new` in the meeting's place, under the same id.
+pub fn rebook(edit tx: Tx, meeting: OwnMeeting, were_required: [Int], new: NewMeeting) {
+  claim before finder.Finder.offer_in(_, room_ids, slot) {
+    room_ids == new.room_ids
+      and slot.span.starts_at == new.starts_at
+      and slot.span.ends_at == new.starts_at + 1m * new.meeting.value.minutes
+      and planning.load(period: slot.span) returned _
+  }
+
+  claim before hold(_, _, held) {
+    any finder.Finder.offer_in(_, _, _) returned accepted { held == accepted }
+  }
+
+  (request, span) = (new.meeting.value, new.span())
+  planner = planning.load(edit tx, request, span, replacing: meeting)
+    .excusing(were_required, meeting.span, span)
+    .finder(request)
+  offer = planner.offer_in(new.room_ids, Slot { span, now: Clock.now() }) catch refusal {
+    fail explain(refusal)
+  }
+
+  tx.execute("""
+    update {access.meeting_to_change(meeting)}
+    set title = {new.title}, starts_at = {span.starts_at}, ends_at = {span.ends_at},
+      layout = {request.layout}, equipment = {AsText(request.equipment)}
+    """)
+
+  // Others see the old rows until the new ones are committed. Items' holds go with their room's.
+  tx.execute("delete from {access.attendees_to_change(meeting)}")
+  tx.execute("delete from {access.room_holds_to_change(meeting)}")
+  invite(edit tx, meeting.id, planner.attendees, span)
+  hold(edit tx, meeting.id, offer)
 }
 
 pub fn rename(edit tx: Tx, meeting: OwnMeeting, title: Name) {
@@ -130,6 +148,28 @@ fn explain(refusal: Refusal) -> error.Error {
       code: "unavailable",
     )
   }
+}
+
+data AttendeeRow is Row {
+  meeting_id: Uuid,
+  person_id: Int,
+  is_required: Bool,
+  starts_at: Moment,
+  ends_at: Moment,
+}
+
+fn invite(edit tx: Tx, meeting_id: Uuid, people: [Attendee], span: Span) {
+  attendees = people.map(person => AttendeeRow {
+    meeting_id,
+    person_id: person.id,
+    is_required: person.is_required,
+    starts_at: span.starts_at,
+    ends_at: span.ends_at,
+  })
+
+  // As in `hold`, "do nothing" has the loser of a race run again, and so learn who's busy.
+  added = tx.insert_all(access.attendees_to_add(), attendees, on_conflict: "do nothing")
+  if added != attendees.size { panic("an offer clashes with a calendar that it was shown") }
 }
 
 data RoomHold is Row { meeting_id: Uuid, room_id: Int, held_from: Moment, ends_at: Moment }

@@ -197,14 +197,171 @@ test "a meeting's length can change until it ends, and its title even after that
   })
 }
 
+// ## Rebooking
+
+fn starting(time: Str) -> Text { "'starts_at': '{tuesday(time)}'" }
+
+test "a meeting moves across its own old time, and lists, setups and busy times follow" {
+  with_server(() => {
+    here = BookedOffice()
+    expect here.change(starting("10:30")).text_at("id") == here.booked.text_at("id")
+    expect busy(here.ann) == "10:30 to 11:30"
+    expect time_at(here.ann.client.get("/meetings"), "items.0.starts_at") == "10:30"
+    setups = here.fay.client.get("/setups")
+    expect setups.int_at("items.size") == 1 and time_at(setups, "items.0.held_from") == "10:20"
+    expect holds(add_meeting(here.dee, with_screen([here.ann.id]), "09:20", [here.attic]))
+      == "Attic 09:10, Screen A 09:10, until 10:20"
+  })
+}
+
+test "a rebooking is refused as a booking would be, and leaves the meeting as it was" {
+  with_server(() => {
+    here = BookedOffice()
+    expect here.dee_books_attic("11:30").status() == 201
+    expect here.refusal("'title': 'Later', {starting("10:30")}") == "409 unavailable"
+    expect here.refusal("'starts_at': '2027-03-01T08:00:00Z'") == "409 too_late"
+    expect here.refusal("'layout': 'theater'") == "409 wrong_rooms"
+    for members in [
+      "'optional': [{here.ann.id}]",
+      "'optional': null",
+      "'required': []",
+      "'required': [99]",
+      "'layout': 'U Shape'",
+      "'equipment': \{'screen': -1}",
+      "'starts_at': '9999-01-01T00:00:00Z'",
+    ] {
+      expect here.refusal(members) == "400"
+    }
+  })
+}
+
+test "more people need the rooms for them, and someone who declined stays out unless they're named" {
+  with_server(() => {
+    here = BookedOffice()
+    with_dee = "'optional': [{here.dee.id}]"
+    expect here.refusal(with_dee) == "409 wrong_rooms"
+    expect here.change("{with_dee}, 'room_ids': [{here.hall}]").int_at("rooms.0.headcount") == 3
+
+    with_cy = "'required': [{here.ann.id}, {here.bob.id}, {here.cy.id}]"
+    expect here.refusal(with_cy) == "409 wrong_rooms"
+    expect holds(here.change("{with_cy}, 'room_ids': [{here.hall}, {here.cellar}]"))
+      == "Hall 09:50, Screen A 09:50, Cellar 10:00, until 11:00"
+
+    expect here.dee.client.delete("{here.path()}/attendance").status() == 204
+    moved = here.change(starting("14:00"))
+    expect moved.json_at("optional") == "[]" and moved.int_at("rooms.0.headcount") == 2
+    expect here.change(with_dee).int_at("rooms.0.headcount") == 3
+  })
+}
+
+test "naming the same room replaces a broken screen, and new equipment replaces the old whole" {
+  with_server(() => {
+    here = BookedOffice()
+    here.maintain("/items/{here.screen_a}", "'in_service': false")
+    expect here.change("'title': 'Spoiled'").json_at("has_problems") == "true"
+    expect here.refusal("'minutes': 90") == "409 unavailable"
+    mended = here.change("'room_ids': [{here.attic}]")
+    expect holds(mended) == "Attic 09:40, Screen B 09:40, until 11:00"
+    expect mended.json_at("has_problems") == "false" and mended.text_at("title") == "Spoiled"
+    expect holds(here.change("'equipment': \{}")) == "Attic 09:55, until 11:00"
+  })
+}
+
+test "an appointment that was added since doesn't keep a meeting in its room" {
+  with_server(() => {
+    here = BookedOffice()
+    _ = add_appointment(here.ann, "Dentist", "10:30", "10:45")
+    (later, in_hall) = (starting("10:15"), "'room_ids': [{here.hall}]")
+    for members in [later, "{later}, 'minutes': 45", "{in_hall}, 'minutes': 59"] {
+      expect here.refusal(members) == "409 person_busy"
+    }
+
+    _ = here.change(in_hall)
+    _ = here.change("{here.wish()}, {starting("10:00")}")
+    expect holds(here.change("'minutes': 90")) == "Hall 09:50, Screen A 09:50, until 11:30"
+
+    // She still needs to be able to get in.
+    here.maintain("/rooms/{here.attic}", "'access': []")
+    expect here.refusal("'room_ids': [{here.attic}]") == "409 wrong_rooms"
+  })
+}
+
+test "someone who was optional, or has declined, has to be free to be required" {
+  with_server(() => {
+    here = BookedOffice()
+    both = "'required': [{here.ann.id}, {here.bob.id}], 'optional': []"
+    only_bob = "'required': [{here.bob.id}], 'optional': [{here.ann.id}]"
+    for members in [only_bob, both, only_bob] { _ = here.change(members) }
+    _ = add_appointment(here.ann, "Dentist", "10:30", "10:45")
+    expect here.refusal(both) == "409 person_busy"
+    expect here.ann.client.delete("{here.path()}/attendance").status() == 204
+    expect here.refusal(both) == "409 person_busy"
+  })
+}
+
+test "a meeting that everyone has declined can be lengthened, but needs someone to be rebooked" {
+  with_server(() => {
+    here = BookedOffice()
+    for person in [here.ann, here.bob] {
+      expect person.client.delete("{here.path()}/attendance").status() == 204
+    }
+
+    _ = here.change("'minutes': 90")
+    expect here.refusal(starting("14:00")) == "400"
+    _ = here.change("{starting("14:00")}, 'required': [{here.dee.id}]")
+    expect busy(here.dee) == "14:00 to 15:30"
+  })
+}
+
+test "any other field rebooks even with its present value, so it's refused once setup has begun" {
+  with_server(() => {
+    here = BookedOffice()
+    unchanged = [
+      starting("10:00"),
+      "'room_ids': [{here.attic}]",
+      "'required': [{here.ann.id}, {here.bob.id}]",
+      "'optional': []",
+      "'layout': 'boardroom'",
+      "'equipment': \{'screen': 1}",
+    ]
+
+    for members in unchanged { expect here.change(members).body == here.booked.body }
+    for (time, expected) in [("09:51", "409 unavailable"), ("10:00", "409 too_late")] {
+      wait_until(time)
+      for members in unchanged { expect here.refusal(members) == expected }
+    }
+
+    wait_until("10:20")
+    for members in [starting("14:00"), "'room_ids': [{here.hall}]", "'required': []"] {
+      expect here.refusal(members) == "409 too_late"
+    }
+  })
+}
+
+test "a meeting that's being set up can still be put off" {
+  with_server(() => {
+    here = BookedOffice()
+    wait_until("09:59")
+    expect holds(here.change(starting("10:10"))) == "Attic 10:00, Screen A 10:00, until 11:10"
+  })
+}
+
+// ## Races and failures
+
 type Prize = room | screen | person
 
-test "of a lengthening and a booking that race for a room, a screen or a person, one succeeds" {
+test "of a change and a booking that race for a room, a screen or a person, one succeeds" {
   set_time_limit(5m)
-  prize = each(Prize.all)
+  (prize, is_move) = (each(Prize.all), each(false, true))
   with_server(() => {
     here = BookedOffice()
     here.maintain("/items/2", "'in_service': false")
+    (change, from) = if is_move {
+      (starting("14:00"), "13:50")
+    } else {
+      ("'minutes': 300", "09:50")
+    }
+
     (wish, room) = match prize {
       :room => (meeting_of([here.dee.id]), here.attic)
       :screen => (with_screen([here.dee.id]), here.hall)
@@ -214,14 +371,14 @@ test "of a lengthening and a booking that race for a room, a screen or a person,
     (bob, dee) = simulate(
       only: [],
       () => tasks.all(
-        () => outcome(here.send("'title': 'Longer', 'minutes': 120")),
-        () => outcome(add_meeting(here.dee, wish, "11:30", [room])),
+        () => outcome(here.send("'title': 'Changed', {change}")),
+        () => outcome(add_meeting(here.dee, wish, "14:00", [room])),
       ),
     )
 
     refused = if prize == :person { "409 person_busy" } else { "409 unavailable" }
     if bob == "200" {
-      expect dee == refused and holds(here.shown()) == "Attic 09:50, Screen A 09:50, until 12:00"
+      expect dee == refused and holds(here.shown()) == "Attic {from}, Screen A {from}, until 15:00"
     } else {
       expect bob == refused and dee == "201" and here.shown().body == here.booked.body
     }

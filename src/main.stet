@@ -13,6 +13,7 @@ import ./access
 import ./database
 import ./finder
 import ./planning
+import ./resizing
 import ./setups
 import ./meetings
 import ./searches
@@ -34,6 +35,19 @@ claim before access.room_holds_to_add() inside db.change {
 
 claim before access.item_holds_to_add() inside db.change {
   planning.load returned _ and finder.Finder.offer_in returned _
+}
+
+// Nor does a change touch an attendee or a hold until the same transaction has had it accepted.
+claim before access.attendees_to_change(_) inside db.change {
+  finder.Finder.offer_in returned _ or resizing.Commitments.approve returned _
+}
+
+claim before access.room_holds_to_change(_) inside db.change {
+  finder.Finder.offer_in returned _ or resizing.Commitments.approve returned _
+}
+
+claim before access.item_holds_to_change(_) inside db.change {
+  resizing.Commitments.approve returned _
 }
 
 fn add_routes(edit router: access.Router) {

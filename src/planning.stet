@@ -10,9 +10,10 @@ import ./fields { Equipment, SetupMinutes, Tag, max_setup_minutes }
 import ./finder { Attendee, Finder }
 import ./items
 import ./placement { Item, Room }
+import ./promises
 import ./resizing { Commitments, Kept }
 import ./rooms
-import ./timeline { Span }
+import ./timeline { Span, Timeline }
 
 pub type Ids = List<Int> where it.size <= 1_000
 pub type Minutes = Int where 1 <= it <= 10_080
@@ -31,6 +32,28 @@ pub data Facts { attendees: List<Attendee>, rooms: List<Room>, items: List<Item>
 
 pub fn Facts.finder(self, request: Request) -> Finder {
   Finder(@attendees, request.layout, request.equipment, @rooms, @items)
+}
+
+// If a rebooked meeting keeps its start and end, those who were already required needn't be free.
+pub fn Facts.excusing(self, were_required: [Int], was: Span, span: Span) -> Facts {
+  claim promises.required_are_free(result.attendees, span) == every person in @attendees {
+    if person.is_required and not (span == was and were_required.has(person.id)) {
+      timeline.is_clear(person.calendar.busy, span)
+    }
+  }
+
+  // They still need their seats and their access.
+  claim identical(result.rooms, @rooms) and identical(result.items, @items)
+  claim result.attendees.size == @attendees.size and every i, person in @attendees {
+    identical(Attendee { ..result.attendees[i], calendar: person.calendar }, person)
+  }
+
+  attendees = @attendees.map(person => {
+    is_excused = span == was and were_required.has(person.id)
+    if is_excused { Attendee { ..person, calendar: Timeline.of([]) } } else { person }
+  })
+
+  Facts { attendees, rooms: @rooms, items: @items }
 }
 
 // The result is only good for meetings that lie inside `period`. It's what would be loaded if the
