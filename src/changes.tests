@@ -1,6 +1,7 @@
 import keys
 import tasks
 import server/scenarios { Reply }
+import server/test_db
 import ./office {
   BookedOffice, Person, add_appointment, add_meeting, admin, meeting_of, object, outcome, path_of,
   tuesday, wait_until, with_screen, with_server,
@@ -381,6 +382,119 @@ test "of a change and a booking that race for a room, a screen or a person, one 
       expect dee == refused and holds(here.shown()) == "Attic {from}, Screen A {from}, until 15:00"
     } else {
       expect bob == refused and dee == "201" and here.shown().body == here.booked.body
+    }
+  })
+}
+
+// The race above seldom has a constraint refuse the lengthening, so this one sees to it.
+test "a lengthening that has to wait for another's hold is refused with the usual code" {
+  prize = each(Prize.all)
+  with_server(() => {
+    here = BookedOffice()
+    expect add_meeting(here.dee, here.wish(), "14:00", [here.attic]).status() == 201
+    with db.Pool = db.new_pool(), db.Db = test_db.of_scene() {
+      (_, refusal) = tasks.all(
+        () => db.transaction(tx => {
+          expect take_from_noon(edit tx, prize) > 0
+          expect comes_to_block_another(edit tx)
+        }),
+        () => here.refusal("'minutes': 121"),
+      )
+      expect refusal == if prize == :person { "409 person_busy" } else { "409 unavailable" }
+    }
+  })
+}
+
+// Has the afternoon's meeting take the prize earlier, and returns how many rows changed.
+fn take_from_noon(edit tx: Tx, prize: Prize) -> Int {
+  noon = json.decode<Moment>(json.quote(tuesday("12:00")))
+  tx.execute_and_count(match prize {
+    :room => "update {access.room_holds_to_add()} set held_from = {noon} where ends_at > {noon}"
+    :screen => "update {access.item_holds_to_add()} set held_from = {noon} where ends_at > {noon}"
+    :person => "update {access.attendees_to_add()} set starts_at = {noon} where ends_at > {noon}"
+  })
+}
+
+// A transaction can't sleep, so this keeps asking.
+fn comes_to_block_another(edit tx: Tx) -> Bool {
+  for _ in 0..2_000 {
+    waiter = tx.one<Int>("""
+      select 1 from pg_locks
+      where not granted and pg_backend_pid() = any(pg_blocking_pids(pid)) limit 1
+      """)
+    if waiter is not none { return true }
+  }
+
+  false
+}
+
+test "nobody can take a meeting's room while it's being rebooked, whether or not that's refused" {
+  set_time_limit(5m)
+  (time, expected) = each(("10:15", "200"), ("10:30", "409 unavailable"))
+  with_server(() => {
+    here = BookedOffice()
+    expect here.dee_books_attic("11:30").status() == 201
+    (bob, dee) = simulate(
+      only: [],
+      () => tasks.all(
+        () => outcome(here.send(starting(time))),
+        () => outcome(here.dee_books_attic("10:15")),
+      ),
+    )
+    expect bob == expected and dee == "409 unavailable"
+  })
+}
+
+test "a move, a lengthening and a decline at once all take effect" {
+  set_time_limit(5m)
+  with_server(() => {
+    here = BookedOffice()
+    statuses = simulate(only: [], () => tasks.map_index(3, i => {
+      reply = match i {
+        0 => here.send(starting("14:00"))
+        1 => here.send("'minutes': 90")
+        else => here.ann.client.delete("{here.path()}/attendance")
+      }
+
+      reply.status()
+    }))
+
+    expect statuses == [200, 200, 204]
+    expect holds(here.shown()) == "Attic 13:50, Screen A 13:50, until 15:30"
+    expect busy(here.bob) == "14:00 to 15:30" and busy(here.ann) == ""
+  })
+}
+
+test "a move that races with a cancellation leaves nothing held" {
+  set_time_limit(5m)
+  with_server(() => {
+    here = BookedOffice()
+    (moved, canceled) = simulate(
+      only: [],
+      () => tasks.all(
+        () => here.send(starting("14:00")).status(),
+        () => admin().delete(here.path()).status(),
+      ),
+    )
+    expect moved is 200 | 404 and canceled == 204
+    expect here.fay.client.get("/setups").json_at("items") == "[]" and busy(here.ann) == ""
+  })
+}
+
+test "a change happens whole or not at all, whatever fails" {
+  set_time_limit(5m)
+  (change, held, time) = each(
+    ("'minutes': 90", "Attic 09:50, Screen A 09:50, until 11:30", "10:00 to 11:30"),
+    (starting("14:00"), "Attic 13:50, Screen A 13:50, until 15:00", "14:00 to 15:00"),
+  )
+  with_server(() => {
+    here = BookedOffice()
+    reply = simulate(() => here.send("'title': 'Changed', {change}"))
+    shown = here.shown()
+    if reply.end is :status(200) or shown.body != here.booked.body {
+      expect shown.text_at("title") == "Changed" and holds(shown) == held and busy(here.ann) == time
+    } else {
+      expect busy(here.ann) == "10:00 to 11:00"
     }
   })
 }
