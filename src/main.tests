@@ -7,7 +7,7 @@ import server/scenarios { Reply, TestClient }
 import ./model {
   Appointment, Item, Layout, Meeting, Model, Person, Results, Room, Setup, Window, Wish, midnight,
 }
-import ./office { admin, created, with_server }
+import ./office { admin, created, outcome, with_server }
 
 with scenarios
 with Keys, keys.KeyChecks = office.fake_keys()
@@ -23,6 +23,7 @@ type Trial {
   clients: Map<Int, TestClient> = Map(),
   problems_seen: Set<Text> = Set(),
   saw_only_a_lost_seat: Bool = false,
+  outcomes_seen: Set<Text> = Set(),
 }
 
 // ## Random choices
@@ -138,18 +139,20 @@ fn body_of(wish: Wish, more: Str) -> Text {
   office.object("{json.encode(wish).trim_prefix("\{").trim_suffix("}")}, {more}")
 }
 
-fn Trial.search(edit self, asker: Int, wish: Wish) -> Results {
+fn Trial.search(edit self, asker: Int, wish: Wish, replacing: Meeting? = none) -> Results {
   windows = List.filled_by(1 + @rng.below(3), _ => @random_window(longest: 4h))
   limit = @pick([1, 3, 50])
-  reply = @client(asker)
-    .post("/searches", body_of(wish, "'windows': {json.encode(windows)}, 'limit': {limit}"))
+  var more = "'windows': {json.encode(windows)}, 'limit': {limit}"
+  if replacing is some(meeting) { more += ", 'replacing': '{meeting.id}'" }
+  reply = @client(asker).post("/searches", body_of(wish, more))
 
   var found = json.decode<Results>(reply.body)
   for edit offer in found.offers {
     for edit held in offer.rooms { held.wheel_in.sort_by(lent => lent.id) }
   }
 
-  expect found == @model.search(wish, windows, limit)
+  searched = if replacing is some(meeting) { @model.without(meeting) } else { @model }
+  expect found == searched.search(wish, windows, limit)
   found
 }
 
@@ -229,6 +232,102 @@ fn Trial.decline(edit self) {
   edit wish = @model.meetings[at].wish
   wish.required.retain(id => id != caller)
   wish.optional.retain(id => id != caller)
+}
+
+// ## Changing a meeting
+
+fn Trial.send_change(self, meeting: Meeting, body: Str) -> Text {
+  outcome(@client(meeting.organizer_id).patch("/meetings/{meeting.id}", body))
+}
+
+fn Trial.replace(edit self, meeting: Meeting, excused: [Int] = []) {
+  @model = @model.without(meeting)
+  @model.book(meeting, excused)
+}
+
+// Whatever is offered in its place can be taken.
+fn Trial.take_an_offer(edit self, meeting: Meeting) {
+  if meeting.has_begun() { return }
+  wish = if meeting.wish.required.is_empty() or @one_in(3) { @random_wish() } else { meeting.wish }
+  offers = @search(meeting.organizer_id, wish, replacing: meeting).offers
+  if offers.is_empty() { return }
+
+  offer = @pick(offers)
+  room_ids = json.encode(offer.rooms.map(held => held.id))
+  body = body_of(wish, "'starts_at': '{offer.starts_at}', 'room_ids': {room_ids}")
+  expect @send_change(meeting, body) == "200"
+
+  time = Window { from: offer.starts_at, to: offer.ends_at }
+  changed = Meeting { ..meeting, wish, time, rooms: offer.rooms }
+  @replace(changed)
+  expect not @model.has_problems(changed)
+  @outcomes_seen.add("offer 200")
+}
+
+// Either adds the drawn value to a change, or leaves its field out. Returns the value that results.
+fn Trial.perhaps<T: Json + Copy>(
+  edit self,
+  edit sent: List<Text>,
+  name: Str,
+  was: T,
+  drawn: T,
+) -> T {
+  if not @one_in(4) { return was }
+  sent.push("'{name}': {json.encode(drawn)}")
+  drawn
+}
+
+fn Trial.rebook_blindly(edit self, meeting: Meeting) {
+  (was, drawn) = (meeting.wish, @random_wish())
+  var sent = List<Text>()
+  wish = Wish {
+    required: @perhaps(edit sent, "required", was.required, drawn.required),
+    optional: @perhaps(edit sent, "optional", was.optional, drawn.optional),
+    minutes: @perhaps(edit sent, "minutes", was.minutes, drawn.minutes),
+    layout: @perhaps(edit sent, "layout", was.layout, drawn.layout),
+    equipment: @perhaps(edit sent, "equipment", was.equipment, drawn.equipment),
+  }
+
+  from = @perhaps(edit sent, "starts_at", meeting.time.from, @random_time())
+  other_rooms = @model.buildings_for(wish).map(id => @pick(@model.rooms_in(id)))
+  room_ids = @perhaps(edit sent, "room_ids", meeting.rooms.map(held => held.id), other_rooms)
+  if sent.all(member => member.starts_with("'minutes'")) { return }
+
+  time = Window { from, to: from + 1m * wish.minutes }
+  excused = was.required.filter(_ => time == meeting.time)
+  others = @model.without(meeting)
+  refusals = others.refusals(wish, time, room_ids, excused)
+  told = @send_change(meeting, office.object(sent.join(", ")))
+  @outcomes_seen.add("rebook {told}")
+  if meeting.has_begun() {
+    expect told == "409 too_late"
+  } else if wish.required.is_empty() or wish.required.any(id => wish.optional.has(id)) {
+    expect told == "400"
+  } else if not refusals.is_empty() {
+    expect refusals.any(code => told == "409 {code}")
+  } else {
+    expect told == "200"
+    rooms = room_ids.filter_map(id => others.place(wish, id, time))
+    changed = Meeting { ..meeting, wish, time, rooms }
+    @replace(changed, excused)
+    expect not @model.has_problems(changed)
+  }
+}
+
+fn Trial.resize(edit self, meeting: Meeting) {
+  minutes = 5 * (1 + @rng.below(20))
+  time = Window { ..meeting.time, to: meeting.time.from + 1m * minutes }
+  told = @send_change(meeting, office.object("'minutes': {minutes}"))
+  @outcomes_seen.add("resize {told}")
+  if @model.refusal_of_end(meeting, time.to) is some(code) {
+    expect told == "409 {code}"
+    return
+  }
+
+  expect told == "200"
+  wish = Wish { ..meeting.wish, minutes }
+  @model = @model.without(meeting)
+  @model.add(Meeting { ..meeting, wish, time })
 }
 
 // ## Calendars
@@ -343,7 +442,7 @@ fn Trial.change_layout(edit self) {
 // Staff see every setup, and an organizer sees their own meeting's.
 fn Trial.compare_setups(edit self) {
   setups = @model.meetings.flat_map(meeting => @model.setups(meeting))
-  expect json.decode<List<Setup>>(admin().get("/setups?limit=100").json_at("items"))
+  expect json.decode<List<Setup>>(admin().get("/setups?from={midnight}&limit=100").json_at("items"))
     == setups.map(setup => setup.for_staff()).sorted_by(setup => (setup.held_from, setup.room_id))
   for setup in setups { @problems_seen.add_all(setup.problems) }
   for meeting in @model.meetings { @compare_meeting(meeting) }
@@ -418,5 +517,29 @@ test "the server agrees with a plain model" {
     // A run in which little was booked or spoiled would show little.
     expect trial.model.meetings.size >= 5 and trial.problems_seen.size >= 3
     expect trial.saw_only_a_lost_seat
+  })
+}
+
+test "the server agrees with the model as meetings are changed, and as they begin and end" {
+  set_time_limit(5m)
+  seed = u64(each(0..6))
+  with_server(() => {
+    var trial = Trial { rng: random.new(seed) }
+    trial.set_up()
+    for _ in 0..50 {
+      trial.book_an_offer()
+      trial.make(trial.pick(Change.all))
+      if trial.model.meetings.is_empty() { continue }
+
+      trial.take_an_offer(trial.pick(trial.model.meetings))
+      for _ in 0..3 { trial.rebook_blindly(trial.pick(trial.model.meetings)) }
+      for _ in 0..2 { trial.resize(trial.pick(trial.model.meetings)) }
+      trial.compare_calendar(trial.someone())
+      trial.compare_setups()
+      scenarios.wait(2m)
+    }
+
+    // Nearly all of the 11 ways in which a change can end have been seen.
+    expect trial.outcomes_seen.size >= 10
   })
 }

@@ -93,7 +93,11 @@ pub fn Model.busy_times(self, person_id: Int, window: Window) -> List<Window> {
 }
 
 fn Model.can_hold_room(self, id: Int, time: Window) -> Bool {
-  Clock.now() <= time.from and not @meetings.any(meeting => {
+  Clock.now() <= time.from and not @is_held(id, time)
+}
+
+fn Model.is_held(self, id: Int, time: Window) -> Bool {
+  @meetings.any(meeting => {
     meeting.rooms.any(held => held.id == id and time.overlaps(held.held_from, meeting.time.to))
   })
 }
@@ -210,13 +214,14 @@ pub fn Model.search(self, wish: Wish, windows: [Window], limit: Size) -> Results
 // ## Booking
 
 // Lists the code of each reason to refuse this booking. The spec doesn't say which comes first.
-pub fn Model.refusals(self, wish: Wish, time: Window, room_ids: [Int]) -> List<Text> {
+// Those who are `excused` needn't be free.
+pub fn Model.refusals(self, wish: Wish, time: Window, room_ids: [Int], excused: [Int] = []) -> List<Text> {
   suitable = room_ids.filter(id => @suitable_layout(wish, id) is not none)
   buildings = room_ids.map(id => @room(id).building_id).sorted()
 
   var codes = List<Text>()
   if time.from < Clock.now() { codes.push("too_late") }
-  if wish.required.any(id => @is_busy(id, time)) { codes.push("person_busy") }
+  if wish.required.any(id => @is_busy(id, time) and not excused.has(id)) { codes.push("person_busy") }
   if buildings != @buildings_for(wish) or suitable.size < room_ids.size {
     codes.push("wrong_rooms")
   }
@@ -226,10 +231,19 @@ pub fn Model.refusals(self, wish: Wish, time: Window, room_ids: [Int]) -> List<T
 }
 
 // Whatever was predicted, nothing may be booked twice.
-pub fn Model.book(edit self, meeting: Meeting) {
-  for id in meeting.wish.required { expect not @is_busy(id, meeting.time) }
+pub fn Model.book(edit self, meeting: Meeting, excused: [Int] = []) {
+  for id in meeting.wish.required { expect excused.has(id) or not @is_busy(id, meeting.time) }
   for held in meeting.rooms {
     expect @can_hold_room(held.id, Window { ..meeting.time, from: held.held_from })
+  }
+
+  @add(meeting)
+}
+
+// Unlike a booking, this meeting may be under way.
+pub fn Model.add(edit self, meeting: Meeting) {
+  for held in meeting.rooms {
+    expect not @is_held(held.id, Window { ..meeting.time, from: held.held_from })
     for lent in held.wheel_in {
       expect not @is_lent(lent.id, Window { ..meeting.time, from: lent.held_from })
     }
@@ -240,6 +254,31 @@ pub fn Model.book(edit self, meeting: Meeting) {
 
 pub fn Meeting.is_shown_to(self, person_id: Int) -> Bool {
   @organizer_id == person_id or @wish.attendees().has(person_id)
+}
+
+// ## Changing a meeting
+
+pub fn Model.without(self, meeting: Meeting) -> Model {
+  Model { ..self, meetings: @meetings.filter(other => other.id != meeting.id) }
+}
+
+pub fn Meeting.has_begun(self) -> Bool { @time.from <= Clock.now() }
+
+// Returns the code of the first reason to refuse a new end, if there's one.
+pub fn Model.refusal_of_end(self, meeting: Meeting, to: Moment) -> Text? {
+  if meeting.time.to <= Clock.now() or to <= Clock.now() { return "too_late" }
+  if to <= meeting.time.to { return none }
+
+  added = Window { from: meeting.time.to, to }
+  if meeting.wish.required.any(id => @is_busy(id, added)) { return "person_busy" }
+  for held in meeting.rooms {
+    if not @room(held.id).in_service or not @can_hold_room(held.id, added) { return "unavailable" }
+    for lent in held.wheel_in {
+      if not @item(lent.id).in_service or @is_lent(lent.id, added) { return "unavailable" }
+    }
+  }
+
+  none
 }
 
 // ## Setups
