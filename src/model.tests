@@ -215,13 +215,22 @@ pub fn Model.search(self, wish: Wish, windows: [Window], limit: Size) -> Results
 
 // Lists the code of each reason to refuse this booking. The spec doesn't say which comes first.
 // Those who are `excused` needn't be free.
-pub fn Model.refusals(self, wish: Wish, time: Window, room_ids: [Int], excused: [Int] = []) -> List<Text> {
+pub fn Model.refusals(
+  self,
+  wish: Wish,
+  time: Window,
+  room_ids: [Int],
+  excused: [Int] = [],
+) -> List<Text> {
   suitable = room_ids.filter(id => @suitable_layout(wish, id) is not none)
   buildings = room_ids.map(id => @room(id).building_id).sorted()
 
   var codes = List<Text>()
   if time.from < Clock.now() { codes.push("too_late") }
-  if wish.required.any(id => @is_busy(id, time) and not excused.has(id)) { codes.push("person_busy") }
+  if wish.required.any(id => @is_busy(id, time) and not excused.has(id)) {
+    codes.push("person_busy")
+  }
+
   if buildings != @buildings_for(wish) or suitable.size < room_ids.size {
     codes.push("wrong_rooms")
   }
