@@ -19,9 +19,13 @@ pub fn add_routes(edit router: access.Router) {
   router.query("GET /meetings", list_meetings)
   router.query("GET /meetings/:id", show_meeting)
   router.change("POST /meetings", create_meeting)
-  router.change("PATCH /meetings/:id", change_meeting)
   router.change("DELETE /meetings/:id", cancel)
   router.change("DELETE /meetings/:id/attendance", decline)
+
+  // A change can be twice the work of a booking, and whatever could be booked has to be changeable.
+  router.with(http.Options { cpu: 1s, time_limit: 2m }, group => {
+    group.change("PATCH /meetings/:id", change_meeting)
+  })
 }
 
 data Summary is Json, Row {

@@ -1,5 +1,5 @@
 #!/usr/bin/env python3
-"""Runs two copies of the built server on one database: a race between them, and the largest requests."""
+"""Runs two copies of the built server on one database: races between them, and the largest requests."""
 import json
 import os
 import subprocess
@@ -89,6 +89,37 @@ def race():
         assert len(set(lent)) == (5 if prize == "screens" else 0), lent
 
 
+def race_changes():
+    """A lengthening, two moves and a booking at once compete for a room, a screen or a person at 14:00."""
+    building = add("/buildings", name="Paddock")
+    people = [add("/people", name=f"rider {i}", role="member", building_id=building) for i in range(4)]
+    rooms = [add_room(building, f"room {i}", 2) for i in range(4)]
+    add("/items", building_id=building, name="screen", kind="screen", setup_minutes=5)
+
+    for day, prize in enumerate(["room", "screen", "person"] * 10, 1):
+        def at(hour):
+            return f"2097-01-{day:02}T{hour:02}:00:00.000Z"
+
+        def meeting(i, hour):
+            return dict(title="Race", starts_at=at(hour), minutes=60, layout="boardroom",
+                        required=[people[0 if prize == "person" else i]],
+                        room_ids=[rooms[0 if prize == "room" else i]],
+                        equipment={"screen": 1} if prize == "screen" else {})
+
+        before = [ok("POST", "/meetings", **meeting(i, 12 - 2 * i)) for i in range(3)]
+        paths = [f"/meetings/{booked['id']}" for booked in before]
+        requests = [("PATCH", paths[0], {"minutes": 180}), ("PATCH", paths[1], {"starts_at": at(14)}),
+                    ("PATCH", paths[2], {"starts_at": at(14)}), ("POST", "/meetings", meeting(3, 14))]
+        with ThreadPoolExecutor(4) as pool:
+            replies = list(pool.map(lambda i: call(*requests[i], copy=i % 2), range(4)))
+        won = [json.loads(reply)["ends_at"] for status, reply in replies if status in (200, 201)]
+        codes = [json.loads(reply)["code"] for status, reply in replies if status == 409]
+        assert won == [at(15)], (prize, replies)
+        assert codes == ["person_busy" if prize == "person" else "unavailable"] * 3, (prize, replies)
+        for path, was, (status, reply) in zip(paths, before, replies):
+            assert ok("GET", path) == (json.loads(reply) if status == 200 else was), (prize, path)
+
+
 def largest():
     """The most attendees, access needs, kinds of equipment, windows, days and offers allowed."""
     kinds = [f"kind_{i:035}" for i in range(50)]
@@ -112,6 +143,18 @@ def largest():
                        room_ids=[room["id"] for room in offers[0]["rooms"]])
         seen = [(room["headcount"], len(room["wheel_in"]), room["problems"]) for room in booked["rooms"]]
         assert seen == [(200, 50, [])] * 10, seen
+
+    path = f"/meetings/{booked['id']}"
+    assert timed("POST", "/searches", **meeting, minutes=10080, windows=month, limit=50,
+                 replacing=booked["id"])["offers"] == offers
+    moved = timed("PATCH", path, **meeting, minutes=10080, starts_at=offers[-1]["starts_at"],
+                  room_ids=[room["id"] for room in offers[-1]["rooms"]])
+    assert moved["ends_at"] == offers[-1]["ends_at"] and not moved["has_problems"]
+    assert timed("PATCH", path, starts_at=first) == booked
+    assert timed("PATCH", path, layout="boardroom") == booked
+    assert timed("PATCH", path, minutes=1)["ends_at"] == "2099-01-01T00:31:00.000Z"
+    assert timed("PATCH", path, minutes=10080) == booked
+
     assert len(timed("GET", "/setups?from=2099-01-01T00:00:00Z")["items"]) == 20
     busy = timed("GET", f"/people/{people[0]}/busy?from=1970-01-01T00:00:00Z&to=9998-12-31T23:59:59.999999Z")["busy"]
     assert busy == [{"starts_at": "2099-01-01T00:00:00.000Z", "ends_at": "2099-01-01T00:01:00.000Z"},
@@ -137,6 +180,7 @@ try:
     for copy in range(len(PORTS)):
         wait_until_up(copy)
     race()
+    race_changes()
     largest()
 finally:
     for server in servers:
