@@ -60,6 +60,10 @@ pub fn book(edit tx: Tx, organizer: Member, new: NewMeeting) -> Uuid {
 
 // Books `new` in the meeting's place, under the same id.
 pub fn rebook(edit tx: Tx, meeting: OwnMeeting, were_required: [Int], new: NewMeeting) {
+  claim before planning.Facts.excusing(_, excused, was, wanted) {
+    excused == were_required and was == meeting.span and wanted == new.span()
+  }
+
   claim before finder.Finder.offer_in(_, room_ids, slot) {
     room_ids == new.room_ids
       and slot.span.starts_at == new.starts_at
