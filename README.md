@@ -42,9 +42,10 @@ marks a field that can be left out.
 
 | Role | Route | Takes, or does |
 |-|-|-|
-| member | `POST /searches` | `required`, `optional?`, `minutes`, `layout`, `equipment?`, `windows`, `limit?` |
+| member | `POST /searches` | `required`, `optional?`, `minutes`, `layout`, `equipment?`, `windows`, `limit?`, `replacing?` |
 | | `POST /meetings` | The same first five, and `title`, `starts_at`, `room_ids` |
 | | `GET /meetings`, `GET /meetings/:id` | Those that you organize or attend |
+| | `PATCH /meetings/:id` | Changes one that you organized: any fields of `POST /meetings` |
 | | `DELETE /meetings/:id` | Cancels one that you organized. An admin may cancel any, by a setup's `meeting_id` |
 | | `DELETE /meetings/:id/attendance` | Declines one |
 | | `GET`, `POST /appointments`, `DELETE /appointments/:id` | Your other busy times: `title`, `starts_at`, `ends_at` |
@@ -67,10 +68,27 @@ marks a field that can be left out.
 - A later change can spoil a meeting. Each of its `rooms` lists its `problems`, and `without_room` lists
   the attendees who have no building, or no room in theirs. `has_problems`, which is in your list of
   meetings too, is true if a room has a problem or a required person's building has no room.
-- A booking that can't be had gets 409, with the `code` `too_late`, `person_busy`, `wrong_rooms` or
-  `unavailable`.
+- A booking or a change that can't be had gets 409, with the `code` `too_late`, `person_busy`,
+  `wrong_rooms` or `unavailable`.
+
+### Changing a meeting
+A field that you send replaces the old value whole, `equipment` too. A change that's refused leaves the
+meeting as it was.
+- **With only `title` or `minutes`,** it keeps its rooms and items, even while it's under way. To be
+  lengthened, its required people have to be free for the added time, and its rooms and items have to
+  be free then and in service. Neither the old end nor the new one may have passed.
+- **With any other field,** it's rebooked, and checked as a new booking would be without it. That's
+  `too_late` once it has begun. If its start and end stay the same, those who were already required
+  needn't be free. Its items are chosen afresh, so sending the same `room_ids` replaces a broken screen.
+- **To find a new time or room,** search with its id as `replacing`. The reply is what it would be if
+  you'd canceled it. To take an offer, send its `starts_at` and `room_ids` with the search's first five
+  fields. Send an empty `optional` or `equipment` too, or the meeting keeps its own.
 
 ## Limits
+- No setup may begin in the past, even if the meeting's old one is under way. So in the minutes before
+  a meeting starts, rebooking it can get `unavailable`, even for the room that it already has.
+- A search with `replacing` tells an organizer whether an attendee is also busy with something else
+  during that meeting, just as canceling it would.
 - A room's use isn't part of a colleague's calendar, so long as no title or name is shown. Searches
   show when a room is taken, and staff see its headcount, which can suggest who's in a meeting.
 - A member may be able to work out a colleague's access needs from the rooms that a search offers.
@@ -79,18 +97,25 @@ marks a field that can be left out.
 - A token outlasts the admin who issued it, so replace those tokens when an admin is dismissed.
 - A list of meetings checks every attendee of each. A page of 100 that each have 2,000 people with 50
   access needs takes about 12 seconds, so ask for a smaller `limit` if yours are like that.
+- A meeting that wheels 50 items into each of 1,000 rooms takes about 15 seconds to book, which can
+  fail for lack of CPU time, and twice as long or more to change.
 
 ## What's proved, and what's tested
 The numbers are those of the rules in NOTES.md.
 
 **Proved,** given the present time and the people, rooms, items and busy times that were loaded
 (src/promises.stet and src/timeline.stet have the terms):
-- Every offer and booking has one room in each required person's building. It seats that building's
-  attendees in the requested layout, and meets their access needs. (1)
+- Every offer, booking and rebooking has one room in each required person's building. It seats that
+  building's attendees in the requested layout, and meets their access needs. (1, 14)
 - Exactly what a room's fixtures lack is wheeled in, from its building's working items. (2)
 - Those rooms and items are free from the start of their setup until the meeting ends, and are held
   for no longer. Neither the meeting nor a setup begins in the past. (3)
-- The required people are free for the meeting. (4)
+- The required people are free for the meeting. A rebooking lets off just those who were already
+  required, and only if its start and end stay the same. (4)
+- A new length is refused as too late exactly if the old or the new end has passed. Otherwise a shorter
+  one is accepted. A longer one is accepted exactly if the required people, the rooms and the items are
+  free for the added time and the last two are in service, and a busy person is the first reason
+  given. So it makes no room or item clash with another meeting. (3, 4, 14)
 - A search tries just the quarter hours at which the meeting fits in a window. Up to its limit, it
   offers each one that works, once, in order of spare seats, busy optional attendees and time. No
   time that the limit leaves out could beat one that it keeps, and no room that could be had at an
@@ -104,9 +129,10 @@ The numbers are those of the rules in NOTES.md.
   They're in order and joined, and come out the same however they're split into appointments and
   meetings. (6, 7)
 
-It's also proved that searches and bookings ask for the busy times of their whole period, and for
-rooms and items the longest setup before it. And a booking loads and checks before it adds attendees
-and holds, in the same transaction.
+It's also proved that searches, bookings and rebookings ask for the busy times of their whole period,
+and for rooms and items the longest setup before it, and that a lengthening asks for those of its added
+time. And a booking or a change is checked before it writes attendees and holds, in the same
+transaction.
 
 The proofs stop at SQL and HTTP. They don't see which rows a statement reads or writes, or the JSON
 of a request or a reply, and they don't rule out a panic or a timeout.
@@ -117,7 +143,8 @@ appointments and optional invitations, since those may be added on top later. Th
 proved check, and on serializable transactions.
 
 **Checked by the compiler:** no route can take one of the server library's signed-in callers, whose
-rights aren't read again (8).
+rights aren't read again (8). And the functions that change a meeting, or set it aside, take a value
+that only the check for its organizer makes (12).
 
 **Only tested:**
 - Reading requests, loading rows and handing them to the finder, saving rows, and writing replies and
@@ -126,13 +153,18 @@ rights aren't read again (8).
   src/main.tests compares the server with a plain model of the spec, through searches, bookings,
   cancellations, declines, appointments, and later changes to rooms, items and people. Another model
   covers the busy times of generated calendars.
-- Bookings that race or are retried, in simulation, and races between two real servers.
+- Which kind a change is, the values that it keeps, and that it alters no other meeting (14). Also that
+  a search with `replacing` sets aside just that meeting, and that its offers can be taken (15). The
+  model covers these too, as meetings begin and end.
+- Bookings that race or are retried, and changes that race or meet failures (13), in simulation, and
+  races between two real servers.
 - That a request which is under way loses its rights when its caller does (8).
-- That only its organizer or an admin cancels a meeting (9), for each role and each part in it.
+- That only its organizer or an admin cancels a meeting (9), and only its organizer changes it (12),
+  for each role and each part in it.
 - That what staff see of a setup depends only on how many attend (10). src/setups.tests compares the
   setups of drawn groups of people, through drawn changes to their room.
 - Who may see or change what, and that no other reply gives away more of a calendar than free or
   busy (6). src/access.tests compares what an outsider is told in two worlds. They differ in whether
   someone has a meeting or an appointment, in a meeting's title, organizer and attendees, or in
   someone's access needs. In both, the same rooms are held for as many people, and a search is offered
-  the same rooms, so these tests leave out the first two of the limits above.
+  the same rooms, so these tests leave out the limits above on a room's use and on access needs.
