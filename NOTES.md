@@ -22,18 +22,21 @@ None.
     on which people attend, only on how many attend from its building.
 11. My list of meetings marks exactly those where a room has a problem or a required person's building
     has no room.
-12. Only its organizer can change a meeting, or search for its replacement.
+12. Only its organizer can change a meeting, apart from a swap of an item, or search for its replacement.
 13. A change happens whole or not at all. If it's refused, or loses a race, my meeting is as it was, and
     nobody could have taken its rooms or items meanwhile.
 14. No change books a room or an item twice at once, counting setup time, or alters another meeting. A
     rebooked meeting's rooms seat its people, meet their access needs and have its equipment.
 15. A search that replaces my meeting offers just what it would if I'd canceled it, and I can change the
     meeting to any of those offers.
+16. Only facilities staff and admins can swap an item.
+17. A swap leaves my meeting's title, start, end, people, choice of rooms and other items as they were.
+    One that's refused changes nothing.
 
 ## Other rules
 - A portable item serves only the building where it's kept, until facilities staff move it.
 - Setups run side by side, so a room is held for the longest of its layout's and its items' times, and
-  an item for its own. There's no time for clearing up.
+  an item for its own. A swap never shortens a room's hold. There's no time for clearing up.
 - A building with only optional attendees gets no room, and they're listed as being without one.
 - There are no office hours. The organizer lists the windows to search.
 - Access needs are shown only to their owner and to admins.
@@ -46,7 +49,8 @@ None.
   by time. Between rooms with as many spare seats, the one that needs fewer items wins.
 - A booking may name any suitable rooms. Its items are chosen afresh, quickest to set up first.
 - Between rooms or items that are otherwise as good, the one with the lowest id is chosen.
-- Nothing is offered or booked if it, or its setup, would have to begin in the past.
+- Nothing is offered or booked if it, or its setup, would have to begin in the past. Only an item that's
+  swapped in, and its room, may be newly held from a time that has passed.
 - An organizer attends only if they name themselves. Someone with no building joins remotely.
 - An optional attendee is counted for seats and access needs even when busy, and the meeting makes
   them busy until they decline it.
@@ -66,6 +70,14 @@ None.
   already required. If all who were required have declined, it gets 400 unless it sends `required`.
 - A change gets 403 or 404 before its body is looked at. A null in it gets 400, but a search's
   `replacing` may be null, which is like leaving it out.
+- A swap works until the meeting ends, whatever its setup's `problems` are and whoever is busy. Its
+  refusals come in this order: 403, 400, 404, `too_late`, `wrong_item`, `unavailable`. A null, or a
+  `meeting_id` that isn't a UUID, gets 400.
+- A swap compares the kinds that the two items have now, even if the old one's has changed since it
+  was lent. The new item has to be in the room's building, wherever the old one has been moved to.
+- A swap gets `unavailable` if the new item is held at any time from its setup until the meeting ends,
+  even by the same meeting, or if another meeting holds the room during that setup. Time that has
+  passed counts too. The old item's hold is dropped whole, even if the meeting is under way.
 - Rule 1 and rule 2 hold when a meeting is booked or rebooked. A later change to a room, an item or a
   person is never refused for a meeting's sake, and moves nothing. The booked room lists it under
   `problems`, as `room_out_of_service`, `too_few_seats`, `access_needs_unmet`, `equipment_missing` or
@@ -74,10 +86,11 @@ None.
   whose building has none of its rooms, lowest id first. Optional attendees without a room, and people
   who join remotely, don't make `has_problems` true.
 - `problems`, `without_room` and `has_problems` describe things as they are now, even for a meeting
-  that has ended. But a booking or a change that's repeated under its idempotency key gets its first
-  reply again.
+  that has ended. But a booking, a change or a swap that's repeated under its idempotency key gets its
+  first reply again.
 - Facilities staff see each booked room's times, headcount and equipment, but no title or names.
-  `GET /setups` never lists `access_needs_unmet`, whoever asks. Only the meeting itself shows that.
+  `GET /setups` and a swap's reply never list `access_needs_unmet`, whoever asks. Only the meeting
+  itself shows that.
 - Rooms and items are taken out of service, and never deleted. Their names are unique in a building.
 - A request may have 1,000 required and 1,000 optional attendees, 50 kinds of equipment, 50 access
   tags, and 100 windows within 31 days, and ask for 50 offers. A meeting lasts up to a week, and a
