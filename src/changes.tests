@@ -1,23 +1,14 @@
 import keys
 import tasks
-import server/scenarios { Reply }
+import server/scenarios
 import server/test_db
 import ./office {
-  BookedOffice, Person, add_appointment, add_meeting, admin, meeting_of, object, outcome, path_of,
-  tuesday, wait_until, with_screen, with_server,
+  BookedOffice, add_appointment, add_meeting, admin, busy, holds, meeting_of, object, outcome,
+  path_of, time_at, tuesday, wait_until, with_screen, with_server,
 }
 
 with scenarios
 with Keys, keys.KeyChecks = office.fake_keys()
-
-fn BookedOffice.send(self, members: Str) -> Reply { @bob.client.patch(@path(), object(members)) }
-fn BookedOffice.shown(self) -> Reply { @bob.client.get(@path()) }
-
-fn BookedOffice.change(self, members: Str) -> Reply {
-  reply = @send(members)
-  expect reply.status() == 200 and reply.body == @shown().body
-  reply
-}
 
 // Returns the outcome of a change that has to leave the meeting as it was.
 fn BookedOffice.refusal(self, members: Str) -> Text {
@@ -25,42 +16,6 @@ fn BookedOffice.refusal(self, members: Str) -> Text {
   reply = @send(members)
   expect @shown().body == was.body
   outcome(reply)
-}
-
-fn BookedOffice.maintain(self, path: Str, members: Str) {
-  expect @fay.client.patch(path, object(members)).status() == 200
-}
-
-fn BookedOffice.dee_books_attic(self, time: Str) -> Reply {
-  add_meeting(@dee, meeting_of([@dee.id]).replace("60", "30"), time, [@attic])
-}
-
-fn time_at(reply: Reply, path: Str) -> Text { reply.text_at(path)[11..16] }
-
-// Describes a meeting's holds, as in "Attic 09:50, Screen A 09:50, until 11:00".
-fn holds(meeting: Reply) -> Text {
-  var text = ""
-  for i in 0..meeting.int_at("rooms.size") {
-    room = "rooms.{i}"
-    expect meeting.text_at("{room}.ends_at") == meeting.text_at("ends_at")
-    text += "{meeting.text_at("{room}.room_name")} {time_at(meeting, "{room}.held_from")}, "
-    for j in 0..meeting.int_at("{room}.wheel_in.size") {
-      item = "{room}.wheel_in.{j}"
-      text += "{meeting.text_at("{item}.name")} {time_at(meeting, "{item}.held_from")}, "
-    }
-  }
-
-  "{text}until {time_at(meeting, "ends_at")}"
-}
-
-fn busy(person: Person) -> Text {
-  day = person.client.get("/people/{person.id}/busy?from={tuesday("00:00")}&to={tuesday("23:00")}")
-  List
-    .filled_by(
-      day.int_at("busy.size"),
-      i => "{time_at(day, "busy.{i}.starts_at")} to {time_at(day, "busy.{i}.ends_at")}",
-    )
-    .join(", ")
 }
 
 // ## Who may change what
@@ -396,7 +351,7 @@ test "a lengthening that has to wait for another's hold is refused with the usua
       (_, refusal) = tasks.all(
         () => db.transaction(tx => {
           expect take_from_noon(edit tx, prize) > 0
-          expect comes_to_block_another(edit tx)
+          expect office.comes_to_block_another(edit tx)
         }),
         () => here.refusal("'minutes': 121"),
       )
@@ -413,19 +368,6 @@ fn take_from_noon(edit tx: Tx, prize: Prize) -> Int {
     :screen => "update {access.item_holds_to_add()} set held_from = {noon} where ends_at > {noon}"
     :person => "update {access.attendees_to_add()} set starts_at = {noon} where ends_at > {noon}"
   })
-}
-
-// A transaction can't sleep, so this keeps asking.
-fn comes_to_block_another(edit tx: Tx) -> Bool {
-  for _ in 0..2_000 {
-    waiter = tx.one<Int>("""
-      select 1 from pg_locks
-      where not granted and pg_backend_pid() = any(pg_blocking_pids(pid)) limit 1
-      """)
-    if waiter is not none { return true }
-  }
-
-  false
 }
 
 test "nobody can take a meeting's room while it's being rebooked, whether or not that's refused" {

@@ -2,7 +2,7 @@
 // Monday 2027-03-01, just after 09:00 UTC.
 import json
 import keys { FakeKeys }
-import server/db { Schema }
+import server/db { Schema, Tx }
 import server/scenarios { Reply, TestClient, as_user, wait }
 import server/test_db
 import ./database
@@ -199,6 +199,54 @@ pub fn BookedOffice.find_replacement(self, from: Str, to: Str) -> Reply {
   find_times(@bob, @replacing(@wish()), from, to)
 }
 
+pub fn BookedOffice.send(self, members: Str) -> Reply {
+  @bob.client.patch(@path(), object(members))
+}
+
+pub fn BookedOffice.shown(self) -> Reply { @bob.client.get(@path()) }
+
+pub fn BookedOffice.change(self, members: Str) -> Reply {
+  reply = @send(members)
+  expect reply.status() == 200 and reply.body == @shown().body
+  reply
+}
+
+pub fn BookedOffice.maintain(self, path: Str, members: Str) {
+  expect @fay.client.patch(path, object(members)).status() == 200
+}
+
+pub fn BookedOffice.dee_books_attic(self, time: Str) -> Reply {
+  add_meeting(@dee, meeting_of([@dee.id]).replace("60", "30"), time, [@attic])
+}
+
+pub fn time_at(reply: Reply, path: Str) -> Text { reply.text_at(path)[11..16] }
+
+// Describes a meeting's holds, as in "Attic 09:50, Screen A 09:50, until 11:00".
+pub fn holds(meeting: Reply) -> Text {
+  var text = ""
+  for i in 0..meeting.int_at("rooms.size") {
+    room = "rooms.{i}"
+    expect meeting.text_at("{room}.ends_at") == meeting.text_at("ends_at")
+    text += "{meeting.text_at("{room}.room_name")} {time_at(meeting, "{room}.held_from")}, "
+    for j in 0..meeting.int_at("{room}.wheel_in.size") {
+      item = "{room}.wheel_in.{j}"
+      text += "{meeting.text_at("{item}.name")} {time_at(meeting, "{item}.held_from")}, "
+    }
+  }
+
+  "{text}until {time_at(meeting, "ends_at")}"
+}
+
+pub fn busy(person: Person) -> Text {
+  day = person.client.get("/people/{person.id}/busy?from={tuesday("00:00")}&to={tuesday("23:00")}")
+  List
+    .filled_by(
+      day.int_at("busy.size"),
+      i => "{time_at(day, "busy.{i}.starts_at")} to {time_at(day, "busy.{i}.ends_at")}",
+    )
+    .join(", ")
+}
+
 // The status, and for a conflict its code too.
 pub fn outcome(reply: Reply) -> Text {
   if reply.status() == 409 { "409 {reply.text_at("code")}" } else { "{reply.status()}" }
@@ -206,4 +254,17 @@ pub fn outcome(reply: Reply) -> Text {
 
 pub fn wait_until(time: Str) {
   wait(json.decode<Moment>(json.quote(tuesday(time))) - Clock.now())
+}
+
+// A transaction can't sleep, so this keeps asking.
+pub fn comes_to_block_another(edit tx: Tx) -> Bool {
+  for _ in 0..2_000 {
+    waiter = tx.one<Int>("""
+      select 1 from pg_locks
+      where not granted and pg_backend_pid() = any(pg_blocking_pids(pid)) limit 1
+      """)
+    if waiter is not none { return true }
+  }
+
+  false
 }
