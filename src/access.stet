@@ -366,6 +366,43 @@ pub fn setups_of_meeting(caller: Member, id: Uuid) -> sql.Rows<Setup> {
   setups(with_needs: true).where("meeting_id = (select meeting.id from {visible})")
 }
 
+// ## Swapping an item
+
+// An item on a meeting's list to wheel in. It tells staff nothing that the room's setup doesn't.
+pub data ListedItem is Row {
+  meeting_id: Uuid,
+  room_id: Int,
+  item_id: Int,
+  kind: Tag,
+  room_building_id: Int,
+  room_held_from: Moment,
+  starts_at: Moment,
+  ends_at: Moment,
+}
+
+pub fn listed_items(_: Facilities) -> sql.Rows<ListedItem> {
+  """
+    select meeting_id, room_id, item_id, item.kind, room.building_id as room_building_id,
+      room_hold.held_from as room_held_from, meeting.starts_at, meeting.ends_at
+    from {ItemHolds.rows()}
+      join {RoomHolds.rows()} using (meeting_id, room_id)
+      join {Meetings.rows()} on meeting.id = meeting_id
+      join {rooms()} on room.id = room_id
+      join {items()} on item.id = item_id
+    """
+}
+
+// A swap reaches only these two rows. package.stet lets only booking.stet have them.
+pub fn room_hold_to_swap(_: Facilities, listed: ListedItem) -> Editable<RoomHolds> {
+  RoomHolds.rows().restrict_to("meeting_id = {listed.meeting_id} and room_id = {listed.room_id}")
+}
+
+pub fn item_hold_to_swap(_: Facilities, listed: ListedItem) -> Editable<ItemHolds> {
+  ItemHolds.rows()
+    .restrict_to("meeting_id = {listed.meeting_id} and room_id = {listed.room_id}")
+    .where("item_id = {listed.item_id}")
+}
+
 // ## Whether a meeting is still sound
 
 // An attendee who has no building, or whose building has none of the meeting's rooms.

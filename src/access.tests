@@ -34,7 +34,7 @@ fn set_up_member(name: Str) -> Customer {
       "POST PATCH /buildings/*",
       "POST PUT PATCH DELETE /rooms/*",
       "POST PATCH /items/*",
-      "/setups",
+      "/setups/*",
     ],
   }
 }

@@ -6,12 +6,14 @@ import sql { Row }
 import uuid { Uuid }
 import server/db { Tx }
 import server/row
-import ./access { Member, OwnMeeting }
+import ./access { Facilities, ListedItem, Member, OwnMeeting }
 import ./fields { Name, Time }
 import ./finder { Attendee, Offer, Refusal }
+import ./items as inventory
 import ./placement { Slot }
 import ./planning { Ids, Minutes }
 import ./resizing
+import ./swapping { HeldFrom }
 import ./timeline { Span }
 
 pub data NewMeeting is Json {
@@ -208,4 +210,44 @@ fn hold(edit tx: Tx, meeting_id: Uuid, offer: Offer) {
   added = tx.insert_all(access.room_holds_to_add(), rooms, on_conflict: "do nothing")
     + tx.insert_all(access.item_holds_to_add(), items, on_conflict: "do nothing")
   if added != rooms.size + items.size { panic("an offer clashes with a hold that it was shown") }
+}
+
+// ## Swapping an item
+
+pub fn swap_item(edit tx: Tx, staff: Facilities, listed: ListedItem, new: inventory.Listing) {
+  (place, item) = planning.load_swap(edit tx, listed, new)
+  held_from = place.approve(item, Clock.now()) catch refusal { fail explain_swap(refusal) }
+  hold_instead(edit tx, staff, listed, item.id, held_from)
+}
+
+fn hold_instead(edit tx: Tx, staff: Facilities, listed: ListedItem, item_id: Int, from: HeldFrom) {
+  // As in `set_end`, the loser of a race may hear of it from a constraint.
+  {
+    _ = tx.try_execute(
+      "update {access.room_hold_to_swap(staff, listed)} set held_from = {from.room}"
+    )
+    _ = tx.try_execute("""
+      update {access.item_hold_to_swap(staff, listed)}
+      set item_id = {item_id}, held_from = {from.item}
+      """)
+  } catch e {
+    fail match e.cause {
+      :duplicate("room_held_once") | :duplicate("item_held_once") => explain_swap(:unavailable)
+      else => e
+    }
+  }
+}
+
+fn explain_swap(refusal: swapping.Refusal) -> error.Error {
+  match refusal {
+    :too_late => error.conflict("the meeting has ended", code: "too_late")
+    :wrong_item => error.conflict(
+      "the new item has to be another of the same kind, in service and in the room's building",
+      code: "wrong_item",
+    )
+    :unavailable => error.conflict(
+      "the new item is taken, or the room isn't free for its setup",
+      code: "unavailable",
+    )
+  }
 }

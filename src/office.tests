@@ -102,6 +102,11 @@ pub fn path_of(meeting: Reply) -> Text {
   "/meetings/{meeting.text_at("id")}"
 }
 
+pub fn swap_item(client: TestClient, meeting_id: Str, item_id: Int, new_item_id: Int) -> Reply {
+  items = "'item_id': {item_id}, 'new_item_id': {new_item_id}"
+  client.post("/setups/swaps", object("'meeting_id': '{meeting_id}', {items}"))
+}
+
 // North has the Attic and a screen, and South has the Cellar. Only Ann needs `step_free`, which
 // only the Attic has. Cy is in South, Dee has no building, and Fay is facilities staff.
 pub data SmallOffice {
@@ -158,6 +163,7 @@ pub data BookedOffice {
   hall: Int,
   cellar: Int,
   screen_a: Int,
+  screen_b: Int,
   ann: Person,
   bob: Person,
   cy: Person,
@@ -170,7 +176,7 @@ pub fn BookedOffice.new() -> BookedOffice {
   (north, south) = (add_building("North"), add_building("South"))
   attic = add_room(north, "Attic", 2, "'access': ['step_free']", setup: 5)
   screen_a = add_item(north, "Screen A", "screen", 10)
-  _ = add_item(north, "Screen B", "screen", 20)
+  screen_b = add_item(north, "Screen B", "screen", 20)
   (ann, bob) = (add_person("ann", north), add_person("bob", north))
   expect ann.client.patch("/me", `{"access_needs": ["step_free"]}`).status() == 200
   booked = add_meeting(bob, with_screen([ann.id, bob.id]), "10:00", [attic])
@@ -179,6 +185,7 @@ pub fn BookedOffice.new() -> BookedOffice {
     hall: add_room(north, "Hall", 10, "'access': ['step_free']", setup: 5),
     cellar: add_room(south, "Cellar", 4, "'fixtures': \{'screen': 1}"),
     screen_a,
+    screen_b,
     ann,
     bob,
     cy: add_person("cy", south),

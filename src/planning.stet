@@ -4,7 +4,7 @@ import error
 import json { Json }
 import sql { Row }
 import server/db { Tx }
-import ./access { Busy, OwnMeeting }
+import ./access { Busy, ListedItem, OwnMeeting }
 import ./calendars
 import ./fields { Equipment, SetupMinutes, Tag, max_setup_minutes }
 import ./finder { Attendee, Finder }
@@ -13,6 +13,7 @@ import ./placement { Item, Room }
 import ./promises
 import ./resizing { Commitments, Kept }
 import ./rooms
+import ./swapping { Place }
 import ./timeline { Span, Timeline }
 
 pub type Ids = List<Int> where it.size <= 1_000
@@ -149,15 +150,19 @@ fn load_items(
     """)
   holds =
     calendars.load(edit tx, access.busy_items(replacing), found.map(item => item.id.value), period)
-  found.map(item => Item {
+  found.map(item => item_of(item, holds.of(item.id.value)))
+}
+
+fn item_of(item: items.Listing, take holds: Timeline) -> Item {
+  Item {
     id: item.id.value,
     name: item.details.value.name,
     building_id: item.details.value.building_id,
     in_service: item.details.value.in_service,
     kind: item.details.value.kind,
     setup_minutes: item.details.value.setup_minutes,
-    holds: holds.of(item.id.value),
-  })
+    holds,
+  }
 }
 
 // ## A meeting that keeps its rooms and items
@@ -192,4 +197,25 @@ fn load_kept(edit tx: Tx, held: [Held], rows: sql.Rows<Busy>, period: Span) -> L
     in_service: one.in_service,
     holds: holds.of(one.id),
   })
+}
+
+// ## A swap of one item for another
+
+// No meeting is set aside, so an item that's already on this one's list counts as taken.
+pub fn load_swap(edit tx: Tx, listed: ListedItem, new: items.Listing) -> (Place, Item) {
+  meeting = Span { starts_at: listed.starts_at, ends_at: listed.ends_at }
+  period = Span { ..meeting, starts_at: meeting.starts_at - 1m * max_setup_minutes }
+  (room_id, new_id) = (listed.room_id, new.id.value)
+  room_holds = calendars.load(edit tx, access.busy_rooms(replacing: none), [room_id], period)
+  item_holds = calendars.load(edit tx, access.busy_items(replacing: none), [new_id], period)
+  place = Place {
+    item_id: listed.item_id,
+    kind: listed.kind,
+    building_id: listed.room_building_id,
+    meeting,
+    room_held_from: listed.room_held_from,
+    room_holds: room_holds.of(room_id),
+  }
+
+  (place, item_of(new, item_holds.of(new_id)))
 }

@@ -1,10 +1,10 @@
 import json
 import keys
 import random { Rng }
-import server/scenarios
+import server/scenarios { Reply }
 import ./office {
-  SmallOffice, add_building, add_item, add_meeting, add_person, add_room, meeting_of, object,
-  path_of, tuesday, with_screen, with_server,
+  BookedOffice, SmallOffice, add_building, add_item, add_meeting, add_person, add_room, holds,
+  meeting_of, object, outcome, path_of, tuesday, wait_until, with_screen, with_server,
 }
 
 with scenarios
@@ -172,5 +172,134 @@ test "whatever staff change, a room's setups are alike if as many attend from it
         expect shown == by_headcount.get_or_insert(listed.int_at("items.{i}.headcount"), shown)
       }
     }
+  })
+}
+
+// ## Swapping an item
+
+const north_id = 1
+const unknown_meeting: Str = "00000000-0000-4000-8000-000000000000"
+
+fn BookedOffice.send_swap(self, item_id: Int, new_item_id: Int) -> Reply {
+  office.swap_item(@fay.client, @booked.text_at("id"), item_id, new_item_id)
+}
+
+// Returns the meeting after a swap in its first room.
+fn BookedOffice.swapped(self, item_id: Int, new_item_id: Int) -> Reply {
+  (reply, shown) = (@send_swap(item_id, new_item_id), @shown())
+  expect reply.status() == 200 and reply.body == shown.json_at("rooms.0")
+  shown
+}
+
+// Returns the outcome of a swap that has to leave the meeting as it was.
+fn BookedOffice.refused_swap(self, item_id: Int, new_item_id: Int) -> Text {
+  was = @shown()
+  reply = @send_swap(item_id, new_item_id)
+  expect @shown().body == was.body
+  outcome(reply)
+}
+
+test "a spare takes a broken screen's place, and the meeting shows it at once" {
+  with_server(() => {
+    here = BookedOffice()
+    here.maintain("/items/{here.screen_a}", "'in_service': false")
+    expect_problems(here.bob, `["equipment_missing"]`)
+    mended = here.swapped(here.screen_a, here.screen_b)
+    expect holds(mended) == "Attic 09:40, Screen B 09:40, until 11:00"
+    expect mended.json_at("has_problems") == "false"
+    expect_problems(here.bob, "[]")
+    expect office.busy(here.ann) == "10:00 to 11:00"
+  })
+}
+
+test "a quicker item leaves the room held as it was, and the old one is free for others" {
+  with_server(() => {
+    here = BookedOffice()
+    expect holds(here.swapped(here.screen_a, add_item(north_id, "Screen C", "screen")))
+      == "Attic 09:50, Screen C 10:00, until 11:00"
+    expect holds(add_meeting(here.dee, with_screen([here.dee.id]), "10:00", [here.hall]))
+      == "Hall 09:50, Screen A 09:50, until 11:00"
+  })
+}
+
+test "the new item has to be another of the same kind, in service and in the room's building" {
+  with_server(() => {
+    here = BookedOffice()
+    microphone = add_item(north_id, "Microphone", "microphone")
+    screen_s = add_item(2, "Screen S", "screen")
+    here.maintain("/items/{here.screen_b}", "'in_service': false")
+    for wrong in [microphone, screen_s, here.screen_a, here.screen_b] {
+      expect here.refused_swap(here.screen_a, wrong) == "409 wrong_item"
+    }
+
+    // The old item's present kind counts, but not its present building.
+    here.maintain("/items/{here.screen_b}", "'in_service': true")
+    here.maintain("/items/{here.screen_a}", "'building_id': 2")
+    expect here.refused_swap(here.screen_a, screen_s) == "409 wrong_item"
+    here.maintain("/items/{here.screen_a}", "'kind': 'microphone'")
+    expect here.refused_swap(here.screen_a, here.screen_b) == "409 wrong_item"
+    _ = here.swapped(here.screen_a, microphone)
+  })
+}
+
+test "a swap gets 400 for its fields, and then 404, even after the meeting has ended" {
+  with_server(() => {
+    here = BookedOffice()
+    (fay, a, b) = (here.fay.client, here.screen_a, here.screen_b)
+    meeting = "'meeting_id': '{here.booked.text_at("id")}'"
+    for time in ["09:00", "11:00"] {
+      wait_until(time)
+      for members in [
+        "'item_id': {a}, 'new_item_id': {b}",
+        "{meeting}, 'new_item_id': {b}",
+        "{meeting}, 'item_id': {a}",
+        "{meeting}, 'item_id': null, 'new_item_id': {b}",
+        "'meeting_id': 'Attic', 'item_id': {a}, 'new_item_id': {b}",
+      ] {
+        expect fay.post("/setups/swaps", object(members)).status() == 400
+      }
+
+      for item in [a, b] { expect here.refused_swap(item, 99) == "400" }
+      for item in [b, 99] { expect here.refused_swap(item, a) == "404" }
+      expect office.swap_item(fay, unknown_meeting, a, 99).status() == 400
+      expect office.swap_item(fay, unknown_meeting, a, b).status() == 404
+    }
+  })
+}
+
+test "members can't swap an item, even in their own meeting, and admins can" {
+  with_server(() => {
+    here = BookedOffice()
+    (id, a, b) = (here.booked.text_at("id"), here.screen_a, here.screen_b)
+    for member in [here.bob, here.ann, here.dee] {
+      expect office.swap_item(member.client, id, a, b).status() == 403
+      expect member.client.post("/setups/swaps", `{}`).status() == 403
+    }
+
+    expect office.swap_item(scenarios.anonymous(), id, a, b).status() == 401
+    expect here.shown().body == here.booked.body
+    expect office.swap_item(office.admin(), id, a, b).status() == 200
+  })
+}
+
+test "after a swap, a new length keeps the new item, and a rebooking chooses afresh" {
+  with_server(() => {
+    here = BookedOffice()
+    _ = here.swapped(here.screen_a, here.screen_b)
+    expect holds(here.change("'minutes': 90")) == "Attic 09:40, Screen B 09:40, until 11:30"
+    expect holds(here.change("'room_ids': [{here.attic}]"))
+      == "Attic 09:50, Screen A 09:50, until 11:30"
+  })
+}
+
+test "an item can be swapped until the meeting ends" {
+  with_server(() => {
+    here = BookedOffice()
+    wait_until("10:20")
+    expect holds(here.swapped(here.screen_a, here.screen_b))
+      == "Attic 09:40, Screen B 09:40, until 11:00"
+    expect_problems(here.bob, "[]")
+    wait_until("11:00")
+    expect here.refused_swap(here.screen_b, here.screen_a) == "409 too_late"
   })
 }
