@@ -160,6 +160,10 @@ test "a meeting's rooms, items and setups don't give away its title, organizer o
     // She shuts Ann out of the Attic, where Ann's seat is in just one of the worlds.
     expect fay.client.patch("/rooms/{attic}", `{"access": []}`).status() == 200
 
+    // She puts a spare in the broken screen's place, and is sent the Attic's setup.
+    spare = add_item(north, "Screen B", "screen", 30)
+    expect office.swap_item(fay.client, secret.text_at("id"), screen, spare).status() == 200
+
     day = "from={tuesday("00:00")}&to={tuesday("23:00")}"
     worlds.also_get([ann, cy, di, ed].map(person => "/people/{person.id}/busy?{day}"))
   })

@@ -303,3 +303,85 @@ test "an item can be swapped until the meeting ends" {
     expect here.refused_swap(here.screen_b, here.screen_a) == "409 too_late"
   })
 }
+
+test "a swap is refused if the new item is taken, or the room is during the longer setup" {
+  with_server(() => {
+    here = BookedOffice()
+    (a, b) = (here.screen_a, here.screen_b)
+    later = add_meeting(here.dee, with_screen([here.dee.id]), "10:55", [here.hall])
+    expect holds(later) == "Hall 10:35, Screen B 10:35, until 11:55"
+    expect here.refused_swap(a, b) == "409 unavailable"
+    expect here.dee.client.delete(path_of(later)).status() == 204
+
+    earlier = path_of(here.dee_books_attic("09:11"))
+    expect here.refused_swap(a, b) == "409 unavailable"
+    expect here.dee.client.patch(earlier, `{"minutes": 29}`).status() == 200
+    expect holds(here.swapped(a, b)) == "Attic 09:40, Screen B 09:40, until 11:00"
+  })
+}
+
+test "a hold that has ended still counts, even at the start of the longest setup" {
+  is_room = each(false, true)
+  with_server(() => {
+    here = BookedOffice()
+    slow = add_item(north_id, "Wall", "wall", 0)
+    _ = here.change("'starts_at': '2027-03-03T10:00:00Z'")
+    wish = "{meeting_of([here.dee.id])}, 'equipment': \{'wall': {if is_room { 0 } else { 1 }}}"
+    room = if is_room { here.attic } else { here.hall }
+    expect add_meeting(here.dee, wish, "09:01", [room]).status() == 201
+    wait_until("12:00")
+
+    here.maintain("/items/{slow}", "'kind': 'screen', 'setup_minutes': 1440")
+    expect here.refused_swap(here.screen_a, slow) == "409 unavailable"
+    here.maintain("/items/{slow}", "'setup_minutes': 1439")
+    expect here.swapped(here.screen_a, slow).text_at("rooms.0.held_from") == tuesday("10:01")
+  })
+}
+
+test "a swap leaves the rest of the meeting as it was, and can't take another of its items" {
+  with_server(() => {
+    here = BookedOffice()
+    _ = add_item(2, "Screen S", "screen", 15)
+    screen_c = add_item(north_id, "Screen C", "screen", 30)
+    people = "'required': [{here.bob.id}, {here.cy.id}], 'optional': [{here.ann.id}]"
+    was = here.change(
+      "{people}, 'room_ids': [{here.attic}, {here.cellar}], 'equipment': \{'screen': 2}"
+    )
+    expect holds(was)
+      == "Attic 09:40, Screen A 09:50, Screen B 09:40, Cellar 09:45, Screen S 09:45, until 11:00"
+    expect here.refused_swap(here.screen_a, here.screen_b) == "409 unavailable"
+
+    after = here.swapped(here.screen_a, screen_c)
+    expect holds(after)
+      == "Attic 09:30, Screen B 09:40, Screen C 09:30, Cellar 09:45, Screen S 09:45, until 11:00"
+    expect after.body.replace(after.json_at("rooms.0"), "")
+      == was.body.replace(was.json_at("rooms.0"), "")
+  })
+}
+
+test "problems don't prevent a swap, and its reply never lists unmet access needs" {
+  with_server(() => {
+    here = BookedOffice()
+    (id, a, b) = (here.booked.text_at("id"), here.screen_a, here.screen_b)
+    here.maintain("/rooms/{here.attic}", "'access': [], 'in_service': false")
+    expect office.add_appointment(here.ann, "Dentist", "10:00", "11:00").status() == 201
+    for (staff, lent, spare) in [(here.fay.client, a, b), (office.admin(), b, a)] {
+      expect office.swap_item(staff, id, lent, spare).json_at("problems")
+        == `["room_out_of_service"]`
+      expect here.shown().json_at("rooms.0.problems")
+        == `["room_out_of_service","access_needs_unmet"]`
+    }
+  })
+}
+
+test "a swap that's repeated under its idempotency key gets its first reply" {
+  with_server(() => {
+    here = BookedOffice()
+    (id, a, b) = (here.booked.text_at("id"), here.screen_a, here.screen_b)
+    fay = here.fay.client.with_header("idempotency-key", "swap-1")
+    first = office.swap_item(fay, id, a, b)
+    was = here.swapped(b, a)
+    expect first.status() == 200 and office.swap_item(fay, id, a, b).body == first.body
+    expect here.shown().body == was.body
+  })
+}
