@@ -232,7 +232,8 @@ fn hold_instead(edit tx: Tx, staff: Facilities, listed: ListedItem, item_id: Int
       """)
   } catch e {
     fail match e.cause {
-      :duplicate("room_held_once") | :duplicate("item_held_once") => explain_swap(:unavailable)
+      :duplicate("room_held_once") | :duplicate("item_held_once") | :duplicate("item_hold_pkey") =>
+        explain_swap(:unavailable)
       else => e
     }
   }

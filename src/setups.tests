@@ -1,7 +1,9 @@
 import json
 import keys
 import random { Rng }
+import tasks
 import server/scenarios { Reply }
+import server/test_db
 import ./office {
   BookedOffice, SmallOffice, add_building, add_item, add_meeting, add_person, add_room, holds,
   meeting_of, object, outcome, path_of, tuesday, wait_until, with_screen, with_server,
@@ -383,5 +385,139 @@ test "a swap that's repeated under its idempotency key gets its first reply" {
     was = here.swapped(b, a)
     expect first.status() == 200 and office.swap_item(fay, id, a, b).body == first.body
     expect here.shown().body == was.body
+  })
+}
+
+// ## Swaps that race or fail
+
+const with_screen_b: Str = "Attic 09:40, Screen B 09:40, until 11:00"
+
+test "a swap and a booking that race for a screen or a room take turns" {
+  set_time_limit(5m)
+  is_room = each(false, true)
+  with_server(() => {
+    here = BookedOffice()
+    (swapped, booked) = simulate(
+      only: [],
+      () => tasks.all(
+        () => outcome(here.send_swap(here.screen_a, here.screen_b)),
+        () => if is_room {
+          here.dee_books_attic("09:15")
+        } else {
+          add_meeting(here.dee, with_screen([here.dee.id]), "10:00", [here.hall])
+        },
+      ),
+    )
+
+    if swapped == "200" {
+      expect holds(here.shown()) == with_screen_b
+      expect if is_room {
+        outcome(booked) == "409 unavailable"
+      } else {
+        holds(booked) == "Hall 09:50, Screen A 09:50, until 11:00"
+      }
+    } else {
+      expect swapped == "409 unavailable" and here.shown().body == here.booked.body
+      expect holds(booked)
+        == if is_room {
+          "Attic 09:10, until 09:45"
+        } else {
+          "Hall 09:40, Screen B 09:40, until 11:00"
+        }
+    }
+  })
+}
+
+test "of two swaps that race for one spare, one succeeds" {
+  set_time_limit(5m)
+  with_server(() => {
+    here = BookedOffice()
+    other = add_meeting(here.dee, with_screen([here.dee.id]), "10:00", [here.hall])
+    spare = add_item(north_id, "Screen C", "screen", 30)
+    told = simulate(
+      only: [],
+      () => tasks.all(
+        () => outcome(here.send_swap(here.screen_a, spare)),
+        () => outcome(office.swap_item(office.admin(), other.text_at("id"), here.screen_b, spare)),
+      ),
+    )
+
+    (bobs, dees) = (here.shown(), here.dee.client.get(path_of(other)))
+    if told == ("200", "409 unavailable") {
+      expect holds(bobs) == "Attic 09:30, Screen C 09:30, until 11:00" and dees.body == other.body
+    } else {
+      expect told == ("409 unavailable", "200") and bobs.body == here.booked.body
+      expect holds(dees) == "Hall 09:30, Screen C 09:30, until 11:00"
+    }
+  })
+}
+
+test "a swap and a lengthening at once both take effect, and the same swap again gets 404" {
+  set_time_limit(5m)
+  with_server(() => {
+    here = BookedOffice()
+    statuses = simulate(only: [], () => tasks.map_index(3, i => {
+      reply = if i == 0 {
+        here.send("'minutes': 90")
+      } else {
+        here.send_swap(here.screen_a, here.screen_b)
+      }
+
+      reply.status()
+    }))
+
+    expect statuses == [200, 200, 404] or statuses == [200, 404, 200]
+    expect holds(here.shown()) == "Attic 09:40, Screen B 09:40, until 11:30"
+  })
+}
+
+// The afternoon's meeting takes the Attic or Screen B early, or the morning's is lent Screen B too.
+type Rival = room | screen | same_meeting
+
+// The races above seldom have a constraint refuse the swap, so this one sees to it.
+test "a swap that has to wait for another's hold is refused with the usual code" {
+  rival = each(Rival.all)
+  with_server(() => {
+    here = BookedOffice()
+    expect add_meeting(here.dee, here.wish(), "14:00", [here.attic]).status() == 201
+    with db.Pool = db.new_pool(), db.Db = test_db.of_scene() {
+      (_, refusal) = tasks.all(
+        () => db.transaction(tx => {
+          expect take_first(edit tx, rival, here.screen_b) == 1
+          expect office.comes_to_block_another(edit tx)
+        }),
+        () => outcome(here.send_swap(here.screen_a, here.screen_b)),
+      )
+      expect refusal == "409 unavailable"
+      expect holds(here.shown()).starts_with("Attic 09:50, Screen A 09:50, ")
+    }
+  })
+}
+
+// Returns how many rows changed.
+fn take_first(edit tx: Tx, rival: Rival, spare: Int) -> Int {
+  (from, to, noon) = (moment("09:30"), moment("09:45"), moment("12:00"))
+  (rooms, items) = (access.room_holds_to_add(), access.item_holds_to_add())
+  tx.execute_and_count(match rival {
+    :room => "update {rooms} set held_from = {from}, ends_at = {to} where ends_at > {noon}"
+    :screen => "update {items} set item_id = {spare}, held_from = {to} where ends_at > {noon}"
+    :same_meeting => """
+      insert into {items} (meeting_id, room_id, item_id, held_from, ends_at)
+      select meeting_id, room_id, {spare}, held_from, ends_at from {rooms} where ends_at < {noon}
+      """
+  })
+}
+
+fn moment(time: Str) -> Moment { json.decode<Moment>(json.quote(tuesday(time))) }
+
+test "a swap happens whole or not at all, whatever fails" {
+  set_time_limit(5m)
+  with_server(() => {
+    here = BookedOffice()
+    reply = simulate(() => here.send_swap(here.screen_a, here.screen_b))
+    shown = here.shown()
+    if reply.end is :status(200) or shown.body != here.booked.body {
+      expect holds(shown) == with_screen_b
+    }
   })
 }
