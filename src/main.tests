@@ -330,6 +330,34 @@ fn Trial.resize(edit self, meeting: Meeting) {
   @model.add(Meeting { ..meeting, wish, time })
 }
 
+// ## Swapping an item
+
+// This usually names an item on the meeting's list, and one of its kind from its building.
+fn Trial.swap_item(edit self) {
+  borrowers = @model.meetings.filter(one => one.rooms.any(held => not held.wheel_in.is_empty()))
+  meeting = if borrowers.is_empty() { @pick(@model.meetings) } else { @pick(borrowers) }
+  loans = meeting.rooms.flat_map(held => held.wheel_in)
+  old_id = @usually(loans.map(lent => lent.id), @model.items.keys())
+  was = @model.item(old_id)
+  alike = @model.items.keys().filter(id => {
+    id != old_id
+      and @model.item(id).kind == was.kind
+      and @model.item(id).building_id == was.building_id
+  })
+
+  new_id = if @one_in(20) { 99 } else { @usually(alike, @model.items.keys()) }
+  reply = office.swap_item(admin(), meeting.id, old_id, new_id)
+  @outcomes_seen.add("swap {outcome(reply)}")
+  expect outcome(reply) == @model.outcome_of_swap(meeting, old_id, new_id)
+  if reply.status() != 200 { return }
+
+  changed = @model.swapped(meeting, old_id, new_id) else panic("it's on the list")
+  @model = @model.without(meeting)
+  @model.add(changed)
+  setup = @model.setups(changed).first_where(setup => setup.wheel_in.any(lent => lent.id == new_id))
+  expect json.decode<Setup>(reply.body) == setup?.for_staff()
+}
+
 // ## Calendars
 
 fn Trial.add_appointment(edit self) {
@@ -541,5 +569,29 @@ test "the server agrees with the model as meetings are changed, and as they begi
 
     // Nearly all of the 11 ways in which a change can end have been seen.
     expect trial.outcomes_seen.size >= 10
+  })
+}
+
+test "the server agrees with the model as items are swapped, and as meetings begin and end" {
+  set_time_limit(5m)
+  seed = u64(each(0..4))
+  with_server(() => {
+    var trial = Trial { rng: random.new(seed) }
+    trial.set_up()
+    for _ in 0..40 {
+      trial.book_an_offer()
+      trial.make(trial.pick(Change.all))
+      if trial.model.meetings.is_empty() { continue }
+
+      for _ in 0..5 { trial.swap_item() }
+      trial.resize(trial.pick(trial.model.meetings))
+      trial.rebook_blindly(trial.pick(trial.model.meetings))
+      trial.compare_calendar(trial.someone())
+      trial.compare_setups()
+      scenarios.wait(6m)
+    }
+
+    // Each of the 6 ways in which a swap by staff can end has been seen.
+    expect trial.outcomes_seen.count(told => told.starts_with("swap")) == 6
   })
 }

@@ -290,6 +290,39 @@ pub fn Model.refusal_of_end(self, meeting: Meeting, to: Moment) -> Text? {
   none
 }
 
+// ## Swapping an item
+
+// Returns the meeting as it would be after the swap, if the old item is on its list.
+pub fn Model.swapped(self, meeting: Meeting, old_id: Int, new_id: Int) -> Meeting? {
+  var changed = copy meeting
+  edit held = try changed.rooms.first_where(held => held.lends(old_id))
+  from = meeting.time.with_setup(@item(new_id).setup_minutes).from
+  held.wheel_in.retain(lent => lent.id != old_id)
+  held.wheel_in.push(LentItem { id: new_id, held_from: from })
+  held.wheel_in.sort_by(lent => lent.id)
+  held.held_from = min(held.held_from, from)
+  changed
+}
+
+fn HeldRoom.lends(self, item_id: Int) -> Bool { @wheel_in.any(lent => lent.id == item_id) }
+
+// Returns the status that a swap by staff gets, and for a conflict its code too.
+pub fn Model.outcome_of_swap(self, meeting: Meeting, old_id: Int, new_id: Int) -> Text {
+  new = @items.get(new_id) else return "400"
+  held = meeting.rooms.first_where(held => held.lends(old_id)) else return "404"
+  if meeting.time.to <= Clock.now() { return "409 too_late" }
+  if new_id == old_id or not new.serves(@room(held.id), @item(old_id).kind) {
+    return "409 wrong_item"
+  }
+
+  needed = meeting.time.with_setup(new.setup_minutes)
+  if @is_lent(new_id, needed) or @without(meeting).is_held(held.id, needed) {
+    return "409 unavailable"
+  }
+
+  "200"
+}
+
 // ## Setups
 
 pub data Setup is Json {
