@@ -215,6 +215,20 @@ fn hold(edit tx: Tx, meeting_id: Uuid, offer: Offer) {
 // ## Swapping an item
 
 pub fn swap_item(edit tx: Tx, staff: Facilities, listed: ListedItem, new: inventory.Listing) {
+  claim before swapping.Place.approve(asked, spare, _) {
+    asked.item_id == listed.item_id
+      and asked.meeting.starts_at == listed.starts_at
+      and asked.meeting.ends_at == listed.ends_at
+      and asked.room_held_from == listed.room_held_from
+      and spare.id == new.id.value
+  }
+
+  claim before hold_instead(_, _, replaced, item_id, saved) {
+    replaced == listed
+      and item_id == new.id.value
+      and any swapping.Place.approve(_, _, _) returned approved { saved == approved }
+  }
+
   (place, item) = planning.load_swap(edit tx, listed, new)
   held_from = place.approve(item, Clock.now()) catch refusal { fail explain_swap(refusal) }
   hold_instead(edit tx, staff, listed, item.id, held_from)

@@ -14,6 +14,7 @@ import ./database
 import ./finder
 import ./planning
 import ./resizing
+import ./swapping
 import ./setups
 import ./meetings
 import ./searches
@@ -48,6 +49,15 @@ claim before access.room_holds_to_change(_) inside db.change {
 
 claim before access.item_holds_to_change(_) inside db.change {
   resizing.Commitments.approve returned _
+}
+
+// And neither does a swap.
+claim before access.room_hold_to_swap(_, _) inside db.change {
+  planning.load_swap returned _ and swapping.Place.approve returned _
+}
+
+claim before access.item_hold_to_swap(_, _) inside db.change {
+  planning.load_swap returned _ and swapping.Place.approve returned _
 }
 
 fn add_routes(edit router: access.Router) {

@@ -203,6 +203,18 @@ fn load_kept(edit tx: Tx, held: [Held], rows: sql.Rows<Busy>, period: Span) -> L
 
 // No meeting is set aside, so an item that's already on this one's list counts as taken.
 pub fn load_swap(edit tx: Tx, listed: ListedItem, new: items.Listing) -> (Place, Item) {
+  claim before calendars.load(_, _, _, loaded) {
+    covers_setups(loaded, Span { starts_at: listed.starts_at, ends_at: listed.ends_at })
+  }
+
+  claim if succeeds {
+    result.0.item_id == listed.item_id
+      and result.0.meeting.starts_at == listed.starts_at
+      and result.0.meeting.ends_at == listed.ends_at
+      and result.0.room_held_from == listed.room_held_from
+      and result.1.id == new.id.value
+  }
+
   meeting = Span { starts_at: listed.starts_at, ends_at: listed.ends_at }
   period = Span { ..meeting, starts_at: meeting.starts_at - 1m * max_setup_minutes }
   (room_id, new_id) = (listed.room_id, new.id.value)
