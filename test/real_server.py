@@ -120,6 +120,40 @@ def race_changes():
             assert ok("GET", path) == (json.loads(reply) if status == 200 else was), (prize, path)
 
 
+def race_swaps():
+    """Four meetings' swaps and a lengthening at once compete for one spare screen at 14:00."""
+    building = add("/buildings", name="Pit lane")
+    people = [add("/people", name=f"driver {i}", role="member", building_id=building) for i in range(5)]
+    rooms = [add_room(building, f"room {i}", 2) for i in range(5)]
+    screens = [add("/items", building_id=building, name=f"screen {i}", kind="screen") for i in range(4)]
+    spare = add("/items", building_id=building, name="spare", kind="screen", setup_minutes=20)
+
+    def swap(booked):
+        lent = booked["rooms"][0]["wheel_in"][0]["id"]
+        return "POST", "/setups/swaps", dict(meeting_id=booked["id"], item_id=lent, new_item_id=spare)
+
+    for day in range(1, 11):
+        before = [ok("POST", "/meetings", title="Race", starts_at=f"2096-01-{day:02}T{hour}:00:00Z", minutes=60,
+                     layout="boardroom", required=[people[i]], room_ids=[rooms[i]], equipment={"screen": 1})
+                  for i, hour in enumerate([14, 14, 14, 14, 12])]
+        assert [booked["rooms"][0]["wheel_in"][0]["id"] for booked in before[:4]] == screens
+        assert call(*swap(before[4]))[0] == 200
+        paths = [f"/meetings/{booked['id']}" for booked in before]
+        before[4] = ok("GET", paths[4])
+
+        requests = [swap(booked) for booked in before[:4]] + [("PATCH", paths[4], {"minutes": 180})]
+        with ThreadPoolExecutor(5) as pool:
+            replies = list(pool.map(lambda i: call(*requests[i], copy=i % 2), range(5)))
+        assert sorted(status for status, _ in replies) == [200] + [409] * 4, replies
+        for path, was, (status, reply) in zip(paths, before, replies):
+            shown = ok("GET", path)
+            if status == 200:
+                assert [item["id"] for item in shown["rooms"][0]["wheel_in"]] == [spare], shown
+                assert shown["ends_at"] == f"2096-01-{day:02}T15:00:00.000Z", shown
+            else:
+                assert json.loads(reply)["code"] == "unavailable" and shown == was, (reply, shown)
+
+
 def largest():
     """The most attendees, access needs, kinds of equipment, windows, days and offers allowed."""
     kinds = [f"kind_{i:035}" for i in range(50)]
@@ -155,6 +189,13 @@ def largest():
     assert timed("PATCH", path, minutes=1)["ends_at"] == "2099-01-01T00:31:00.000Z"
     assert timed("PATCH", path, minutes=10080) == booked
 
+    lent = booked["rooms"][0]["wheel_in"][0]
+    spare = add("/items", building_id=buildings[0], name="spare", kind=lent["kind"], setup_minutes=20)
+    setup = timed("POST", "/setups/swaps", meeting_id=booked["id"], item_id=lent["id"], new_item_id=spare)
+    assert setup["held_from"] == "2099-01-01T00:10:00.000Z" and setup["wheel_in"][-1]["id"] == spare, setup
+    assert setup["wheel_in"][:-1] == booked["rooms"][0]["wheel_in"][1:]
+    assert ok("GET", path) == {**booked, "rooms": [setup] + booked["rooms"][1:]}
+
     assert len(timed("GET", "/setups?from=2099-01-01T00:00:00Z")["items"]) == 20
     busy = timed("GET", f"/people/{people[0]}/busy?from=1970-01-01T00:00:00Z&to=9998-12-31T23:59:59.999999Z")["busy"]
     assert busy == [{"starts_at": "2099-01-01T00:00:00.000Z", "ends_at": "2099-01-01T00:01:00.000Z"},
@@ -181,6 +222,7 @@ try:
         wait_until_up(copy)
     race()
     race_changes()
+    race_swaps()
     largest()
 finally:
     for server in servers:
