@@ -57,6 +57,7 @@ marks a field that can be left out.
 | | `PUT`, `DELETE /rooms/:id/layouts/:name` | `seats`, `setup_minutes?` |
 | | `POST /items`, `PATCH /items/:id` | `building_id`, `name`, `kind`, `setup_minutes?`, `in_service?` |
 | | `GET /setups` | What to set up and wheel in, where and when, and any `problems` but `access_needs_unmet` |
+| | `POST /setups/swaps` | `meeting_id`, `item_id`, `new_item_id` |
 | admin | `POST /people`, `PATCH /people/:id` | `name`, `role`, `building_id?`, `access_needs?` |
 | | `POST`, `DELETE /people/:id/token` | Replaces or revokes a token |
 
@@ -84,9 +85,22 @@ meeting as it was.
   you'd canceled it. To take an offer, send its `starts_at` and `room_ids` with the search's first five
   fields. Send an empty `optional` or `equipment` too, or the meeting keeps its own.
 
+### Swapping an item
+Until a meeting ends, staff can put `new_item_id` in the place of `item_id`, which is on its list to
+wheel in. The reply is that room's setup, and the old item is free for others.
+- The new item is held from its own setup time before the start, even if that has passed. So is the
+  room, unless it was already held from earlier.
+- It gets 400 if `new_item_id` isn't an item, and 404 if there's no such meeting or `item_id` isn't on
+  its list. Then it gets 409 with `too_late` if the meeting has ended, `wrong_item` unless the new item
+  is another of the same kind, in service and in the room's building, and `unavailable` if that item or
+  the room can't be held for that long. A refused swap changes nothing.
+- A new length keeps the new item, and a rebooking chooses items afresh.
+
 ## Limits
-- No setup may begin in the past, even if the meeting's old one is under way. So in the minutes before
-  a meeting starts, rebooking it can get `unavailable`, even for the room that it already has.
+- A booking's setup may not begin in the past, even if the meeting's old one is under way. So in the
+  minutes before a meeting starts, rebooking it can get `unavailable`, even for the room that it has.
+- A swap's holds can't overlap others that have ended. So a spare that's idle now gets `unavailable` if
+  it was in use earlier in the meeting, or if it or the room was in use when its setup would have begun.
 - A search with `replacing` tells an organizer whether an attendee is also busy with something else
   during that meeting, just as canceling it would.
 - A room's use isn't part of a colleague's calendar, so long as no title or name is shown. Searches
@@ -116,6 +130,11 @@ The numbers are those of the rules in NOTES.md.
   one is accepted. A longer one is accepted exactly if the required people, the rooms and the items are
   free for the added time and the last two are in service, and a busy person is the first reason
   given. So it makes no room or item clash with another meeting. (3, 4, 14)
+- A swap is refused as too late exactly if the meeting has ended. Otherwise it's the wrong item exactly
+  if it isn't another of the same kind, in service and in the room's building. Otherwise it's accepted
+  exactly if the new item is free from its setup until the meeting ends, and the room is free for any
+  time that this adds to its hold. The item's hold begins at its setup, and the room's at the earlier
+  of that and when it did. So a swap makes no room or item clash with another hold. (3)
 - A search tries just the quarter hours at which the meeting fits in a window. Up to its limit, it
   offers each one that works, once, in order of spare seats, busy optional attendees and time. No
   time that the limit leaves out could beat one that it keeps, and no room that could be had at an
@@ -130,9 +149,9 @@ The numbers are those of the rules in NOTES.md.
   meetings. (6, 7)
 
 It's also proved that searches, bookings and rebookings ask for the busy times of their whole period,
-and for rooms and items the longest setup before it, and that a lengthening asks for those of its added
-time. And a booking or a change is checked before it writes attendees and holds, in the same
-transaction.
+and for rooms and items the longest setup before it, as does a swap for its room and its new item, and
+that a lengthening asks for those of its added time. And a booking, a change or a swap is checked
+before it writes attendees and holds, in the same transaction.
 
 The proofs stop at SQL and HTTP. They don't see which rows a statement reads or writes, or the JSON
 of a request or a reply, and they don't rule out a panic or a timeout.
@@ -144,7 +163,8 @@ proved check, and on serializable transactions.
 
 **Checked by the compiler:** no route can take one of the server library's signed-in callers, whose
 rights aren't read again (8). And the functions that change a meeting, or set it aside, take a value
-that only the check for its organizer makes (12).
+that only the check for its organizer makes (12). The two that a swap writes through are the exception,
+and take a caller who was admitted as facilities staff or an admin (16).
 
 **Only tested:**
 - Reading requests, loading rows and handing them to the finder, saving rows, and writing replies and
@@ -156,8 +176,10 @@ that only the check for its organizer makes (12).
 - Which kind a change is, the values that it keeps, and that it alters no other meeting (14). Also that
   a search with `replacing` sets aside just that meeting, and that its offers can be taken (15). The
   model covers these too, as meetings begin and end.
-- Bookings that race or are retried, and changes that race or meet failures (13), in simulation, and
-  races between two real servers.
+- Finding a swap's old item, saving the new one, and that the rest of the meeting stays as it was (17).
+  The model covers these too. Also that members get 403 for a swap, even in their own meeting (16).
+- Bookings that race or are retried, and changes and swaps that race or meet failures (13, 17), in
+  simulation, and races between two real servers.
 - That a request which is under way loses its rights when its caller does (8).
 - That only its organizer or an admin cancels a meeting (9), and only its organizer changes it (12),
   for each role and each part in it.

@@ -1,4 +1,5 @@
-// Books or changes a meeting with all of its rooms and items, or else does nothing.
+// Books or changes a meeting with all of its rooms and items, or swaps one item, or else does
+// nothing.
 import error
 import format { Flat }
 import json { AsText, Json }
