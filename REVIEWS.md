@@ -1,0 +1,53 @@
+# Reviews
+
+## 2027-01-07, after swaps were added (c5fcec3)
+**No bug found.**
+
+### What was tried
+All of it was over HTTP, on a real Postgres, under `stet run` and with the program from `stet build`.
+- About 10,000 random searches, bookings, changes, swaps, declines, cancellations and edits, on two
+  servers, against a new model written from NOTES.md. Offers, holds and `problems` all agreed.
+- Odd names, nulls, repeated keys, huge ids, leap seconds, microseconds, the year 9998, and paging.
+- Strangers, members and demoted staff, repeats under an idempotency key, and bodies that arrive after
+  a meeting's start or end, or after the caller has lost their rights.
+- 64 bookings at once, and 16 callers who book, change, swap and cancel on two servers, one of which
+  was killed and later restarted. No meeting was left half saved.
+- An office of 3,000 people, 310 rooms and 138,000 meetings, and the largest requests allowed.
+
+### For the owner to decide
+Each of these was seen, and could hurt a user. These are new, or go further than README.md says:
+1. **A month's search for a very large meeting can get 500,** "needs more CPU time", on an idle server.
+   For 2,000 people with 8 appointments each working day, most tries failed under `stet run`, and none
+   did with the built program. That failed 4 tries in 55 once they had 16 to 20 a day. So a slower
+   machine may fail on ordinary calendars, and not only after "a flood of bookings".
+2. **A search for more equipment than a building has is slow to say no.** A month's search for 1,000
+   screens takes 0.6 s with 100 rooms and 200 items, 4 s with 300 and 500, and 24 to 28 s with 1,000
+   of each, where 30 s gets 504. Any member can send one.
+3. **A search misses a time that isn't on a quarter hour.** For 30 minutes in a window from 09:10 to
+   09:40 it offers nothing, though booking 09:10 succeeds. Rule 5 says "If a time works, the search
+   finds it".
+4. **A mistaken swap can't be undone.** Swap in an item with a day's setup, and swap straight back. The
+   room stays held for the whole day before, and others get `unavailable`. The ticket asks for this,
+   but staff can't free that time.
+5. **An item whose kind was corrected can't be replaced.** Lend it as a screen, and change its kind to
+   `mic`. Swapping it for a screen gets `wrong_item`. Swapping it for a microphone gets 200, and the
+   setup still has `equipment_missing`.
+6. **Any member can block a colleague for a week,** by inviting them as optional to a meeting with no
+   room. Until they decline, a booking that requires them gets `person_busy`, even their own.
+7. **`DELETE /people/1/token` gets 204, and ADMIN_TOKEN still works.** An admin may think it's revoked.
+
+These behave as README.md's Limits say:
+- During a meeting, a spare that's idle gets `unavailable` if another meeting had it earlier on.
+- Once a meeting's setup has begun, adding an optional attendee gets `unavailable` for its own room.
+- A member can tell that a colleague has an access need from the room that a search offers, and, with
+  `replacing`, that an attendee has something else during their meeting.
+- A token still works after the admin who issued it has lost their own.
+- Booking 1,000 rooms with 50 items each took 19 s with the built program, and got 500 under
+  `stet run`. A list of 50 meetings of 2,000 people with 50 needs each took 3 s.
+
+### Slips that the proofs allow
+None is in the program. With all four made in a copy, `stet prove` still passed:
+- `GET /people/:id/busy` answers for a day more than was asked about.
+- A swap reads the old item's holds in place of the new one's.
+- A swap takes the new item's building for the room's.
+- A rebooking lets off everyone who's now required, and not just those who already were.
