@@ -117,24 +117,26 @@ wheel in. The reply is that room's setup, and the old item is free for others.
 ## What's proved, and what's tested
 The numbers are those of the rules in NOTES.md.
 
-**Proved,** given the present time and the people, rooms, items and busy times that were loaded
-(src/promises.stet and src/timeline.stet have the terms):
+The proofs cover the code that decides, given the present time and the people, rooms, items and busy
+times that it's handed. That it's handed the right ones is only tested, and so is all SQL and JSON.
+The proofs don't rule out a panic or a timeout. src/promises.stet and src/timeline.stet have their terms.
+
+**Proved:**
 - Every offer, booking and rebooking has one room in each required person's building. It seats that
   building's attendees in the requested layout, and meets their access needs. (1, 14)
 - Exactly what a room's fixtures lack is wheeled in, from its building's working items. (2)
 - Those rooms and items are free from the start of their setup until the meeting ends, and are held
   for no longer. Neither the meeting nor a setup begins in the past. (3)
-- The required people are free for the meeting. A rebooking lets off just those who were already
-  required, and only if its start and end stay the same. (4)
-- A new length is refused as too late exactly if the old or the new end has passed. Otherwise a shorter
-  one is accepted. A longer one is accepted exactly if the required people, the rooms and the items are
-  free for the added time and the last two are in service, and a busy person is the first reason
-  given. So it makes no room or item clash with another meeting. (3, 4, 14)
-- A swap is refused as too late exactly if the meeting has ended. Otherwise it's the wrong item exactly
-  if it isn't another of the same kind, in service and in the room's building. Otherwise it's accepted
-  exactly if the new item is free from its setup until the meeting ends, and the room is free for any
-  time that this adds to its hold. The item's hold begins at its setup, and the room's at the earlier
-  of that and when it did. So a swap makes no room or item clash with another hold. (3)
+- The required people are free for the meeting. If a rebooking keeps its start and end, those who were
+  already required needn't be. Working out who those are is only tested. (4)
+- A new length is too late exactly if the old or the new end has passed. Otherwise a shorter one is
+  accepted. A longer one is accepted exactly if the required people, rooms and items are free for the
+  added time, and the rooms and items are in service. A busy person is the first reason given. (3, 4, 14)
+- A swap is too late exactly if the meeting has ended. Until then, it's accepted exactly if both of
+  these hold, and the first that doesn't is the reason given. (3)
+  - The new item is another of the same kind, in service and in the room's building.
+  - It's free from its setup until the meeting ends, and the room is free for any time that this adds.
+- After a swap, the new item is held from its setup. So is the room, unless it was held from earlier.
 - A search tries just the quarter hours at which the meeting fits in a window. Up to its limit, it
   offers each one that works, once, in order of spare seats, busy optional attendees and time. No
   time that the limit leaves out could beat one that it keeps, and no room that could be had at an
@@ -142,33 +144,28 @@ The numbers are those of the rules in NOTES.md.
 - A search's results have just those times, rooms and items, and name the right people as busy or as
   being without a room.
 - A booking is accepted if it names a suitable room for each building, and its time, people, rooms
-  and items can be had. It's only refused for a reason that's true. So an offer can be booked until
-  the rows or the time change, given that no two rooms have the same id.
-- Someone's busy times are exact inside the window that was asked about, and none reaches outside it.
-  They're in order and joined, and come out the same however they're split into appointments and
-  meetings. (6, 7)
-
-It's also proved that searches, bookings and rebookings ask for the busy times of their whole period,
-and for rooms and items the longest setup before it, as does a swap for its room and its new item, and
-that a lengthening asks for those of its added time. And a booking, a change or a swap is checked
-before it writes attendees and holds, in the same transaction.
-
-The proofs stop at SQL and HTTP. They don't see which rows a statement reads or writes, or the JSON
-of a request or a reply, and they don't rule out a panic or a timeout.
+  and items can be had. It's only refused for a reason that's true. So an offer can be booked if
+  nothing has changed, the time included.
+- Someone's busy times are exact inside a window, and none reaches outside it. They're in order and
+  joined, and come out the same however they're split into appointments and meetings. That this is
+  the window which you asked about is only tested. (6, 7)
+- When a search, a booking, a change or a swap asks for busy times, it asks for a long enough period,
+  setups included. That it asks about the right people, rooms and items is only tested.
+- A booking, a change or a swap is checked before it saves attendees or holds, in the same transaction.
 
 **Checked by Postgres on every write:** no room or item has two holds that overlap (3), and nobody is
 required in two meetings at once (4). No constraint keeps a required person clear of their
 appointments and optional invitations, since those may be added on top later. That rests on the
 proved check, and on serializable transactions.
 
-**Checked by the compiler:** no route can take one of the server library's signed-in callers, whose
-rights aren't read again (8). And the functions that change a meeting, or set it aside, take a value
-that only the check for its organizer makes (12). The two that a swap writes through are the exception,
-and take a caller who was admitted as facilities staff or an admin (16).
+**Checked by the compiler:** no route can use the server library's own check of a signed-in caller,
+which doesn't read their rights again (8). A change, or a search with `replacing`, comes after the
+check for the meeting's organizer (12), and a swap after the check for facilities staff or an admin
+(16). That those checks admit the right people is only tested.
 
 **Only tested:**
-- Reading requests, loading rows and handing them to the finder, saving rows, and writing replies and
-  the codes of refusals. So are the choice among rooms with as many spare seats, which items are
+- Reading requests, loading rows and handing them to the proved code, saving rows, and writing replies
+  and the codes of refusals. So are the choice among rooms with as many spare seats, which items are
   lent, the `problems` of a setup, and a booked meeting's `without_room` and `has_problems` (11).
   src/main.tests compares the server with a plain model of the spec, through searches, bookings,
   cancellations, declines, appointments, and later changes to rooms, items and people. Another model
