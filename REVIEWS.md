@@ -51,3 +51,54 @@ None is in the program. With all four made in a copy, `stet prove` still passed:
 - A swap reads the old item's holds in place of the new one's.
 - A swap takes the new item's building for the room's.
 - A rebooking lets off everyone who's now required, and not just those who already were.
+
+## 2027-01-07, a second look at the same code (43ef32e)
+**One bug found.** It's a narrow one.
+
+### Bug: a change is saved after its organizer's token has been revoked
+**Input.** Ann, a member, books a meeting that she doesn't attend, with 1,000 required and 1,000
+optional people who have no building. She sends `PATCH /meetings/:id` with a new `starts_at`, body and
+all. 40 ms later, an admin sends `DELETE /people/:id/token` for her.
+
+**The right answer.** Once the admin has 204, the meeting mustn't move on Ann's word. Either her change
+gets 401, or it's saved before the admin is answered. Rule 8 says that a request has only the rights that
+its caller still has when it's carried out, "even if it began before their token was revoked", and
+README.md says that "a request which is under way loses its rights when its caller does".
+
+**What the program did,** in 10 tries of 10:
+1. The admin got 204, and Ann's token got 401 for `GET /me`.
+2. An attendee's busy times still showed the old start, so the change hadn't been saved yet.
+3. About 0.2 s later Ann's change got 200, and the meeting had moved.
+
+The gap lasts as long as the change takes. It was 1 s for 300 rooms with 20 items each, and 14 to 20 s
+for 700 rooms with 50. Replacing her token has the same result as revoking it. If Ann attends the
+meeting, the same steps get 401, as they should.
+
+### What was tried
+All of it was over HTTP, on a real Postgres, with the program from `stet build`.
+- Losing rights while the handler is running or waiting for a lock, where the last review had late
+  bodies. A dismissed admin's waiting request for a token got 401. Revoking a token that 32 callers
+  were booking with took up to 6 s, but always worked.
+- 2,400 writes, retried under their idempotency keys, while the database's connections were cut 1,755
+  times, at commits too. None was lost or done twice. The server recovered from an outage.
+- An upgrade from 9984602 with data, with the old build still serving, and three servers that start
+  at once on an empty database.
+- A database with another time zone and date style, and day-long setups across changes of the clocks.
+- Tags such as `null`, `0` and `value`, misspelled fields, odd PATCH bodies, and times with offsets.
+- Two years of history, with 587,000 meetings in 200 rooms. Lists, searches, bookings, changes and
+  swaps each took under 0.2 s. Bookings also all succeeded beside large searches and slow lists.
+
+### For the owner to decide
+Each of these was seen, and isn't in the last review:
+1. **A repeat doesn't always get its first reply,** though NOTES.md says so. A repeated booking gets
+   409 `already_done` if the meeting has since been canceled, or if its reply was over 1 MiB. Nothing
+   is booked twice. This is the server library's way, and README.md doesn't list that code.
+2. **A large change can take a room that has just been put out of service.** Staff got 200 for that
+   while a rebooking of 300 rooms was running. The rebooking got 200 over a second later, with
+   `has_problems` false. Reading the meeting again gives true.
+3. **A burst of bookings can get 503 though none clash.** With 16 callers making about 300 a second, and
+   a revocation waiting behind them, up to 2% did. Postgres, at its default settings, had run out of room
+   for predicate locks. README.md doesn't mention `max_pred_locks_per_transaction`.
+4. **`/healthz` says `ok` while the database is down,** and other requests get 503.
+5. **A misspelled filter is ignored.** `GET /setups?building=1` gets 200 and isn't filtered, whereas a
+   misspelled field in a body gets 400.
