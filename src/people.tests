@@ -159,6 +159,43 @@ test "an organizer whose token is revoked can't change a meeting with a request 
   })
 }
 
+// Keeps the `slow` request waiting in the middle of its transaction, until `meanwhile` has
+// returned. It waits as it first writes or locks any table but the people's.
+fn held_up(slow: concurrent fn() -> Reply, meanwhile: fn()) -> Reply {
+  with db.Pool = db.new_pool(), db.Db = test_db.of_scene() {
+    (_, reply) = tasks.all(
+      () => db.transaction_no_retry(tx => {
+        _ = tx.execute_and_count(db.unchecked("""
+          lock building, room, layout, item, appointment, meeting, attendee, room_hold, item_hold
+          in exclusive mode
+          """))
+        expect office.comes_to_block_another(edit tx)
+        meanwhile()
+      }),
+      () => {
+        scenarios.wait(1s)
+        slow()
+      },
+    )
+    reply
+  }
+}
+
+test "a change that's running when its organizer's token ends gets 401, and moves nothing" {
+  (loss, status) = each((Loss.token_revoked, 204), (Loss.token_replaced, 201))
+  change = each(object("'starts_at': '{tuesday("14:00")}'"), object("'minutes': 90"))
+  with_server(() => {
+    (ann, bo) = (add_person("ann", none), add_person("bo", none))
+    path = office.path_of(office.add_meeting(ann, meeting_of([bo.id]), "10:00", []))
+    reply = held_up(() => ann.client.patch(path, change), meanwhile: () => {
+      expect loss.inflict(ann.id).status() == status
+      expect office.busy(bo) == "10:00 to 11:00"
+    })
+
+    expect reply.status() == 401 and office.busy(bo) == "10:00 to 11:00"
+  })
+}
+
 test "of two admins who demote each other at once, one is refused" {
   set_time_limit(5m)
   with_server(() => {
