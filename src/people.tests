@@ -3,7 +3,8 @@ import tasks
 import server/scenarios { Reply, anonymous }
 import server/test_db
 import ./office {
-  add_building, add_person, admin, meeting_of, object, tuesday, with_server, with_token,
+  BookedOffice, Person, add_building, add_person, admin, meeting_of, object, tuesday, with_server,
+  with_token,
 }
 
 with scenarios
@@ -160,8 +161,8 @@ test "an organizer whose token is revoked can't change a meeting with a request 
 }
 
 // Keeps the `slow` request waiting in the middle of its transaction, until `meanwhile` has
-// returned. It waits as it first writes or locks any table but the people's.
-fn held_up(slow: concurrent fn() -> Reply, meanwhile: fn()) -> Reply {
+// returned. It waits as it first writes or locks any row but its caller's own.
+fn held_up(caller: Person, slow: concurrent fn() -> Reply, meanwhile: fn()) -> Reply {
   with db.Pool = db.new_pool(), db.Db = test_db.of_scene() {
     (_, reply) = tasks.all(
       () => db.transaction_no_retry(tx => {
@@ -169,6 +170,7 @@ fn held_up(slow: concurrent fn() -> Reply, meanwhile: fn()) -> Reply {
           lock building, room, layout, item, appointment, meeting, attendee, room_hold, item_hold
           in exclusive mode
           """))
+        _ = tx.all<Int>(db.unchecked("select id from person where id <> {caller.id} for share"))
         expect office.comes_to_block_another(edit tx)
         meanwhile()
       }),
@@ -187,12 +189,77 @@ test "a change that's running when its organizer's token ends gets 401, and move
   with_server(() => {
     (ann, bo) = (add_person("ann", none), add_person("bo", none))
     path = office.path_of(office.add_meeting(ann, meeting_of([bo.id]), "10:00", []))
-    reply = held_up(() => ann.client.patch(path, change), meanwhile: () => {
+    reply = held_up(ann, () => ann.client.patch(path, change), meanwhile: () => {
       expect loss.inflict(ann.id).status() == status
       expect office.busy(bo) == "10:00 to 11:00"
     })
 
     expect reply.status() == 401 and office.busy(bo) == "10:00 to 11:00"
+  })
+}
+
+// A request to each route that saves, with the least role that it needs. `PATCH /me` is left out,
+// since it writes only the row that an admin's change has to wait for anyway.
+fn writes(here: BookedOffice, eve: Person) -> List<(Role, Str, Text, Text)> {
+  wish = "{meeting_of([here.dee.id])}, 'optional': [{eve.id}]"
+  invited = office.path_of(office.add_meeting(here.dee, wish, "12:00", [here.hall]))
+  own = office.path_of(office.add_meeting(eve, meeting_of([here.cy.id]), "12:00", [here.cellar]))
+  dentist = office.add_appointment(eve, "Dentist", "08:00", "09:00").text_at("id")
+  (from, to) = (tuesday("15:00"), tuesday("16:00"))
+  booking = "{meeting_of([here.cy.id])}, 'starts_at': '{from}', 'room_ids': [{here.cellar}]"
+  items = "'item_id': {here.screen_a}, 'new_item_id': {here.screen_b}"
+  [
+    (:member, "POST", "/appointments", "'title': 'Vet', 'starts_at': '{from}', 'ends_at': '{to}'"),
+    (:member, "DELETE", "/appointments/{dentist}", ""),
+    (:member, "POST", "/meetings", "'title': 'Farewell', {booking}"),
+    (:member, "PATCH", own, "'title': 'Farewell'"),
+    (:member, "DELETE", own, ""),
+    (:member, "DELETE", "{invited}/attendance", ""),
+    (:facilities, "POST", "/buildings", "'name': 'Folly'"),
+    (:facilities, "PATCH", "/buildings/1", "'name': 'Folly'"),
+    (:facilities, "POST", "/rooms", "'building_id': 1, 'name': 'Den'"),
+    (:facilities, "PATCH", "/rooms/{here.hall}", "'in_service': false"),
+    (:facilities, "PUT", "/rooms/{here.hall}/layouts/theater", "'seats': 9"),
+    (:facilities, "DELETE", "/rooms/{here.hall}/layouts/boardroom", ""),
+    (:facilities, "POST", "/items", "'building_id': 1, 'name': 'Screen C', 'kind': 'screen'"),
+    (:facilities, "PATCH", "/items/{here.screen_a}", "'in_service': false"),
+    (:facilities, "POST", "/setups/swaps", "'meeting_id': '{here.booked.text_at("id")}', {items}"),
+    (:admin, "POST", "/people", "'name': 'Friend', 'role': 'admin', 'building_id': 1"),
+    (:admin, "PATCH", "/people/{here.dee.id}", "'role': 'admin'"),
+    (:admin, "POST", "/people/{here.dee.id}/token", ""),
+    (:admin, "DELETE", "/people/{here.dee.id}/token", ""),
+  ]
+}
+
+fn Loss.role_left(self) -> Role? {
+  match self {
+    :made_facilities => :facilities
+    :made_member => :member
+    :token_revoked | :token_replaced => none
+  }
+}
+
+test "once an admin has taken my rights away, nothing that I had running is saved without them" {
+  set_time_limit(5m)
+  (loss, at) = (each(Loss.all), each(0..19))
+  with_server(() => {
+    eve = add_person("eve", none, "admin")
+    all = writes(BookedOffice(), eve)
+    expect all.size == 19
+
+    (least, method, path, members) = all[at]
+    var when_told = test_db.read_rows()
+    reply = held_up(eve, () => eve.client.call(method, path, object(members)), meanwhile: () => {
+      expect loss.inflict(eve.id).status() is 200..=204
+      when_told = test_db.read_rows()
+    })
+
+    is_saved = test_db.read_rows() != when_told
+    match loss.role_left() {
+      none => expect reply.status() == 401 and not is_saved
+      some(role) if Int(role) < Int(least) => expect reply.status() == 403 and not is_saved
+      some(_) => expect reply.status() is 200..=204 and is_saved
+    }
   })
 }
 
