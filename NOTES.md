@@ -16,7 +16,8 @@ None.
    that they're told about me depends on how my busy time is split into appointments and meetings.
 7. Inside the window that I ask about, a colleague is shown as busy exactly when they are.
 8. A request has only the rights that its caller still has when it's carried out, even if it began
-   before their token was revoked or their role was lowered.
+   before their token was revoked or their role was lowered. Once an admin is told that my token is
+   revoked or replaced, no earlier token of mine works, and nothing more is saved on its word.
 9. Only its organizer or an admin can cancel a meeting.
 10. Whatever facilities staff change about a booked room, what its setup then shows them doesn't depend
     on which people attend, only on how many attend from its building.

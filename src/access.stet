@@ -76,6 +76,29 @@ pub Caller<least> is verbs.Caller<Bearer> {
   }
 }
 
+// Whose word a change is saved on. The compiler requires one of every route that saves.
+pub type SignOff { person_id: Int? }
+
+pub type Signed<R> = http.Noted<SignOff, R>
+
+// Nobody can take away the rights of ADMIN_TOKEN, so its changes have nobody to lock.
+pub fn Caller.sign_off<least, R>(self, take reply: R) -> Signed<R> {
+  person_id = if @id == first_admin { none } else { @id }
+  http.Noted { note: SignOff { person_id }, reply }
+}
+
+// `admit` saw the caller's row as it was when the transaction began. Locking it fails if it has
+// changed since, so the transaction runs again, and `admit` sees that. Once it's locked, an admin's
+// change to it waits for the commit.
+//
+// It's locked last, so that an admin never waits for a slow change. The lock isn't a shared one,
+// since a stream of those could keep an admin waiting for ever.
+pub SignOff is db.Recorded {
+  fn record(take self, edit tx: Tx) {
+    if @person_id is some(id) { _ = tx.find_for_update<TokenOwner>(People.rows(), id) }
+  }
+}
+
 // Rows that the caller may change.
 type Editable<T> = sql.Writable<T, sql.Everyone>
 

@@ -7,7 +7,7 @@ import server/http { Created }
 import server/row
 import server/row_ids { Id }
 import server/verbs { Verbs }
-import ./access { Buildings, Facilities, Member }
+import ./access { Buildings, Facilities, Member, Signed }
 import ./fields { Name, Paging }
 
 pub fn add_routes(edit router: access.Router) {
@@ -23,22 +23,18 @@ fn list_buildings(_: Member, paging: Paging) -> Page<Building> {
   db.page<Building>(access.buildings(), "id", paging.page())
 }
 
-fn create_building(staff: Facilities, edit tx: Tx, new: Details) -> Created<Building> {
-  Created(
-    row.required(
-      tx.execute_one<Building>(
-        "insert into {access.buildings_for(staff)} (name) values ({new.name}) returning *"
-      )
-    )
+fn create_building(staff: Facilities, edit tx: Tx, new: Details) -> Signed<Created<Building>> {
+  added = tx.execute_one<Building>(
+    "insert into {access.buildings_for(staff)} (name) values ({new.name}) returning *"
   )
+  staff.sign_off(Created(row.required(added)))
 }
 
-fn rename_building(staff: Facilities, edit tx: Tx, id: Int, new: Details) -> Building {
-  error.found(
-    tx.execute_one<Building>(
-      "update {access.buildings_for(staff)} set name = {new.name} where id = {id} returning *"
-    )
+fn rename_building(staff: Facilities, edit tx: Tx, id: Int, new: Details) -> Signed<Building> {
+  renamed = tx.execute_one<Building>(
+    "update {access.buildings_for(staff)} set name = {new.name} where id = {id} returning *"
   )
+  staff.sign_off(error.found(renamed))
 }
 
 // Fails with 400 unless a body's building_id names a building.

@@ -8,7 +8,7 @@ import server/http { Created }
 import server/row
 import server/row_ids { Id }
 import server/verbs { Verbs }
-import ./access { Appointments, Busy, Member }
+import ./access { Appointments, Busy, Member, Signed }
 import ./fields { Name, Paging, Since, Time }
 import ./timeline { Span, Timeline }
 
@@ -33,16 +33,22 @@ fn list_appointments(caller: Member, since: Since, paging: Paging) -> Page<Appoi
 
 data NewAppointment is Json { title: Name, starts_at: Time, ends_at: Time }
 
-fn create_appointment(caller: Member, edit tx: Tx, new: NewAppointment) -> Created<Appointment> {
+fn create_appointment(
+  caller: Member,
+  edit tx: Tx,
+  new: NewAppointment,
+) -> Signed<Created<Appointment>> {
   error.check(new.starts_at < new.ends_at, "an appointment has to end after it starts")
-  Created(row.required(tx.execute_one<Appointment>("""
+  added = tx.execute_one<Appointment>("""
     insert into {access.own_appointments(caller)} (person_id, title, starts_at, ends_at)
     values ({caller.id}, {new.title}, {new.starts_at}, {new.ends_at}) returning *
-    """)))
+    """)
+  caller.sign_off(Created(row.required(added)))
 }
 
-fn remove_appointment(caller: Member, edit tx: Tx, id: Uuid) {
+fn remove_appointment(caller: Member, edit tx: Tx, id: Uuid) -> Signed<()> {
   tx.must_change("delete from {access.own_appointments(caller)} where id = {id}")
+  caller.sign_off(())
 }
 
 pub data Window is Json, http.Query { from: Time, to: Time }

@@ -8,7 +8,7 @@ import server/http { Created, Patch }
 import server/row
 import server/row_ids { Id }
 import server/verbs { Verbs }
-import ./access { Facilities, Items, Member }
+import ./access { Facilities, Items, Member, Signed }
 import ./buildings { InBuilding }
 import ./fields { Name, Paging, SetupMinutes, Tag }
 
@@ -34,21 +34,22 @@ fn list_items(_: Member, filter: InBuilding, paging: Paging) -> Page<Listing> {
   db.page<Listing>(rows, "id", paging.page())
 }
 
-fn create_item(staff: Facilities, edit tx: Tx, new: Details) -> Created<Listing> {
+fn create_item(staff: Facilities, edit tx: Tx, new: Details) -> Signed<Created<Listing>> {
   buildings.check_id(edit tx, new.building_id)
-  Created(row.required(tx.execute_one<Listing>("""
+  added = tx.execute_one<Listing>("""
     insert into {access.items_for(staff)} (building_id, name, kind, setup_minutes, in_service)
     values ({new.building_id}, {new.name}, {new.kind}, {new.setup_minutes}, {new.in_service})
     returning *
-    """)))
+    """)
+  staff.sign_off(Created(row.required(added)))
 }
 
-fn change_item(staff: Facilities, edit tx: Tx, id: Int, patch: Patch<Details>) -> Listing {
+fn change_item(staff: Facilities, edit tx: Tx, id: Int, patch: Patch<Details>) -> Signed<Listing> {
   before = error.found(tx.find<Listing>(access.items(), id))
   details = patch.applied_to(before.details.value)
   buildings.check_id(edit tx, details.building_id)
 
   after = Listing { id: before.id, details: Flat(details) }
   tx.save(access.items_for(staff), before, after)
-  after
+  staff.sign_off(after)
 }

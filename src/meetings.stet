@@ -9,7 +9,7 @@ import server/db { Page, Tx }
 import server/http { Created, Later }
 import server/row_ids { Id }
 import server/verbs { Verbs }
-import ./access { Meetings, Member, Setup }
+import ./access { Meetings, Member, Signed, Setup }
 import ./booking { NewMeeting }
 import ./changes { Change }
 import ./fields { Paging, Since }
@@ -80,19 +80,19 @@ fn show_meeting(caller: Member, edit tx: Tx, id: Uuid) -> Meeting {
   }
 }
 
-fn create_meeting(caller: Member, edit tx: Tx, new: NewMeeting) -> Created<Meeting> {
+fn create_meeting(caller: Member, edit tx: Tx, new: NewMeeting) -> Signed<Created<Meeting>> {
   id = booking.book(edit tx, caller, new)
-  Created(show_meeting(caller, edit tx, id))
+  caller.sign_off(Created(show_meeting(caller, edit tx, id)))
 }
 
-fn change_meeting(caller: Member, edit tx: Tx, id: Uuid, change: Later<Change>) -> Meeting {
+fn change_meeting(caller: Member, edit tx: Tx, id: Uuid, change: Later<Change>) -> Signed<Meeting> {
   meeting = access.own_meeting(edit tx, caller, id)
   changes.apply(edit tx, meeting, change.read())
-  show_meeting(caller, edit tx, id)
+  caller.sign_off(show_meeting(caller, edit tx, id))
 }
 
 // Its attendees and holds are deleted with it.
-fn cancel(caller: Member, edit tx: Tx, id: Uuid) {
+fn cancel(caller: Member, edit tx: Tx, id: Uuid) -> Signed<()> {
   deleted = tx.execute_one<Uuid>(
     "delete from {access.meetings_to_cancel(caller)} where id = {id} returning id"
   )
@@ -100,8 +100,11 @@ fn cancel(caller: Member, edit tx: Tx, id: Uuid) {
     _ = error.found(tx.find<Summary>(access.visible_meetings(caller), Id<Meetings>(id)))
     fail error.forbidden("only its organizer or an admin can cancel a meeting")
   }
+
+  caller.sign_off(())
 }
 
-fn decline(caller: Member, edit tx: Tx, id: Uuid) {
+fn decline(caller: Member, edit tx: Tx, id: Uuid) -> Signed<()> {
   tx.must_change("delete from {access.own_attendance(caller)} where meeting_id = {id}")
+  caller.sign_off(())
 }

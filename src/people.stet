@@ -10,7 +10,7 @@ import server/http { Created, Patch }
 import server/row
 import server/row_ids { Id }
 import server/verbs { Verbs }
-import ./access { Admin, Member, People, Role }
+import ./access { Admin, Member, People, Role, Signed }
 import ./buildings
 import ./fields { Name, Paging, Tags }
 
@@ -35,10 +35,11 @@ fn show_me(caller: Member) -> Profile {
 
 data OwnNeeds is Json { access_needs: Tags }
 
-fn set_own_needs(caller: Member, edit tx: Tx, new: OwnNeeds) -> Profile {
-  error.found(tx.execute_one<Profile>("""
+fn set_own_needs(caller: Member, edit tx: Tx, new: OwnNeeds) -> Signed<Profile> {
+  changed = tx.execute_one<Profile>("""
     update {access.own_profile(caller)} set access_needs = {new.access_needs}::text[] returning *
-    """))
+    """)
+  caller.sign_off(error.found(changed))
 }
 
 data Listing is Json, Row { id: Int, name: Text, role: Role, building_id: Int? }
@@ -47,15 +48,16 @@ fn list_people(_: Member, paging: Paging) -> Page<Listing> {
   db.page<Listing>(access.people(), "id", paging.page())
 }
 
-fn create_person(admin: Admin, edit tx: Tx, new: Details) -> Created<Profile> {
+fn create_person(admin: Admin, edit tx: Tx, new: Details) -> Signed<Created<Profile>> {
   if new.building_id is some(building_id) { buildings.check_id(edit tx, building_id) }
-  Created(row.required(tx.execute_one<Profile>("""
+  added = tx.execute_one<Profile>("""
     insert into {access.people_for(admin)} (name, role, building_id, access_needs)
     values ({new.name}, {new.role}, {new.building_id}, {new.access_needs}::text[]) returning *
-    """)))
+    """)
+  admin.sign_off(Created(row.required(added)))
 }
 
-fn change_person(admin: Admin, edit tx: Tx, id: Int, patch: Patch<Details>) -> Profile {
+fn change_person(admin: Admin, edit tx: Tx, id: Int, patch: Patch<Details>) -> Signed<Profile> {
   before = error.found(tx.find<Profile>(access.people_for(admin), id))
   details = patch.applied_to(before.details.value)
   if details.building_id is some(building_id) { buildings.check_id(edit tx, building_id) }
@@ -65,16 +67,17 @@ fn change_person(admin: Admin, edit tx: Tx, id: Int, patch: Patch<Details>) -> P
 
   after = Profile { id: before.id, details: Flat(details) }
   tx.save(access.people_for(admin), before, after)
-  after
+  admin.sign_off(after)
 }
 
 // The person's last token stops working.
-fn replace_token(admin: Admin, edit tx: Tx, id: Int) -> http.Response {
+fn replace_token(admin: Admin, edit tx: Tx, id: Int) -> Signed<http.Response> {
   token = auth.new_token()
   tx.must_change("update {access.people_for(admin)} set token_hash = {token.hash} where id = {id}")
-  http.json_with_token(201, "token", token)
+  admin.sign_off(http.json_with_token(201, "token", token))
 }
 
-fn revoke_token(admin: Admin, edit tx: Tx, id: Int) {
+fn revoke_token(admin: Admin, edit tx: Tx, id: Int) -> Signed<()> {
   tx.must_change("update {access.people_for(admin)} set token_hash = null where id = {id}")
+  admin.sign_off(())
 }

@@ -8,7 +8,7 @@ import server/http { Created, Patch }
 import server/row
 import server/row_ids { Id }
 import server/verbs { Verbs }
-import ./access { Facilities, Member, Rooms }
+import ./access { Facilities, Member, Rooms, Signed }
 import ./buildings { InBuilding }
 import ./fields { Name, Paging, Quantity, Tag, Tags }
 import ./placement { Layout }
@@ -66,7 +66,7 @@ fn list_rooms(_: Member, filter: InBuilding, paging: Paging) -> Page<Listing> {
 
 fn show_room(_: Member, edit tx: Tx, id: Int) -> Listing { find_room(edit tx, id) }
 
-fn create_room(staff: Facilities, edit tx: Tx, new: Details) -> Created<Listing> {
+fn create_room(staff: Facilities, edit tx: Tx, new: Details) -> Signed<Created<Listing>> {
   buildings.check_id(edit tx, new.building_id)
   id = row.required(tx.execute_one<Int>("""
     insert into {access.rooms_for(staff)} (building_id, name, in_service, access, fixtures)
@@ -74,12 +74,12 @@ fn create_room(staff: Facilities, edit tx: Tx, new: Details) -> Created<Listing>
       {without_removed(new.fixtures)})
     returning id
     """))
-  Created(find_room(edit tx, id))
+  staff.sign_off(Created(find_room(edit tx, id)))
 }
 
 data Saved is Row { id: Int, details: Details }
 
-fn change_room(staff: Facilities, edit tx: Tx, id: Int, patch: Patch<Details>) -> Listing {
+fn change_room(staff: Facilities, edit tx: Tx, id: Int, patch: Patch<Details>) -> Signed<Listing> {
   before = error.found(tx.find<Saved>(access.rooms(), id))
   var details = patch.applied_to(before.details)
   details.fixtures = without_removed(details.fixtures)
@@ -88,10 +88,16 @@ fn change_room(staff: Facilities, edit tx: Tx, id: Int, patch: Patch<Details>) -
     "a room can't move to another building",
   )
   tx.save(access.rooms_for(staff), before, Saved { id, details })
-  find_room(edit tx, id)
+  staff.sign_off(find_room(edit tx, id))
 }
 
-fn set_layout(staff: Facilities, edit tx: Tx, id: Int, name: Tag, layout: Layout) -> Listing {
+fn set_layout(
+  staff: Facilities,
+  edit tx: Tx,
+  id: Int,
+  name: Tag,
+  layout: Layout,
+) -> Signed<Listing> {
   _ = find_room(edit tx, id)
   tx.execute("""
     insert into {access.layouts_for(staff)} (room_id, name, seats, setup_minutes)
@@ -99,9 +105,10 @@ fn set_layout(staff: Facilities, edit tx: Tx, id: Int, name: Tag, layout: Layout
     on conflict (room_id, name)
     do update set seats = excluded.seats, setup_minutes = excluded.setup_minutes
     """)
-  find_room(edit tx, id)
+  staff.sign_off(find_room(edit tx, id))
 }
 
-fn remove_layout(staff: Facilities, edit tx: Tx, id: Int, name: Tag) {
+fn remove_layout(staff: Facilities, edit tx: Tx, id: Int, name: Tag) -> Signed<()> {
   tx.must_change("delete from {access.layouts_for(staff)} where room_id = {id} and name = {name}")
+  staff.sign_off(())
 }

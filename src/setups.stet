@@ -6,7 +6,7 @@ import uuid { Uuid }
 import server/db { Page, Tx }
 import server/row
 import server/verbs { Verbs }
-import ./access { Facilities, ListedItem, Member, Setup }
+import ./access { Facilities, ListedItem, Member, Signed, Setup }
 import ./booking
 import ./buildings { InBuilding }
 import ./fields { Paging, Since }
@@ -31,7 +31,7 @@ fn list_setups(
 
 data Swap is Json { meeting_id: Uuid, item_id: Int, new_item_id: Int }
 
-fn swap_item(staff: Facilities, edit tx: Tx, wanted: Swap) -> Setup {
+fn swap_item(staff: Facilities, edit tx: Tx, wanted: Swap) -> Signed<Setup> {
   found = tx.find<items.Listing>(access.items(), wanted.new_item_id)
   new = error.check_field("new_item_id", found, "isn't an item")
   listed = error.found(tx.one<ListedItem>("""
@@ -40,10 +40,11 @@ fn swap_item(staff: Facilities, edit tx: Tx, wanted: Swap) -> Setup {
     """))
 
   booking.swap_item(edit tx, staff, listed, new)
-  row.required(tx.one<Setup>("""
+  setup = tx.one<Setup>("""
     select * from {access.setups_for(staff)} setup
     where meeting_id = {listed.meeting_id} and room_id = {listed.room_id}
-    """))
+    """)
+  staff.sign_off(row.required(setup))
 }
 
 pub fn of_meeting(edit tx: Tx, caller: Member, meeting_id: Uuid) -> List<Setup> {
