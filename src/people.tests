@@ -160,17 +160,13 @@ test "an organizer whose token is revoked can't change a meeting with a request 
   })
 }
 
-// Keeps the `slow` request waiting in the middle of its transaction, until `meanwhile` has
-// returned. It waits as it first writes or locks any row but its caller's own.
-fn held_up(caller: Person, slow: concurrent fn() -> Reply, meanwhile: fn()) -> Reply {
+// Keeps the `slow` request waiting for the `locks`, in the middle of its transaction, until
+// `meanwhile` has returned.
+fn held_up(locks: [Sql], slow: concurrent fn() -> Reply, meanwhile: fn()) -> Reply {
   with db.Pool = db.new_pool(), db.Db = test_db.of_scene() {
     (_, reply) = tasks.all(
       () => db.transaction_no_retry(tx => {
-        _ = tx.execute_and_count(db.unchecked("""
-          lock building, room, layout, item, appointment, meeting, attendee, room_hold, item_hold
-          in exclusive mode
-          """))
-        _ = tx.all<Int>(db.unchecked("select id from person where id <> {caller.id} for share"))
+        for lock in locks { _ = tx.execute_and_count(db.unchecked(lock)) }
         expect office.comes_to_block_another(edit tx)
         meanwhile()
       }),
@@ -183,13 +179,24 @@ fn held_up(caller: Person, slow: concurrent fn() -> Reply, meanwhile: fn()) -> R
   }
 }
 
+// These stop a request as it first writes or locks any row but its caller's own.
+fn all_rows_but(caller: Person) -> List<Sql> {
+  [
+    """
+      lock building, room, layout, item, appointment, meeting, attendee, room_hold, item_hold
+      in exclusive mode
+      """,
+    "select id from person where id <> {caller.id} for share",
+  ]
+}
+
 test "a change that's running when its organizer's token ends gets 401, and moves nothing" {
   (loss, status) = each((Loss.token_revoked, 204), (Loss.token_replaced, 201))
   change = each(object("'starts_at': '{tuesday("14:00")}'"), object("'minutes': 90"))
   with_server(() => {
     (ann, bo) = (add_person("ann", none), add_person("bo", none))
     path = office.path_of(office.add_meeting(ann, meeting_of([bo.id]), "10:00", []))
-    reply = held_up(ann, () => ann.client.patch(path, change), meanwhile: () => {
+    reply = held_up(all_rows_but(ann), () => ann.client.patch(path, change), meanwhile: () => {
       expect loss.inflict(ann.id).status() == status
       expect office.busy(bo) == "10:00 to 11:00"
     })
@@ -249,10 +256,14 @@ test "once an admin has taken my rights away, nothing that I had running is save
 
     (least, method, path, members) = all[at]
     var when_told = test_db.read_rows()
-    reply = held_up(eve, () => eve.client.call(method, path, object(members)), meanwhile: () => {
-      expect loss.inflict(eve.id).status() is 200..=204
-      when_told = test_db.read_rows()
-    })
+    reply = held_up(
+      all_rows_but(eve),
+      () => eve.client.call(method, path, object(members)),
+      meanwhile: () => {
+        expect loss.inflict(eve.id).status() is 200..=204
+        when_told = test_db.read_rows()
+      },
+    )
 
     is_saved = test_db.read_rows() != when_told
     match loss.role_left() {
@@ -260,6 +271,24 @@ test "once an admin has taken my rights away, nothing that I had running is save
       some(role) if Int(role) < Int(least) => expect reply.status() == 403 and not is_saved
       some(_) => expect reply.status() is 200..=204 and is_saved
     }
+  })
+}
+
+// A large booking can take longer than an admin's request may wait.
+test "an admin doesn't wait for a running booking, whether I organize it or attend" {
+  (loss, is_organizer) = (each(Loss.all), each(true, false))
+  with_server(() => {
+    here = BookedOffice()
+    eve = add_person("eve", none, "admin")
+    (organizer, attendee) = if is_organizer { (eve, here.cy) } else { (here.cy, eve) }
+    wish = "{meeting_of([here.dee.id])}, 'optional': [{attendee.id}]"
+    reply = held_up(
+      ["lock room_hold in exclusive mode"],  // By then it has saved the meeting and its attendees.
+      () => office.add_meeting(organizer, wish, "12:00", [here.hall]),
+      meanwhile: () => expect loss.inflict(eve.id).status() is 200..=204,
+    )
+
+    expect reply.status() == if is_organizer and loss.role_left() is none { 401 } else { 201 }
   })
 }
 
