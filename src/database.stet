@@ -134,5 +134,15 @@ pub Migrations is db.Schema {
     ).ignorable(),
     // Without this, each of a meeting's rooms goes through all of its attendees to find its own.
     db.step("index_person_building", "create index on person (building_id)").ignorable(),
+    // To change a column that a foreign key could refer to, Postgres waits for every transaction
+    // that has added a row for this person. No foreign key can use a partial index.
+    db.step(
+      "revoke_without_waiting",
+      """
+        alter table person drop constraint person_token_hash_key;
+        create unique index person_token_hash_key on person (token_hash)
+          where token_hash is not null
+        """,
+    ).ignorable(),
   ]
 }
