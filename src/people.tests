@@ -3,8 +3,8 @@ import tasks
 import server/scenarios { Reply, anonymous }
 import server/test_db
 import ./office {
-  BookedOffice, Person, add_building, add_person, admin, meeting_of, object, tuesday, with_server,
-  with_token,
+  BookedOffice, Person, add_building, add_person, admin, meeting_of, object, outcome, tuesday,
+  with_server, with_token,
 }
 
 with scenarios
@@ -59,6 +59,39 @@ test "a token ends when it's replaced or revoked" {
     expect ann.client.get("/me").status() == 401 and bo.client.get("/me").status() == 200
     expect admin().delete("/people/{bo.id}/token").status() == 204
     expect bo.client.get("/me").status() == 401
+  })
+}
+
+test "the first admin's token can't be revoked or replaced, and only admins are told so" {
+  with_server(() => {
+    (ann, eve) = (add_person("ann", none), add_person("eve", none, "admin"))
+    before = test_db.read_rows()
+    for (client, expected) in [
+      (admin(), "409 first_admin"),
+      (eve.client, "409 first_admin"),
+      (ann.client, "403"),
+    ] {
+      expect outcome(client.delete("/people/1/token")) == expected
+      expect outcome(client.post("/people/1/token", "")) == expected
+    }
+
+    expect test_db.read_rows() == before and admin().get("/me").int_at("id") == 1
+  })
+}
+
+test "a token that an older build issued for the first admin gets 401, and others' still work" {
+  with_server(() => {
+    (ann, bo) = (add_person("ann", none), add_person("bo", none))
+    with db.Pool = db.new_pool(), db.Db = test_db.of_scene() {
+      // Bo's token becomes the first admin's.
+      hash = db.one<List<u8>>("select token_hash from {access.people()} where id = {bo.id}")
+      expect admin().delete("/people/{bo.id}/token").status() == 204
+      expect db.execute(db.unchecked("update person set token_hash = {hash} where id = 1")) == 1
+    }
+
+    expect bo.client.get("/me").status() == 401
+    expect bo.client.post("/buildings", `{"name": "Folly"}`).status() == 401
+    expect ann.client.get("/me").status() == 200 and admin().get("/me").status() == 200
   })
 }
 
