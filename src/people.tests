@@ -95,6 +95,43 @@ test "a token that an older build issued for the first admin gets 401, and other
   })
 }
 
+type Whose = Int where 0 <= it < 2
+data TokenRequest { is_revoking: Bool, whose: Whose }
+type TokenRequests = List<TokenRequest> where it.size <= 12
+
+// A token that was ever given out, and whether the admin has since been told that it has ended.
+data Issued { owner: Person, has_ended: Bool = false }
+
+test "a token works until an admin is told that it has ended, and no longer" (
+  requests: TokenRequests,
+) {
+  set_time_limit(5m)
+  with_server(() => {
+    people = [Person { id: 1, client: admin() }, add_person("ann", none)]
+    eve = add_person("eve", none, "admin")
+    var tokens = people.map(owner => Issued { owner })
+    for request in requests {
+      id = people[request.whose].id
+      path = "/people/{id}/token"
+      reply = if request.is_revoking { eve.client.delete(path) } else { eve.client.post(path, "") }
+      if reply.status() < 300 {
+        for edit token in tokens {
+          if token.owner.id == id { token.has_ended = true }
+        }
+      }
+
+      if reply.status() == 201 {
+        client = with_token("bearer{tokens.size}", reply.text_at("token"))
+        tokens.push(Issued { owner: Person { id, client } })
+      }
+
+      for token in tokens {
+        expect token.owner.client.get("/me").status() == if token.has_ended { 401 } else { 200 }
+      }
+    }
+  })
+}
+
 // Sends the second request while the first one's body is on its way, and returns both statuses.
 fn overtaken(slow: fn() -> Reply, by: concurrent fn() -> Reply) -> (Int, Int) {
   tasks.all(
