@@ -36,6 +36,10 @@ The search replies with this, where `held_from` is when a setup begins:
         "wheel_in": [{"id": 1, "name": "Screen A", "kind": "screen", "held_from": "2040-03-05T08:50:00.000Z"}]}]}],
      "without_room": []}
 
+Person 1, the first admin, signs in by ADMIN_TOKEN alone, and no route can revoke that. To change it,
+set a new value of at least 16 bytes and restart every copy of the server. The old value works until
+the last copy that has it has stopped.
+
 ## Routes
 The roles are `member`, `facilities` and `admin`, and each may do all that those before it may. A `?`
 marks a field that can be left out.
@@ -59,7 +63,7 @@ marks a field that can be left out.
 | | `GET /setups` | What to set up and wheel in, where and when, and any `problems` but `access_needs_unmet` |
 | | `POST /setups/swaps` | `meeting_id`, `item_id`, `new_item_id` |
 | admin | `POST /people`, `PATCH /people/:id` | `name`, `role`, `building_id?`, `access_needs?` |
-| | `POST`, `DELETE /people/:id/token` | Replaces or revokes a token |
+| | `POST`, `DELETE /people/:id/token` | Replaces or revokes a token. For person 1, both get 409 `first_admin` |
 
 - Layouts, kinds of equipment and access needs are tags that you choose, such as `hearing_loop`. A
   room meets a need if its `access` has the same tag.

@@ -27,7 +27,7 @@ pub type Bearer { id: Int, token_hash: [u8; 32]? }
 
 pub type Router = http.Router<Bearer>
 
-// The first migration adds this person, who is an admin.
+// The first migration adds this person, who is an admin, and signs in by ADMIN_TOKEN alone.
 pub const first_admin = 1
 
 data TokenOwner is Row { id: Int, role: Role }
@@ -48,6 +48,7 @@ pub fn sign_in(request: http.SignInRequest, admin_token: keys.Key) -> auth.SignI
 
 fn find_bearer(take hash: [u8; 32]) -> auth.LookupResult<Bearer> {
   owner = People.whole().find_by_token<TokenOwner>("token_hash", hash) else return :unknown
+  if owner.id == first_admin { return :unknown }  // An older build may have stored one for them.
   :found(Bearer { id: owner.id, token_hash: hash }, Int(owner.role))
 }
 

@@ -73,11 +73,22 @@ fn change_person(admin: Admin, edit tx: Tx, id: Int, patch: Patch<Details>) -> S
 // The person's last token stops working.
 fn replace_token(admin: Admin, edit tx: Tx, id: Int) -> Signed<http.Response> {
   token = auth.new_token()
-  tx.must_change("update {access.people_for(admin)} set token_hash = {token.hash} where id = {id}")
+  set_token(edit tx, admin, id, token.hash)
   admin.sign_off(http.json_with_token(201, "token", token))
 }
 
 fn revoke_token(admin: Admin, edit tx: Tx, id: Int) -> Signed<()> {
-  tx.must_change("update {access.people_for(admin)} set token_hash = null where id = {id}")
+  set_token(edit tx, admin, id, hash: none)
   admin.sign_off(())
+}
+
+fn set_token(edit tx: Tx, admin: Admin, id: Int, hash: [u8; 32]?) {
+  if id == access.first_admin {
+    fail error.conflict(
+      "the first admin signs in by ADMIN_TOKEN, which is one of the server's settings",
+      code: "first_admin",
+    )
+  }
+
+  tx.must_change("update {access.people_for(admin)} set token_hash = {hash} where id = {id}")
 }
