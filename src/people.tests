@@ -62,6 +62,17 @@ test "a token ends when it's replaced or revoked" {
   })
 }
 
+test "a revocation under a key that was used before still ends the present token" {
+  with_server(() => {
+    ann = add_person("ann", none)
+    (keyed, path) = (admin().with_header("idempotency-key", "revoke-ann"), "/people/{ann.id}/token")
+    expect keyed.delete(path).status() == 204
+    second = with_token("second", admin().post(path, "").text_at("token"))
+    expect keyed.delete(path).status() == 204
+    expect second.get("/me").status() == 401
+  })
+}
+
 test "the first admin's token can't be revoked or replaced, and only admins are told so" {
   with_server(() => {
     (ann, eve) = (add_person("ann", none), add_person("eve", none, "admin"))
@@ -96,7 +107,7 @@ test "a token that an older build issued for the first admin gets 401, and other
 }
 
 type Whose = Int where 0 <= it < 2
-data TokenRequest { is_revoking: Bool, whose: Whose }
+data TokenRequest { is_revoking: Bool, whose: Whose, has_key: Bool }
 type TokenRequests = List<TokenRequest> where it.size <= 12
 
 // A token that was ever given out, and whether the admin has since been told that it has ended.
@@ -113,7 +124,14 @@ test "a token works until an admin is told that it has ended, and no longer" (
     for request in requests {
       id = people[request.whose].id
       path = "/people/{id}/token"
-      reply = if request.is_revoking { eve.client.delete(path) } else { eve.client.post(path, "") }
+      key = "{request.is_revoking}-{id}"
+      sender = if request.has_key {
+        eve.client.with_header("idempotency-key", key)
+      } else {
+        eve.client
+      }
+
+      reply = if request.is_revoking { sender.delete(path) } else { sender.post(path, "") }
       if reply.status() < 300 {
         for edit token in tokens {
           if token.owner.id == id { token.has_ended = true }
