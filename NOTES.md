@@ -43,6 +43,7 @@ None.
 - Access needs are shown only to their owner and to admins.
 - Admins are trusted. No route shows them another's calendar, but they can issue a token for anyone,
   or cancel a meeting and see who becomes free.
+- Revoking or replacing a token ignores an idempotency key, so a repeat ends the present token too.
 - An admin cancels any meeting just as its organizer would, by a setup's `meeting_id`. Anyone else,
   facilities staff included, gets 403 if they attend it, and 404 if they have no part in it.
 - A search tries each quarter hour in its windows, and holds nothing. A booking may start at any time.

@@ -23,7 +23,9 @@ pub fn add_routes(edit router: access.Router) {
 
   // A token is never stored, so a retry can't be sent the same one. It gets a new one.
   router.change("POST /people/:id/token", replace_token, key: :ignored)
-  router.change("DELETE /people/:id/token", revoke_token)
+
+  // A repeat revokes again, since the first reply would be untrue of a token that was issued since.
+  router.change("DELETE /people/:id/token", revoke_token, key: :ignored)
 }
 
 data Details is Json, Row { name: Name, role: Role, building_id: Int?, access_needs: Tags = [] }
