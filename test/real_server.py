@@ -1,63 +1,15 @@
 #!/usr/bin/env python3
 """Runs two copies of the built server on one database: races between them, and the largest requests."""
 import json
-import os
-import subprocess
-import time
-import urllib.error
-import urllib.request
 from concurrent.futures import ThreadPoolExecutor
 
-TOKEN = "the-admin-token-for-this-script"
-PORTS = [int(os.environ["PORT"]) + copy for copy in range(2)]
-
-
-def call(method, path, body=None, copy=0):
-    request = urllib.request.Request(
-        f"http://127.0.0.1:{PORTS[copy]}{path}",
-        data=None if body is None else json.dumps(body).encode(),
-        headers={"Authorization": f"Bearer {TOKEN}", "Content-Type": "application/json"},
-        method=method,
-    )
-    try:
-        with urllib.request.urlopen(request, timeout=60) as reply:
-            return reply.status, reply.read()
-    except urllib.error.HTTPError as refusal:
-        return refusal.code, refusal.read()
-
-
-def ok(method, path, **body):
-    status, reply = call(method, path, body or None)
-    assert status in (200, 201), (method, path, status, reply)
-    return json.loads(reply)
-
-
-def timed(method, path, **body):
-    began = time.monotonic()
-    reply = ok(method, path, **body)
-    print(f"{method} {path} took {time.monotonic() - began:.2f} s")
-    return reply
-
-
-def add(path, **body):
-    return ok("POST", path, **body)["id"]
+from served import add, call, ok, running, timed
 
 
 def add_room(building, name, seats, **more):
     room = add("/rooms", building_id=building, name=name, **more)
     ok("PUT", f"/rooms/{room}/layouts/boardroom", seats=seats, setup_minutes=10)
     return room
-
-
-def wait_until_up(copy):
-    for _ in range(600):
-        try:
-            if call("GET", "/me", copy=copy)[0] == 200:
-                return
-        except OSError:
-            pass
-        time.sleep(0.1)
-    raise SystemExit("the server didn't start")
 
 
 def race():
@@ -212,20 +164,8 @@ def largest():
     assert marks() == [True]
 
 
-servers = []
-try:
-    for port in PORTS:
-        settings = {**os.environ, "PORT": str(port), "ADMIN_TOKEN": TOKEN}
-        with open(f"server-{port}.log", "w") as log:
-            servers.append(subprocess.Popen([os.environ["PROGRAM"]], env=settings, stdout=log, stderr=log))
-    for copy in range(len(PORTS)):
-        wait_until_up(copy)
+with running(copies=2):
     race()
     race_changes()
     race_swaps()
     largest()
-finally:
-    for server in servers:
-        server.terminate()
-    for server in servers:
-        server.wait()
