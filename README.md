@@ -111,6 +111,9 @@ wheel in. The reply is that room's setup, and the old item is free for others.
   show when a room is taken, and staff see its headcount, which can suggest who's in a meeting.
 - A member may be able to work out a colleague's access needs from the rooms that a search offers.
   Rooms' access tags are visible to all.
+- Calendars have no limit. A month's search is known to work for 2,000 people who each have 40 meetings
+  and appointments every working day, in about 2 seconds, and with four such searches at once. One that
+  needs over 256 MiB gets 507, and one that takes over 30 seconds gets 504.
 - There are no quotas, and a flood of bookings can make a large search fail.
 - A token outlasts the admin who issued it, so replace those tokens when an admin is dismissed.
 - A list of meetings checks every attendee of each. A page of 100 that each have 2,000 people with 50

@@ -89,7 +89,26 @@ pub proof fn split_is_hidden(a: Calendars, b: Calendars, id: Int) {
   timeline.has_one_form(a.of(id), b.of(id), a.period)
 }
 
-pub fn load(edit tx: Tx, rows: sql.Rows<Busy>, ids: [Int], period: Span) -> Calendars {
+// What `Calendars.of` gives for each of the ids that were loaded.
+pub type Timelines { by_id: Map<Int, Timeline> }
+
+pub fn Timelines.of(self, id: Int) -> Timeline { @by_id.get(id) else panic("it was loaded") }
+
+// A month can have millions of busy times. Reading a few calendars at a time keeps their rows from
+// all being in memory at once, and lets other requests run in between.
+const batch_size = 100
+
+pub fn load(edit tx: Tx, rows: sql.Rows<Busy>, ids: [Int], period: Span) -> Timelines {
+  var by_id = Map<Int, Timeline>()
+  for batch in ids.chunks(batch_size) {
+    calendars = load_batch(edit tx, rows, batch, period)
+    for id in batch { by_id[id] = calendars.of(id) }
+  }
+
+  Timelines { by_id }
+}
+
+fn load_batch(edit tx: Tx, rows: sql.Rows<Busy>, ids: [Int], period: Span) -> Calendars {
   found = tx.all<Busy>("""
     select * from {rows} busy
     where id = any({ids}) and ends_at > {period.starts_at} and starts_at < {period.ends_at}

@@ -18,9 +18,13 @@ import ./setups
 pub fn add_routes(edit router: access.Router) {
   router.query("GET /meetings", list_meetings)
   router.query("GET /meetings/:id", show_meeting)
-  router.change("POST /meetings", create_meeting)
   router.change("DELETE /meetings/:id", cancel)
   router.change("DELETE /meetings/:id/attendance", decline)
+
+  // As with a search, several bookings at once may need more than the usual share of CPU.
+  router.with(http.Options { cpu: 1s, time_limit: 30s }, group => {
+    group.change("POST /meetings", create_meeting)
+  })
 
   // A change can be twice the work of a booking, and whatever could be booked has to be changeable.
   router.with(http.Options { cpu: 1s, time_limit: 2m }, group => {

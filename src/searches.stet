@@ -16,7 +16,11 @@ import ./timeline { Span }
 
 pub fn add_routes(edit router: access.Router) {
   // A month's search for thousands of people takes longer than a request's usual share of CPU.
-  router.with(http.Options { slow: :finish }, group => group.read("POST /searches", search))
+  // With a `time_limit`, any number of them may use more, and `cpu` only limits each stretch.
+  router.with(
+    http.Options { cpu: 1s, time_limit: 30s },
+    group => group.read("POST /searches", search),
+  )
 }
 
 const max_days = 31
