@@ -2,7 +2,8 @@ import keys
 import server/scenarios
 import ./office {
   BookedOffice, Person, add_appointment, add_building, add_item, add_meeting, add_person, add_room,
-  admin, find_times, meeting_of, object, outcome, tuesday, wait_until, with_screen, with_server,
+  admin, find_times, meeting_of, object, outcome, time_at, tuesday, wait_until, with_screen,
+  with_server,
 }
 
 with scenarios
@@ -145,5 +146,84 @@ test "only its organizer searches for a meeting's replacement, and only until it
       wait_until(time)
       expect outcome(here.find_replacement("14:00", "15:00")) == expected
     }
+  })
+}
+
+// Bob wants half an hour with Ann, in North. Its Attic seats 2 and its Hall 10, and each takes 5
+// minutes to set.
+data Pair { ann: Person, bob: Person, attic: Int, hall: Int }
+
+fn Pair.new() -> Pair {
+  north = add_building("North")
+  Pair {
+    ann: add_person("ann", north),
+    bob: add_person("bob", north),
+    attic: add_room(north, "Attic", 2, setup: 5),
+    hall: add_room(north, "Hall", 10, setup: 5),
+  }
+}
+
+fn Pair.wish(self) -> Text {
+  "'required': [{@ann.id}, {@bob.id}], 'minutes': 30, 'layout': 'boardroom'"
+}
+
+// Describes each offer, as in "09:10 Attic from 09:05".
+fn Pair.offers(self, windows: [(Str, Str)], replacing: Str? = none) -> List<Text> {
+  listed = windows.map(((from, to)) => "\{'from': '{tuesday(from)}', 'to': '{tuesday(to)}'}")
+  more = "'windows': [{listed.join(", ")}], 'replacing': {json.encode(replacing)}"
+  found = @bob.client.post("/searches", object("{@wish()}, {more}"))
+  List.filled_by(found.int_at("offers.size"), i => {
+    room = "offers.{i}.rooms.0"
+    start = time_at(found, "offers.{i}.starts_at")
+    "{start} {found.text_at("{room}.name")} from {time_at(found, "{room}.held_from")}"
+  })
+}
+
+test "a window that fits the meeting at no quarter hour is tried at its own start" {
+  with_server(() => {
+    pair = Pair()
+    expect pair.offers([("09:10", "09:40")]) == ["09:10 Attic from 09:05"]
+    expect pair.offers([("09:10", "09:44")]) == ["09:10 Attic from 09:05"]
+    expect pair.offers([("09:10", "09:45")]) == ["09:15 Attic from 09:10"]
+    expect pair.offers([("09:10", "09:39")]).is_empty()
+  })
+}
+
+test "each window is judged by itself, and no time is offered twice" {
+  with_server(() => {
+    pair = Pair()
+    windows: List<(Str, Str)> = [("09:10", "09:40"), ("09:10", "09:42"), ("09:00", "09:45")]
+    expect pair.offers(windows)
+      == ["09:00 Attic from 08:55", "09:10 Attic from 09:05", "09:15 Attic from 09:10"]
+    expect add_appointment(pair.ann, "Dentist", "09:39", "10:00").status() == 201
+    expect pair.offers(windows) == ["09:00 Attic from 08:55"]
+  })
+}
+
+test "if its room breaks, a meeting at ten past can be moved to another for the same time" {
+  with_server(() => {
+    pair = Pair()
+    booked = add_meeting(pair.bob, pair.wish(), "10:10", [pair.attic])
+    expect admin().patch("/rooms/{pair.attic}", `{"in_service": false}`).status() == 200
+    expect pair.offers([("10:10", "10:40")], replacing: booked.text_at("id"))
+      == ["10:10 Hall from 10:05"]
+
+    offer = "'starts_at': '{tuesday("10:10")}', 'room_ids': [{pair.hall}]"
+    moved = pair.bob.client.patch(office.path_of(booked), object("{pair.wish()}, {offer}"))
+    expect moved.status() == 200 and office.holds(moved) == "Hall 10:05, until 10:40"
+  })
+}
+
+test "a window's start is offered exactly as it's written, and can be booked" {
+  with_server(() => {
+    pair = Pair()
+    (from, to) = ("2027-03-02T09:10:00.000001Z", "2027-03-02T09:40:00.000001Z")
+    window = "\{'from': '{from}', 'to': '{to}'}"
+    found = pair.bob.client.post("/searches", object("{pair.wish()}, 'windows': [{window}]"))
+    expect found.int_at("offers.size") == 1 and found.text_at("offers.0.starts_at") == from
+
+    offer = "'starts_at': '{from}', 'room_ids': [{pair.attic}]"
+    booked = pair.bob.client.post("/meetings", object("'title': 'Odd', {pair.wish()}, {offer}"))
+    expect booked.status() == 201 and booked.text_at("ends_at") == to
   })
 }
