@@ -299,6 +299,17 @@ pub fn candidate_spans(windows: [Span], length: Duration) -> List<Span> {
     result.has(span) == promises.is_candidate(span, windows, length)
   }
 
+  // No window that's long enough goes unsearched, and nothing outside the windows is tried.
+  claim every window in windows {
+    if length <= window.ends_at - window.starts_at {
+      any span in result { timeline.is_inside(span, window) }
+    }
+  }
+
+  claim every span in result {
+    any window in windows { timeline.is_inside(span, window) }
+  }
+
   claim promises.are_in_order(result)
 
   var starts = Set<Moment>()

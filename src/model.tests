@@ -191,14 +191,17 @@ fn Model.offer_at(self, wish: Wish, time: Window) -> Offer? {
 // The model only knows one day, which is the Monday on which scenes begin, just after 09:00.
 pub const midnight = Moment.from_seconds(1_803_859_200)
 
+fn Window.starts_to_try(self, minutes: Int) -> List<Moment> {
+  quarters = List
+    .filled_by(24 * 4, quarter => midnight + 15m * quarter)
+    .filter(from => @from <= from and from + 1m * minutes <= @to)
+  if quarters.is_empty() and @from + 1m * minutes <= @to { [@from] } else { quarters }
+}
+
 pub fn Model.search(self, wish: Wish, windows: [Window], limit: Size) -> Results {
   var offers = List<Offer>()
-  for quarter in 0..24 * 4 {
-    from = midnight + 15m * quarter
-    time = Window { from, to: from + 1m * wish.minutes }
-    if windows.any(window => window.from <= time.from and time.to <= window.to) {
-      offers.push(@offer_at(wish, time) else continue)
-    }
+  for from in Set.of(windows.flat_map(window => window.starts_to_try(wish.minutes))) {
+    offers.push(@offer_at(wish, Window { from, to: from + 1m * wish.minutes }) else continue)
   }
 
   offers.sort_by(

@@ -176,12 +176,26 @@ pub spec fn is_good(offer: Offer, search: Finder, now: Moment) -> Bool {
 
 pub spec fn spare_seats(offer: Offer) -> Int { offer.placements.sum(placed => placed.spare_seats) }
 
-// A time that a search has to try: it starts on a quarter hour, and lies inside one of the windows.
+// A time that a search has to try, for the sake of one of its windows.
 pub spec fn is_candidate(span: Span, windows: [Span], length: Duration) -> Bool {
-  span.starts_at.micros() % 15m.micros() == 0
-    and span.ends_at - span.starts_at == length
-    and any window in windows { timeline.is_inside(span, window) }
+  span.ends_at - span.starts_at == length
+    and any window in windows { is_tried(span.starts_at, window, length) }
 }
+
+// That's each quarter hour at which the meeting fits, or if there's none, the window's own start.
+pub spec fn is_tried(start: Moment, window: Span, length: Duration) -> Bool {
+  fits(start, window, length)
+    and (is_quarter_hour(start)
+      or (start == window.starts_at and every other: Moment {
+        if is_quarter_hour(other) { not fits(other, window, length) }
+      }))
+}
+
+pub spec fn fits(start: Moment, window: Span, length: Duration) -> Bool {
+  window.starts_at <= start and length <= window.ends_at - start
+}
+
+pub spec fn is_quarter_hour(time: Moment) -> Bool { time.micros() % 15m.micros() == 0 }
 
 pub spec fn are_in_order(spans: [Span]) -> Bool {
   every j in 0..spans.size {
