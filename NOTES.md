@@ -11,7 +11,8 @@ None.
 4. I'm never offered a time, and can't book one, at which a required person is busy. Nor can I move or
    lengthen a meeting into one. But if a rebooked meeting keeps its start and end, those who were
    already required needn't be free.
-5. If a time works, the search finds it, with the rooms that have the fewest spare seats.
+5. If a time that a search has to try works, the search finds it, with the rooms that have the fewest
+   spare seats, and I can book it. README.md says which times those are.
 6. Other people learn only whether I'm free or busy. Apart from the meetings that we share, nothing
    that they're told about me depends on how my busy time is split into appointments and meetings.
 7. Inside the window that I ask about, a colleague is shown as busy exactly when they are.
@@ -46,7 +47,8 @@ None.
 - Revoking or replacing a token ignores an idempotency key, so a repeat ends the present token too.
 - An admin cancels any meeting just as its organizer would, by a setup's `meeting_id`. Anyone else,
   facilities staff included, gets 403 if they attend it, and 404 if they have no part in it.
-- A search tries each quarter hour in its windows, and holds nothing. A booking may start at any time.
+- A search holds nothing. If the meeting fits in a window at a quarter hour, that window's `from` isn't
+  tried in its place, even if that quarter hour has passed or is taken.
 - Offers are ranked by their total spare seats, then by how many optional attendees are busy, and then
   by time. Between rooms with as many spare seats, the one that needs fewer items wins.
 - A booking may name any suitable rooms. Its items are chosen afresh, quickest to set up first.

@@ -67,6 +67,9 @@ marks a field that can be left out.
 
 - Layouts, kinds of equipment and access needs are tags that you choose, such as `hearing_loop`. A
   room meets a need if its `access` has the same tag.
+- A search tries each quarter hour at which the meeting fits in a window. If it fits in a window but at
+  no quarter hour, it tries that window's `from`. Other times can be missed, though a booking may start
+  at any time. To ask about one, send a window that's just as long as the meeting.
 - A PATCH changes only the fields that it's sent. To remove a fixture, set its count to 0.
 - A list takes `limit`, and `after` with the last page's `next`. Rooms, items and setups also take
   `building_id`. Meetings, appointments and setups leave out what has ended by `from`, or by now.
@@ -144,10 +147,11 @@ The proofs don't rule out a panic or a timeout. src/promises.stet and src/timeli
   - The new item is another of the same kind, in service and in the room's building.
   - It's free from its setup until the meeting ends, and the room is free for any time that this adds.
 - After a swap, the new item is held from its setup. So is the room, unless it was held from earlier.
-- A search tries just the quarter hours at which the meeting fits in a window. Up to its limit, it
-  offers each one that works, once, in order of spare seats, busy optional attendees and time. No
-  time that the limit leaves out could beat one that it keeps, and no room that could be had at an
-  offered time has fewer spare seats than the one offered. (5)
+- A search tries just the quarter hours at which the meeting fits in a window, and the `from` of each
+  window that fits it at none. So it tries some time in every window that's long enough. Up to its
+  limit, it offers each one that works, once, in order of spare seats, busy optional attendees and
+  time. No time that the limit leaves out could beat one that it keeps, and no room that could be had
+  at an offered time has fewer spare seats than the one offered. (5)
 - A search's results have just those times, rooms and items, and name the right people as busy or as
   being without a room.
 - A booking is accepted if it names a suitable room for each building, and its time, people, rooms

@@ -291,7 +291,7 @@ pub proof fn offer_can_be_booked(search: Finder, offer: Offer, room_ids: List<In
 
 const step = 15m
 
-// Lists each span of this length that starts on a quarter hour and lies inside a window, in order.
+// Lists the spans of this length that a search tries, in order. Each window is judged by itself.
 pub fn candidate_spans(windows: [Span], length: Duration) -> List<Span> {
   require length > 0s
 
@@ -315,29 +315,37 @@ pub fn candidate_spans(windows: [Span], length: Duration) -> List<Span> {
   var starts = Set<Moment>()
   for at, window in windows {
     invariant every time: Moment {
-      starts.has(time) == any done in windows[..at] { can_start(time, done, length) }
+      starts.has(time) == any done in windows[..at] { promises.is_tried(time, done, length) }
     }
 
-    spec earlier = starts
-    var start = window.starts_at.round_up(step)
-    while length <= window.ends_at - start {
-      invariant window.starts_at <= start
-      invariant start.micros() % step.micros() == 0 or window.ends_at <= start
-      invariant every time: Moment {
-        starts.has(time)
-          == (earlier.has(time) or (time < start and can_start(time, window, length)))
-      }
-
-      starts.add(start)
-      start += step
-    }
+    starts.extend(starts_in(window, length))
   }
 
   starts.keys().sorted().map(start => Span { starts_at: start, ends_at: start + length })
 }
 
-spec fn can_start(time: Moment, window: Span, length: Duration) -> Bool {
-  time.micros() % step.micros() == 0
-    and window.starts_at <= time
-    and length <= window.ends_at - time
+// Lists the quarter hours at which the meeting fits. If there are none, it may still fit at the
+// window's own start.
+fn starts_in(window: Span, length: Duration) -> List<Moment> {
+  require length > 0s
+
+  claim every time: Moment { result.has(time) == promises.is_tried(time, window, length) }
+  claim if length <= window.ends_at - window.starts_at { not result.is_empty() }
+
+  var starts = List<Moment>(), start = window.starts_at.round_up(step)
+  while length <= window.ends_at - start {
+    invariant window.starts_at <= start
+    invariant promises.is_quarter_hour(start) or window.ends_at <= start
+    invariant every time: Moment {
+      starts.has(time)
+        == (time < start and promises.is_quarter_hour(time) and promises.fits(time, window, length))
+    }
+
+    starts.push(start)
+    start += step
+  }
+
+  if starts.is_empty() and length <= window.ends_at - window.starts_at { return [window.starts_at] }
+
+  starts
 }

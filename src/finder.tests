@@ -23,6 +23,12 @@ test "candidates start on quarter hours, fit a window, and aren't repeated" {
   expect candidate_spans([span(0, 29)], 30m).is_empty() and candidate_spans([], 30m).is_empty()
 }
 
+test "a window's own start is a candidate only if no quarter hour fits that window" {
+  expect candidate_spans([span(10, 40), span(10, 44), span(0, 45), span(5, 45)], 30m)
+    == [span(0, 30), span(10, 40), span(15, 45)]
+  expect candidate_spans([span(10, 39)], 30m).is_empty()
+}
+
 test "a window that's a microsecond short loses that candidate, even in the year 9998" {
   hour = each(0, 4_222_846_020)
   short = Span { starts_at: at(hour) + 1us, ends_at: at(hour + 60) - 1us }
