@@ -46,6 +46,7 @@ marks a field that can be left out.
 
 | Role | Route | Takes, or does |
 |-|-|-|
+| no token | `GET /healthz` | 200 and `ok` if the database can be reached, and otherwise 503 |
 | member | `POST /searches` | `required`, `optional?`, `minutes`, `layout`, `equipment?`, `windows`, `limit?`, `replacing?` |
 | | `POST /meetings` | The same first five, and `title`, `starts_at`, `room_ids` |
 | | `GET /meetings`, `GET /meetings/:id` | Those that you organize or attend |
@@ -76,6 +77,9 @@ marks a field that can be left out.
 - A later change can spoil a meeting. Each of its `rooms` lists its `problems`, and `without_room` lists
   the attendees who have no building, or no room in theirs. `has_problems`, which is in your list of
   meetings too, is true if a room has a problem or a required person's building has no room.
+- `/healthz` tells of the database's loss or return within 5 seconds. It makes a connection of its own,
+  so leave room for that in Postgres's `max_connections`. After a failover, other requests may get 503
+  for some seconds more, until their old connections have been replaced.
 - A booking or a change that can't be had gets 409, with the `code` `too_late`, `person_busy`,
   `wrong_rooms` or `unavailable`.
 

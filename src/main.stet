@@ -12,6 +12,7 @@ import server/http
 import ./access
 import ./database
 import ./finder
+import ./health
 import ./planning
 import ./resizing
 import ./swapping
@@ -69,7 +70,7 @@ fn add_routes(edit router: access.Router) {
   searches.add_routes(edit router)
   meetings.add_routes(edit router)
   setups.add_routes(edit router)
-  router.health("/healthz", () => true)
+  health.add_routes(edit router)
 }
 
 // HOSTS lists the names that the server answers to, and DATABASE_URL names the database.
@@ -91,12 +92,13 @@ pub fn main() {
   // handler has checked is still true when it commits.
   var opened = db.open_from_settings(db.all_serializable())
   opened.migrate<database.Migrations>()
+  probe = health.NewConnection { database: db.open_from_settings(db.all_serializable()) }
 
   // Up to four cores serve requests. They share what's created above, and the database's
   // connections. Each has its own copy of anything that's created inside this call
   // (`stet doc SERVICE.cores`).
   cores.each(config.core_count(port), _ => {
-    with Db = opened {
+    with Db = opened, health.Probe = probe {
       http.serve(
         host,
         port,
