@@ -1,6 +1,7 @@
 #!/usr/bin/env python3
 """Runs two copies of the built server on one database: races between them, and the largest requests."""
 import json
+import time
 from concurrent.futures import ThreadPoolExecutor
 
 from served import add, call, ok, running, timed
@@ -106,6 +107,68 @@ def race_swaps():
                 assert json.loads(reply)["code"] == "unavailable" and shown == was, (reply, shown)
 
 
+def new_token(person):
+    return ok("POST", f"/people/{person}/token")["token"]
+
+
+def race_revocations():
+    """An organizer's token ends on one server, while the other is changing her large meeting."""
+    ann = add("/people", name="Ann", role="member")
+    people = [add("/people", name=f"remote {i}", role="member") for i in range(2000)]
+
+    def busy():
+        spans = ok("GET", f"/people/{people[0]}/busy?from=2040-03-05T00:00:00Z&to=2040-03-06T00:00:00Z")["busy"]
+        return [(span["starts_at"][11:16], span["ends_at"][11:16]) for span in spans]
+
+    for method, status in [("DELETE", 204), ("POST", 201)]:
+        for change, changed in [({"starts_at": "2040-03-05T14:00:00Z"}, ("14:00", "15:00")),
+                                ({"minutes": 90}, ("10:00", "11:30"))]:
+            for delay in [0.01, 0.04, 0.16]:
+                token = new_token(ann)
+                path = "/meetings/" + json.loads(call("POST", "/meetings", token=token, body=dict(
+                    title="Race", starts_at="2040-03-05T10:00:00Z", minutes=60, layout="boardroom",
+                    required=people[:1000], optional=people[1000:], room_ids=[]))[1])["id"]
+                with ThreadPoolExecutor(1) as pool:
+                    running_change = pool.submit(call, "PATCH", path, change, copy=1, token=token)
+                    time.sleep(delay)
+                    assert call(method, f"/people/{ann}/token")[0] == status
+                    when_told = busy()
+                seen = (running_change.result()[0], when_told)
+                assert seen in [(401, [("10:00", "11:00")]), (200, [changed])] and busy() == when_told, seen
+                assert call("DELETE", path)[0] == 204
+
+
+def revoke_during_a_flood():
+    """A leaked token's stream of writes can't keep an admin from revoking it, and ends when they do."""
+    boss = new_token(add("/people", name="Boss", role="admin"))
+    for attempt in range(3):
+        thief = add("/people", name="Thief", role="facilities")
+        token = new_token(thief)
+
+        def flood(i):
+            for n in range(2000):
+                body = {"name": f"shed {attempt} {i} {n}"}
+                if call("POST", "/buildings", body, copy=i % 2, token=token)[0] == 401:
+                    return True
+            return False
+
+        with ThreadPoolExecutor(16) as pool:
+            were_stopped = pool.map(flood, range(16))
+            time.sleep(0.3)
+            assert call("DELETE", f"/people/{thief}/token", token=boss)[0] == 204
+            when_told = count_buildings()
+        assert all(were_stopped) and count_buildings() == when_told
+
+
+def count_buildings():
+    page = ok("GET", "/buildings?limit=100")
+    count = len(page["items"])
+    while page.get("next"):
+        page = ok("GET", f"/buildings?limit=100&after={page['next']}")
+        count += len(page["items"])
+    return count
+
+
 def largest():
     """The most attendees, access needs, kinds of equipment, windows, days and offers allowed."""
     kinds = [f"kind_{i:035}" for i in range(50)]
@@ -168,4 +231,6 @@ with running(copies=2):
     race()
     race_changes()
     race_swaps()
+    race_revocations()
+    revoke_during_a_flood()
     largest()
