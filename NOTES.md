@@ -46,7 +46,8 @@ None.
   or cancel a meeting and see who becomes free.
 - Revoking or replacing a token ignores an idempotency key, so a repeat ends the present token too.
 - An admin cancels any meeting just as its organizer would, by a setup's `meeting_id`. Anyone else,
-  facilities staff included, gets 403 if they attend it, and 404 if they have no part in it.
+  facilities staff included, gets 403 if they attend it, and 404 if they have no part in it. So does an
+  admin who's demoted while their cancellation is running.
 - A search holds nothing. If the meeting fits in a window at a quarter hour, that window's `from` isn't
   tried in its place, even if that quarter hour has passed or is taken.
 - Offers are ranked by their total spare seats, then by how many optional attendees are busy, and then
@@ -91,7 +92,7 @@ None.
   who join remotely, don't make `has_problems` true.
 - `problems`, `without_room` and `has_problems` describe things as they are now, even for a meeting
   that has ended. But a booking, a change or a swap that's repeated under its idempotency key gets its
-  first reply again.
+  first reply again, or else 409 `already_done`. It isn't done twice.
 - Facilities staff see each booked room's times, headcount and equipment, but no title or names.
   `GET /setups` and a swap's reply never list `access_needs_unmet`, whoever asks. Only the meeting
   itself shows that.

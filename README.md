@@ -112,6 +112,11 @@ wheel in. The reply is that room's setup, and the old item is free for others.
   minutes before a meeting starts, rebooking it can get `unavailable`, even for the room that it has.
 - A swap's holds can't overlap others that have ended. So a spare that's idle now gets `unavailable` if
   it was in use earlier in the meeting, or if it or the room was in use when its setup would have begun.
+- Swapping back doesn't free the room time that a mistaken swap took.
+- An item whose kind has been changed can only be swapped for one of its present kind.
+- An invitation makes an optional attendee busy until they decline it.
+- A repeat under an idempotency key can get 409 `already_done` in place of its first reply, as when the
+  meeting has since been canceled or that reply was over 1 MiB.
 - A search with `replacing` tells an organizer whether an attendee is also busy with something else
   during that meeting, just as canceling it would.
 - A room's use isn't part of a colleague's calendar, so long as no title or name is shown. Searches
@@ -121,12 +126,14 @@ wheel in. The reply is that room's setup, and the old item is free for others.
 - Calendars have no limit. A month's search is known to work for 2,000 people who each have 40 meetings
   and appointments every working day, in about 2 seconds, and with four such searches at once. One that
   needs over 256 MiB gets 507, and one that takes over 30 seconds gets 504.
+- A search for more equipment than a large building has is slow, and takes about 7 seconds for a month
+  with 300 rooms and 500 items.
 - There are no quotas, and a flood of bookings can make a large search fail.
 - A token outlasts the admin who issued it, so replace those tokens when an admin is dismissed.
 - A list of meetings checks every attendee of each. A page of 100 that each have 2,000 people with 50
   access needs takes about 12 seconds, so ask for a smaller `limit` if yours are like that.
-- A meeting that wheels 50 items into each of 1,000 rooms takes about 15 seconds to book, which can
-  fail for lack of CPU time, and twice as long or more to change.
+- A meeting that wheels 50 items into each of 1,000 rooms takes 15 to 20 of the 30 seconds that a
+  booking may have, and can take twice as long or more to change.
 
 ## What's proved, and what's tested
 The numbers are those of the rules in NOTES.md.
@@ -174,9 +181,10 @@ appointments and optional invitations, since those may be added on top later. Th
 proved check, and on serializable transactions.
 
 **Checked by the compiler:** no route can use the server library's own check of a signed-in caller,
-which doesn't read their rights again (8). A change, or a search with `replacing`, comes after the
-check for the meeting's organizer (12), and a swap after the check for facilities staff or an admin
-(16). That those checks admit the right people is only tested.
+which doesn't read their rights again, and every route that saves ends with a caller's sign-off (8). A
+change, or a search with `replacing`, comes after the check for the meeting's organizer (12), and a
+swap after the check for facilities staff or an admin (16). That those checks admit the right people
+is only tested.
 
 **Only tested:**
 - Reading requests, loading rows and handing them to the proved code, saving rows, and writing replies
@@ -192,7 +200,11 @@ check for the meeting's organizer (12), and a swap after the check for facilitie
   The model covers these too. Also that members get 403 for a swap, even in their own meeting (16).
 - Bookings that race or are retried, and changes and swaps that race or meet failures (13, 17), in
   simulation, and races between two real servers.
-- That a request which is under way loses its rights when its caller does (8).
+- That a request which is under way loses its rights when its caller does, and that a sign-off keeps
+  it from saving after the admin is answered (8). Also that the admin doesn't wait for it, and that a
+  token works just until an admin is told that it has ended.
+- That full calendars can be searched and booked (test/full_calendars.py), and that `/healthz` follows
+  the database (src/health.tests and test/outage.py).
 - That only its organizer or an admin cancels a meeting (9), and only its organizer changes it (12),
   for each role and each part in it.
 - That what staff see of a setup depends only on how many attend (10). src/setups.tests compares the
