@@ -99,6 +99,8 @@ pub fn Timelines.of(self, id: Int) -> Timeline { @by_id.get(id) else panic("it w
 const batch_size = 100
 
 pub fn load(edit tx: Tx, rows: sql.Rows<Busy>, ids: [Int], period: Span) -> Timelines {
+  claim before load_batch(_, _, _, loaded) { loaded == period }
+
   var by_id = Map<Int, Timeline>()
   for batch in ids.chunks(batch_size) {
     calendars = load_batch(edit tx, rows, batch, period)
