@@ -9,6 +9,9 @@ limits src/main.stet
   only src/access may use server/tables
   nobody may use db.unchecked
 
+  // Every request uses main's database and pool. Only the health check has its own.
+  only src/main, src/health may use db.Db.implement, db.Pool.implement
+
   // The library's callers keep the rights that they had when the request's headers arrived. So every
   // route takes one from src/access, which looks again.
   nobody may use http.SignedIn.admit, http.IfSignedIn.admit, http.Staff.admit, http.MaybeStaff.admit, verbs.HasRole.admit

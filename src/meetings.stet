@@ -9,7 +9,7 @@ import server/db { Page, Tx }
 import server/http { Created, Later }
 import server/row_ids { Id }
 import server/verbs { Verbs }
-import ./access { Meetings, Member, Signed, Setup }
+import ./access { Meetings, Member, Setup, Signed }
 import ./booking { NewMeeting }
 import ./changes { Change }
 import ./fields { Paging, Since }

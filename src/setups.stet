@@ -6,7 +6,7 @@ import uuid { Uuid }
 import server/db { Page, Tx }
 import server/row
 import server/verbs { Verbs }
-import ./access { Facilities, ListedItem, Member, Signed, Setup }
+import ./access { Facilities, ListedItem, Member, Setup, Signed }
 import ./booking
 import ./buildings { InBuilding }
 import ./fields { Paging, Since }
