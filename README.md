@@ -144,7 +144,7 @@ The proofs don't rule out a panic or a timeout. src/promises.stet and src/timeli
 
 **Proved:**
 - Every offer, booking and rebooking has one room in each required person's building. It seats that
-  building's attendees in the requested layout, and meets their access needs. (1, 14)
+  building's attendees in the requested layout, and meets their access needs. (1)
 - Exactly what a room's fixtures lack is wheeled in, from its building's working items. (2)
 - Those rooms and items are free from the start of their setup until the meeting ends, and are held
   for no longer. Neither the meeting nor a setup begins in the past. (3)
@@ -152,7 +152,7 @@ The proofs don't rule out a panic or a timeout. src/promises.stet and src/timeli
   already required needn't be. Working out who those are is only tested. (4)
 - A new length is too late exactly if the old or the new end has passed. Otherwise a shorter one is
   accepted. A longer one is accepted exactly if the required people, rooms and items are free for the
-  added time, and the rooms and items are in service. A busy person is the first reason given. (3, 4, 14)
+  added time, and the rooms and items are in service. A busy person is the first reason given. (3, 4)
 - A swap is too late exactly if the meeting has ended. Until then, it's accepted exactly if both of
   these hold, and the first that doesn't is the reason given. (3)
   - The new item is another of the same kind, in service and in the room's building.
@@ -182,8 +182,8 @@ proved check, and on serializable transactions.
 
 **Checked by the compiler:** no route can use the server library's own check of a signed-in caller,
 which doesn't read their rights again, and every route that saves ends with a caller's sign-off (8). A
-change, or a search with `replacing`, comes after the check for the meeting's organizer (12), and a
-swap after the check for facilities staff or an admin (16). That those checks admit the right people
+change, or a search with `replacing`, comes after the check for the meeting's organizer (9), and a
+swap after the check for facilities staff or an admin (9). That those checks admit the right people
 is only tested.
 
 **Only tested:**
@@ -193,19 +193,19 @@ is only tested.
   src/main.tests compares the server with a plain model of the spec, through searches, bookings,
   cancellations, declines, appointments, and later changes to rooms, items and people. Another model
   covers the busy times of generated calendars.
-- Which kind a change is, the values that it keeps, and that it alters no other meeting (14). Also that
-  a search with `replacing` sets aside just that meeting, and that its offers can be taken (15). The
+- Which kind a change is, the values that it keeps, and that it alters no other meeting (12). Also that
+  a search with `replacing` sets aside just that meeting, and that its offers can be taken (5). The
   model covers these too, as meetings begin and end.
-- Finding a swap's old item, saving the new one, and that the rest of the meeting stays as it was (17).
-  The model covers these too. Also that members get 403 for a swap, even in their own meeting (16).
-- Bookings that race or are retried, and changes and swaps that race or meet failures (13, 17), in
+- Finding a swap's old item, saving the new one, and that the rest of the meeting stays as it was (13).
+  The model covers these too. Also that members get 403 for a swap, even in their own meeting (9).
+- Bookings that race or are retried, and changes and swaps that race or meet failures (12), in
   simulation, and races between two real servers.
 - That a request which is under way loses its rights when its caller does, and that a sign-off keeps
   it from saving after the admin is answered (8). Also that the admin doesn't wait for it, and that a
   token works just until an admin is told that it has ended.
 - That full calendars can be searched and booked (test/full_calendars.py), and that `/healthz` follows
   the database (src/health.tests and test/outage.py).
-- That only its organizer or an admin cancels a meeting (9), and only its organizer changes it (12),
+- That only its organizer or an admin cancels a meeting, and only its organizer changes it (9),
   for each role and each part in it.
 - That what staff see of a setup depends only on how many attend (10). src/setups.tests compares the
   setups of drawn groups of people, through drawn changes to their room.
