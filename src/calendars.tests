@@ -28,7 +28,7 @@ fn ask(asker: Person, about: Person, from: Str, to: Str) -> Text {
 }
 
 // The whole reply that lists these spans.
-fn busy(spans: [(Str, Str)]) -> Text {
+fn reply_with(spans: [(Str, Str)]) -> Text {
   listed = spans.map(((from, to)) => "\{'starts_at':'{tuesday(from)}','ends_at':'{tuesday(to)}'}")
   office.object("'busy':[{listed.join(",")}]")
 }
@@ -50,14 +50,14 @@ test "busy times are cut off at the window's edges, so they don't tell my appoin
       expect add_appointment(person, "Dentist", from, to).status() == 201
     }
 
-    expect ask(bo, ann, "10:35", "10:50") == busy([("10:35", "10:50")])
-    expect ask(ann, ann, "10:35", "10:50") == busy([("10:35", "10:50")])
-    expect ask(bo, cy, "10:35", "10:50") == busy([("10:35", "10:50")])
-    expect ask(bo, ann, "09:00", "10:15") == busy([("10:00", "10:15")])
-    expect ask(bo, ann, "11:30", "14:30") == busy([("11:30", "12:00"), ("14:00", "14:30")])
-    expect ask(bo, ann, "09:00", "17:00") == busy([("10:00", "12:00"), ("14:00", "15:00")])
-    expect ask(bo, ann, "12:00", "14:00") == busy([])
-    expect ask(bo, di, "11:00", "13:00") == busy([("11:00", "11:30")])
+    expect ask(bo, ann, "10:35", "10:50") == reply_with([("10:35", "10:50")])
+    expect ask(ann, ann, "10:35", "10:50") == reply_with([("10:35", "10:50")])
+    expect ask(bo, cy, "10:35", "10:50") == reply_with([("10:35", "10:50")])
+    expect ask(bo, ann, "09:00", "10:15") == reply_with([("10:00", "10:15")])
+    expect ask(bo, ann, "11:30", "14:30") == reply_with([("11:30", "12:00"), ("14:00", "14:30")])
+    expect ask(bo, ann, "09:00", "17:00") == reply_with([("10:00", "12:00"), ("14:00", "15:00")])
+    expect ask(bo, ann, "12:00", "14:00") == reply_with([])
+    expect ask(bo, di, "11:00", "13:00") == reply_with([("11:00", "11:30")])
   })
 }
 
@@ -102,7 +102,7 @@ fn busy_runs(is_taken: [Bool], from: Int, to: Int) -> Text {
     if quarter + 1 == to or not is_taken[quarter + 1] { ends.push(time_of(quarter + 1)) }
   }
 
-  busy(List.filled_by(starts.size, i => (starts[i][..], ends[i][..])))
+  reply_with(List.filled_by(starts.size, i => (starts[i][..], ends[i][..])))
 }
 
 test "in any window, I'm told just when a colleague is busy, however that's split up" (

@@ -3,7 +3,7 @@ import tasks
 import server/scenarios
 import server/test_db
 import ./office {
-  BookedOffice, add_appointment, add_meeting, admin, busy, holds, meeting_of, object, outcome,
+  BookedOffice, add_appointment, add_meeting, admin, busy_times, holds, meeting_of, object, outcome,
   path_of, time_at, tuesday, wait_until, with_screen, with_server,
 }
 
@@ -68,9 +68,9 @@ test "a meeting is lengthened up to the next one's setup, and shortening frees i
     next = here.dee_books_attic("11:30")
     expect here.refusal("'title': 'Longer', 'minutes': 86") == "409 unavailable"
     expect holds(here.change("'minutes': 85")) == "Attic 09:50, Screen A 09:50, until 11:25"
-    expect busy(here.ann) == "10:00 to 11:25"
+    expect busy_times(here.ann) == "10:00 to 11:25"
     expect here.change("'title': 'Shorter', 'minutes': 30").text_at("title") == "Shorter"
-    expect busy(here.ann) == "10:00 to 10:30"
+    expect busy_times(here.ann) == "10:00 to 10:30"
     expect here.dee.client.get(path_of(next)).body == next.body
   })
 }
@@ -161,7 +161,7 @@ test "a meeting moves across its own old time, and lists, setups and busy times 
   with_server(() => {
     here = BookedOffice()
     expect here.change(starting("10:30")).text_at("id") == here.booked.text_at("id")
-    expect busy(here.ann) == "10:30 to 11:30"
+    expect busy_times(here.ann) == "10:30 to 11:30"
     expect time_at(here.ann.client.get("/meetings"), "items.0.starts_at") == "10:30"
     setups = here.fay.client.get("/setups")
     expect setups.int_at("items.size") == 1 and time_at(setups, "items.0.held_from") == "10:20"
@@ -265,7 +265,7 @@ test "a meeting that everyone has declined can be lengthened, but needs someone 
     _ = here.change("'minutes': 90")
     expect here.refusal(starting("14:00")) == "400"
     _ = here.change("{starting("14:00")}, 'required': [{here.dee.id}]")
-    expect busy(here.dee) == "14:00 to 15:30"
+    expect busy_times(here.dee) == "14:00 to 15:30"
   })
 }
 
@@ -362,7 +362,7 @@ test "a lengthening that has to wait for another's hold is refused with the usua
 
 // Has the afternoon's meeting take the prize earlier, and returns how many rows changed.
 fn take_from_noon(edit tx: Tx, prize: Prize) -> Int {
-  noon = json.decode<Moment>(json.quote(tuesday("12:00")))
+  noon = office.moment("12:00")
   tx.execute_and_count(match prize {
     :room => "update {access.room_holds_to_add()} set held_from = {noon} where ends_at > {noon}"
     :screen => "update {access.item_holds_to_add()} set held_from = {noon} where ends_at > {noon}"
@@ -403,7 +403,7 @@ test "a move, a lengthening and a decline at once all take effect" {
 
     expect statuses == [200, 200, 204]
     expect holds(here.shown()) == "Attic 13:50, Screen A 13:50, until 15:30"
-    expect busy(here.bob) == "14:00 to 15:30" and busy(here.ann) == ""
+    expect busy_times(here.bob) == "14:00 to 15:30" and busy_times(here.ann) == ""
   })
 }
 
@@ -419,7 +419,7 @@ test "a move that races with a cancellation leaves nothing held" {
       ),
     )
     expect moved is 200 | 404 and canceled == 204
-    expect here.fay.client.get("/setups").json_at("items") == "[]" and busy(here.ann) == ""
+    expect here.fay.client.get("/setups").json_at("items") == "[]" and busy_times(here.ann) == ""
   })
 }
 
@@ -434,9 +434,11 @@ test "a change happens whole or not at all, whatever fails" {
     reply = simulate(() => here.send("'title': 'Changed', {change}"))
     shown = here.shown()
     if reply.end is :status(200) or shown.body != here.booked.body {
-      expect shown.text_at("title") == "Changed" and holds(shown) == held and busy(here.ann) == time
+      expect shown.text_at("title") == "Changed"
+        and holds(shown) == held
+        and busy_times(here.ann) == time
     } else {
-      expect busy(here.ann) == "10:00 to 11:00"
+      expect busy_times(here.ann) == "10:00 to 11:00"
     }
   })
 }

@@ -1,4 +1,4 @@
-import ./samples { at, busy, room, slot, span }
+import ./samples { at, room, slot, span, timeline_of }
 
 fn required(id: Int, building_id: Int?) -> Attendee {
   Attendee { id, building_id, is_required: true, access_needs: [], calendar: Timeline.of([]) }
@@ -58,15 +58,16 @@ test "an optional attendee gets a seat, and has their access needs met" {
 }
 
 test "a busy required person rules a time out, and a busy optional one only puts it last" {
-  expect offers([Attendee { ..required(1, 1), calendar: busy(0, 16) }], [room(1, 2)]) == [(30, [1])]
+  expect offers([Attendee { ..required(1, 1), calendar: timeline_of(0, 16) }], [room(1, 2)])
+    == [(30, [1])]
   expect offers(
-    [required(1, 1), Attendee { ..optional(2, 1), calendar: busy(0, 15) }],
+    [required(1, 1), Attendee { ..optional(2, 1), calendar: timeline_of(0, 15) }],
     [room(1, 2)],
   ) == [(15, [1]), (30, [1]), (0, [1])]
 }
 
 test "a later time with fewer spare seats comes first, and survives the limit" {
-  rooms = [room(1, 10), Room { ..room(2, 1), holds: busy(0, 30) }]
+  rooms = [room(1, 10), Room { ..room(2, 1), holds: timeline_of(0, 30) }]
   expect offers([required(1, 1)], rooms) == [(30, [2]), (0, [1]), (15, [1])]
   expect offers([required(1, 1)], rooms, 1) == [(30, [2])]
 }

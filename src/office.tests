@@ -67,6 +67,8 @@ pub fn add_item(building_id: Int, name: Str, kind: Str, setup: Int = 0) -> Int {
 // A time such as "09:30" on the scene's second day, as the server writes it.
 pub fn tuesday(time: Str) -> Text { "2027-03-02T{time}:00.000Z" }
 
+pub fn moment(time: Str) -> Moment { json.decode<Moment>(json.quote(tuesday(time))) }
+
 pub fn add_appointment(person: Person, title: Str, from: Str, to: Str) -> Reply {
   times = "'starts_at': '{tuesday(from)}', 'ends_at': '{tuesday(to)}'"
   person.client.post("/appointments", object("'title': '{title}', {times}"))
@@ -244,7 +246,8 @@ pub fn holds(meeting: Reply) -> Text {
   "{text}until {time_at(meeting, "ends_at")}"
 }
 
-pub fn busy(person: Person) -> Text {
+// Describes the person's Tuesday, as in "10:00 to 11:00, 14:00 to 15:00".
+pub fn busy_times(person: Person) -> Text {
   day = person.client.get("/people/{person.id}/busy?from={tuesday("00:00")}&to={tuesday("23:00")}")
   List
     .filled_by(
@@ -259,9 +262,7 @@ pub fn outcome(reply: Reply) -> Text {
   if reply.status() == 409 { "409 {reply.text_at("code")}" } else { "{reply.status()}" }
 }
 
-pub fn wait_until(time: Str) {
-  wait(json.decode<Moment>(json.quote(tuesday(time))) - Clock.now())
-}
+pub fn wait_until(time: Str) { wait(moment(time) - Clock.now()) }
 
 // A transaction can't sleep, so this keeps asking.
 pub fn comes_to_block_another(edit tx: Tx) -> Bool {

@@ -286,10 +286,10 @@ test "a change that's running when its organizer's token ends gets 401, and move
     path = office.path_of(office.add_meeting(ann, meeting_of([bo.id]), "10:00", []))
     reply = held_up(all_rows_but(ann), () => ann.client.patch(path, change), meanwhile: () => {
       expect loss.inflict(ann.id).status() == status
-      expect office.busy(bo) == "10:00 to 11:00"
+      expect office.busy_times(bo) == "10:00 to 11:00"
     })
 
-    expect reply.status() == 401 and office.busy(bo) == "10:00 to 11:00"
+    expect reply.status() == 401 and office.busy_times(bo) == "10:00 to 11:00"
   })
 }
 

@@ -1,4 +1,4 @@
-import ./samples { at, busy, item, needs, room, slot }
+import ./samples { at, item, needs, room, slot, timeline_of }
 
 test "a room has to seat everyone in the layout, and meet their access needs" {
   (attic, hour) = (room(1, 4), slot(60, 120))
@@ -40,7 +40,7 @@ test "a room is held for the longest setup, and an item for its own" {
 }
 
 test "setup can't overlap another booking, or begin in the past" {
-  taken = Room { ..room(1, 4, 10), holds: busy(0, 50) }
+  taken = Room { ..room(1, 4, 10), holds: timeline_of(0, 50) }
   expect place(taken, needs(2), [], slot(60, 120)) is not none
   expect place(taken, needs(2), [], slot(59, 120)) is none
   expect place(room(1, 4, 10), needs(2), [], slot(9, 60)) is none
@@ -48,7 +48,7 @@ test "setup can't overlap another booking, or begin in the past" {
   wanted = Needs { ..needs(2), equipment: Map.of_pairs([("screen", 1)]) }
   expect place(taken, wanted, [item(1, "screen", 11)], slot(60, 120)) is none
 
-  lent = [Item { ..item(1, "screen", 20), holds: busy(0, 40) }]
+  lent = [Item { ..item(1, "screen", 20), holds: timeline_of(0, 40) }]
   expect place(room(1, 4), wanted, lent, slot(60, 120)) is not none
   expect place(room(1, 4), wanted, lent, slot(59, 120)) is none
 }

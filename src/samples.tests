@@ -7,7 +7,7 @@ pub fn at(minute: Int) -> Moment { Moment.epoch() + 1m * minute }
 
 pub fn span(from: Int, to: Int) -> Span { Span { starts_at: at(from), ends_at: at(to) } }
 
-pub fn busy(from: Int, to: Int) -> Timeline { Timeline.of([span(from, to)]) }
+pub fn timeline_of(from: Int, to: Int) -> Timeline { Timeline.of([span(from, to)]) }
 
 pub fn slot(from: Int, to: Int) -> Slot { Slot { span: span(from, to), now: at(0) } }
 

@@ -6,7 +6,7 @@ import server/scenarios { Reply }
 import server/test_db
 import ./office {
   BookedOffice, SmallOffice, add_building, add_item, add_meeting, add_person, add_room, holds,
-  meeting_of, object, outcome, path_of, tuesday, wait_until, with_screen, with_server,
+  meeting_of, moment, object, outcome, path_of, tuesday, wait_until, with_screen, with_server,
 }
 
 with scenarios
@@ -210,7 +210,7 @@ test "a spare takes a broken screen's place, and the meeting shows it at once" {
     expect holds(mended) == "Attic 09:40, Screen B 09:40, until 11:00"
     expect mended.json_at("has_problems") == "false"
     expect_problems(here.bob, "[]")
-    expect office.busy(here.ann) == "10:00 to 11:00"
+    expect office.busy_times(here.ann) == "10:00 to 11:00"
   })
 }
 
@@ -507,8 +507,6 @@ fn take_first(edit tx: Tx, rival: Rival, spare: Int) -> Int {
       """
   })
 }
-
-fn moment(time: Str) -> Moment { json.decode<Moment>(json.quote(tuesday(time))) }
 
 test "a swap happens whole or not at all, whatever fails" {
   set_time_limit(5m)

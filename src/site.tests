@@ -1,4 +1,4 @@
-import ./samples { busy, item, needs, room, slot }
+import ./samples { item, needs, room, slot, timeline_of }
 
 fn best(wanted: Needs, rooms: [Room], items: [Item]) -> Placement? {
   Site(wanted, rooms, items).best_placement(slot(60, 120))
@@ -6,7 +6,7 @@ fn best(wanted: Needs, rooms: [Room], items: [Item]) -> Placement? {
 
 test "the best room is the smallest that's large enough and free" {
   expect best(needs(4), [room(1, 10), room(2, 3), room(3, 5), room(4, 6)], [])?.room_id == 3
-  taken = Room { ..room(3, 5), holds: busy(100, 200) }
+  taken = Room { ..room(3, 5), holds: timeline_of(100, 200) }
   expect best(needs(4), [room(1, 10), taken, room(4, 6)], [])?.room_id == 4
   expect best(needs(4), [], []) is none
 }

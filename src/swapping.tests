@@ -1,4 +1,4 @@
-import ./samples { at, busy, item, span }
+import ./samples { at, item, span, timeline_of }
 
 // Screen 1 is lent to a meeting from 60 to 120. Its room is held from 50, and by another until 40.
 fn place() -> Place {
@@ -19,7 +19,7 @@ test "the new item is held for its own setup, and the room for no less than it w
 }
 
 test "too late comes before the wrong item, and that comes before one that's taken" {
-  taken = Item { ..item(2, "screen"), holds: busy(60, 120) }
+  taken = Item { ..item(2, "screen"), holds: timeline_of(60, 120) }
   expect place().approve(taken, at(0)) fails :unavailable
   for wrong in [
     Item { ..taken, id: 1 },
@@ -35,11 +35,11 @@ test "too late comes before the wrong item, and that comes before one that's tak
 test "a swap's holds may touch others but not overlap them, even ones that have ended" {
   (spare, now) = (item(2, "screen", 20), at(each(0, 80)))
   expect place().approve(item(2, "screen", 21), now) fails :unavailable
-  for holds in [busy(0, 40), busy(120, 180)] {
+  for holds in [timeline_of(0, 40), timeline_of(120, 180)] {
     expect place().approve(Item { ..spare, holds }, now) succeeds
   }
 
-  for holds in [busy(0, 41), busy(119, 180)] {
+  for holds in [timeline_of(0, 41), timeline_of(119, 180)] {
     expect place().approve(Item { ..spare, holds }, now) fails :unavailable
   }
 }
