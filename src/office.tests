@@ -157,10 +157,16 @@ pub fn move(person: Person, building_id: Int?) {
   expect admin().patch("/people/{person.id}", body).status() == 200
 }
 
+// ## The office that most scenes share
+
 // North has the Attic for 2 and the Hall for 10, which take 5 minutes to set, and Screens A and B,
-// which take 10 and 20. South has the Cellar, with a fixed screen. Cy is in South, and Fay is
-// facilities staff. Bob has booked the Attic and Screen A for Ann and himself, from 10:00 to 11:00.
-pub data BookedOffice {
+// which take 10 and 20. South has the Cellar for 4, with a fixed screen.
+//
+// Ann, Bob and Dee are members in North, and Cy is one in South. Fay is facilities staff. Only Ann
+// needs `step_free`, which only North's rooms have.
+pub data Office {
+  north: Int,
+  south: Int,
   attic: Int,
   hall: Int,
   cellar: Int,
@@ -171,62 +177,70 @@ pub data BookedOffice {
   cy: Person,
   dee: Person,
   fay: Person,
-  booked: Reply,
 }
 
-pub fn BookedOffice.new() -> BookedOffice {
+pub fn Office.new() -> Office {
   (north, south) = (add_building("North"), add_building("South"))
-  attic = add_room(north, "Attic", 2, "'access': ['step_free']", setup: 5)
-  screen_a = add_item(north, "Screen A", "screen", 10)
-  screen_b = add_item(north, "Screen B", "screen", 20)
-  (ann, bob) = (add_person("ann", north), add_person("bob", north))
+  ann = add_person("ann", north)
   expect ann.client.patch("/me", `{"access_needs": ["step_free"]}`).status() == 200
-  booked = add_meeting(bob, with_screen([ann.id, bob.id]), "10:00", [attic])
-  BookedOffice {
-    attic,
+  Office {
+    north,
+    south,
+    attic: add_room(north, "Attic", 2, "'access': ['step_free']", setup: 5),
     hall: add_room(north, "Hall", 10, "'access': ['step_free']", setup: 5),
     cellar: add_room(south, "Cellar", 4, "'fixtures': \{'screen': 1}"),
-    screen_a,
-    screen_b,
+    screen_a: add_item(north, "Screen A", "screen", 10),
+    screen_b: add_item(north, "Screen B", "screen", 20),
     ann,
-    bob,
+    bob: add_person("bob", north),
     cy: add_person("cy", south),
     dee: add_person("dee", north),
     fay: add_person("fay", north, "facilities"),
-    booked,
   }
 }
 
-pub fn BookedOffice.path(self) -> Text { path_of(@booked) }
-pub fn BookedOffice.wish(self) -> Text { with_screen([@ann.id, @bob.id]) }
-
-pub fn BookedOffice.replacing(self, wish: Str) -> Text {
-  "{wish}, 'replacing': '{@booked.text_at("id")}'"
+pub fn Office.maintain(self, path: Str, members: Str) {
+  expect @fay.client.patch(path, object(members)).status() == 200
 }
 
-pub fn BookedOffice.find_replacement(self, from: Str, to: Str) -> Reply {
-  find_times(@bob, @replacing(@wish()), from, to)
+// Bob books it for Ann and himself, from 10:00 to 11:00, and is lent Screen A.
+pub fn Office.book_attic(self) -> Booking {
+  wish = with_screen([@ann.id, @bob.id])
+  Booking { organizer: @bob, wish, reply: add_meeting(@bob, wish, "10:00", [@attic]) }
 }
 
-pub fn BookedOffice.send(self, members: Str) -> Reply {
-  @bob.client.patch(@path(), object(members))
+// Dee asks for half an hour in it by herself.
+pub fn Office.dee_books_attic(self, time: Str) -> Reply {
+  add_meeting(@dee, meeting_of([@dee.id]).replace("60", "30"), time, [@attic])
 }
 
-pub fn BookedOffice.shown(self) -> Reply { @bob.client.get(@path()) }
+// A meeting, with what its organizer first asked for and was told.
+pub data Booking { organizer: Person, wish: Text, reply: Reply }
 
-pub fn BookedOffice.change(self, members: Str) -> Reply {
+pub fn Booking.id(self) -> Text { @reply.text_at("id") }
+pub fn Booking.path(self) -> Text { path_of(@reply) }
+pub fn Booking.shown(self) -> Reply { @organizer.client.get(@path()) }
+
+pub fn Booking.send(self, members: Str) -> Reply {
+  @organizer.client.patch(@path(), object(members))
+}
+
+// Sends a change that has to succeed.
+pub fn Booking.change(self, members: Str) -> Reply {
   reply = @send(members)
   expect reply.status() == 200 and reply.body == @shown().body
   reply
 }
 
-pub fn BookedOffice.maintain(self, path: Str, members: Str) {
-  expect @fay.client.patch(path, object(members)).status() == 200
+// Returns the outcome of a request that has to leave the meeting as it was.
+pub fn Booking.refusal_of(self, request: fn() -> Reply) -> Text {
+  was = @shown()
+  reply = request()
+  expect @shown().body == was.body
+  outcome(reply)
 }
 
-pub fn BookedOffice.dee_books_attic(self, time: Str) -> Reply {
-  add_meeting(@dee, meeting_of([@dee.id]).replace("60", "30"), time, [@attic])
-}
+// ## Reading replies
 
 pub fn time_at(reply: Reply, path: Str) -> Text { reply.text_at(path)[11..16] }
 
@@ -261,6 +275,8 @@ pub fn busy_times(person: Person) -> Text {
 pub fn outcome(reply: Reply) -> Text {
   if reply.status() == 409 { "409 {reply.text_at("code")}" } else { "{reply.status()}" }
 }
+
+// ## Waiting
 
 pub fn wait_until(time: Str) { wait(moment(time) - Clock.now()) }
 

@@ -3,7 +3,7 @@ import tasks
 import server/scenarios { Reply, anonymous }
 import server/test_db
 import ./office {
-  BookedOffice, Person, add_building, add_person, admin, meeting_of, object, outcome, tuesday,
+  Office, Person, add_building, add_person, admin, meeting_of, object, outcome, tuesday,
   with_server, with_token,
 }
 
@@ -295,7 +295,8 @@ test "a change that's running when its organizer's token ends gets 401, and move
 
 // A request to each route that saves, with the least role that it needs. `PATCH /me` is left out,
 // since it writes only the row that an admin's change has to wait for anyway.
-fn writes(here: BookedOffice, eve: Person) -> List<(Role, Str, Text, Text)> {
+fn writes(here: Office, eve: Person) -> List<(Role, Str, Text, Text)> {
+  meeting = here.book_attic()
   wish = "{meeting_of([here.dee.id])}, 'optional': [{eve.id}]"
   invited = office.path_of(office.add_meeting(here.dee, wish, "12:00", [here.hall]))
   own = office.path_of(office.add_meeting(eve, meeting_of([here.cy.id]), "12:00", [here.cellar]))
@@ -318,7 +319,7 @@ fn writes(here: BookedOffice, eve: Person) -> List<(Role, Str, Text, Text)> {
     (:facilities, "DELETE", "/rooms/{here.hall}/layouts/boardroom", ""),
     (:facilities, "POST", "/items", "'building_id': 1, 'name': 'Screen C', 'kind': 'screen'"),
     (:facilities, "PATCH", "/items/{here.screen_a}", "'in_service': false"),
-    (:facilities, "POST", "/setups/swaps", "'meeting_id': '{here.booked.text_at("id")}', {items}"),
+    (:facilities, "POST", "/setups/swaps", "'meeting_id': '{meeting.id()}', {items}"),
     (:admin, "POST", "/people", "'name': 'Friend', 'role': 'admin', 'building_id': 1"),
     (:admin, "PATCH", "/people/{here.dee.id}", "'role': 'admin'"),
     (:admin, "POST", "/people/{here.dee.id}/token", ""),
@@ -339,7 +340,7 @@ test "once an admin has taken my rights away, nothing that I had running is save
   (loss, at) = (each(Loss.all), each(0..19))
   with_server(() => {
     eve = add_person("eve", none, "admin")
-    all = writes(BookedOffice(), eve)
+    all = writes(Office(), eve)
     expect all.size == 19
 
     (least, method, path, members) = all[at]
@@ -366,7 +367,7 @@ test "once an admin has taken my rights away, nothing that I had running is save
 test "an admin doesn't wait for a running booking, whether I organize it or attend" {
   (loss, is_organizer) = (each(Loss.all), each(true, false))
   with_server(() => {
-    here = BookedOffice()
+    here = Office()
     eve = add_person("eve", none, "admin")
     (organizer, attendee) = if is_organizer { (eve, here.cy) } else { (here.cy, eve) }
     wish = "{meeting_of([here.dee.id])}, 'optional': [{attendee.id}]"

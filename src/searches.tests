@@ -1,9 +1,9 @@
 import keys
-import server/scenarios
+import server/scenarios { Reply }
 import ./office {
-  BookedOffice, Person, add_appointment, add_building, add_item, add_meeting, add_person, add_room,
-  admin, find_times, meeting_of, object, outcome, time_at, tuesday, wait_until, with_screen,
-  with_server,
+  Booking, Office, Person, add_appointment, add_building, add_item, add_meeting, add_person,
+  add_room, admin, find_times, meeting_of, object, outcome, time_at, tuesday, wait_until,
+  with_screen, with_server,
 }
 
 with scenarios
@@ -86,18 +86,25 @@ test "a search that makes no sense is refused" {
   })
 }
 
+fn Booking.replacing(self, wish: Str) -> Text { "{wish}, 'replacing': '{@id()}'" }
+
+fn Booking.find_replacement(self, from: Str, to: Str) -> Reply {
+  find_times(@organizer, @replacing(@wish), from, to)
+}
+
 test "a meeting doesn't block the search for its replacement, which changes nothing" {
   with_server(() => {
-    here = BookedOffice()
-    found = here.find_replacement("10:30", "11:30")
+    here = Office()
+    meeting = here.book_attic()
+    found = meeting.find_replacement("10:30", "11:30")
     expect found.int_at("offers.size") == 1
     expect found.text_at("offers.0.starts_at") == tuesday("10:30")
     expect found.text_at("offers.0.rooms.0.name") == "Attic"
     expect found.text_at("offers.0.rooms.0.held_from") == tuesday("10:20")
     expect found.text_at("offers.0.rooms.0.wheel_in.0.name") == "Screen A"
 
-    expect here.bob.client.get(here.path()).body == here.booked.body
-    for wish in [here.wish(), "{here.wish()}, 'replacing': null"] {
+    expect here.bob.client.get(meeting.path()).body == meeting.reply.body
+    for wish in [meeting.wish, "{meeting.wish}, 'replacing': null"] {
       expect find_times(here.bob, wish, "10:30", "11:30").json_at("offers") == "[]"
     }
   })
@@ -105,9 +112,10 @@ test "a meeting doesn't block the search for its replacement, which changes noth
 
 test "an appointment during the meeting that's being replaced still counts" {
   with_server(() => {
-    here = BookedOffice()
+    here = Office()
+    meeting = here.book_attic()
     _ = add_appointment(here.ann, "Dentist", "10:30", "10:45")
-    found = here.find_replacement("10:00", "11:45")
+    found = meeting.find_replacement("10:00", "11:45")
     expect found.int_at("offers.size") == 1
     expect found.text_at("offers.0.starts_at") == tuesday("10:45")
   })
@@ -115,27 +123,29 @@ test "an appointment during the meeting that's being replaced still counts" {
 
 test "a search for a replacement gets just the reply that it would after canceling" {
   with_server(() => {
-    here = BookedOffice()
+    here = Office()
+    meeting = here.book_attic()
     with_ann = "{with_screen([here.dee.id])}, 'optional': [{here.ann.id}]"
     expect add_meeting(here.dee, with_ann, "10:45", [here.hall]).status() == 201
 
     wish = "{with_screen([here.bob.id])}, 'optional': [{here.ann.id}]"
-    found = find_times(here.bob, here.replacing(wish), "09:45", "13:00")
+    found = find_times(here.bob, meeting.replacing(wish), "09:45", "13:00")
     expect found.text_at("offers.0.starts_at") == tuesday("09:45")
     expect found.text_at("offers.3.starts_at") == tuesday("10:00")  // after 11:45 and 12:00
     expect found.json_at("offers.3.busy_optional") == "[{here.ann.id}]"
-    expect here.bob.client.delete(here.path()).status() == 204
+    expect here.bob.client.delete(meeting.path()).status() == 204
     expect find_times(here.bob, wish, "09:45", "13:00").body == found.body
-    expect here.find_replacement("09:45", "13:00").status() == 404
+    expect meeting.find_replacement("09:45", "13:00").status() == 404
   })
 }
 
 test "only its organizer searches for a meeting's replacement, and only until it begins" {
   with_server(() => {
-    here = BookedOffice()
+    here = Office()
+    meeting = here.book_attic()
     boss = Person { id: 1, client: admin() }
     for (asker, status) in [(here.ann, 403), (here.fay, 404), (boss, 404)] {
-      expect find_times(asker, here.replacing(here.wish()), "14:00", "15:00").status() == status
+      expect find_times(asker, meeting.replacing(meeting.wish), "14:00", "15:00").status() == status
     }
 
     for (time, expected) in [
@@ -144,7 +154,7 @@ test "only its organizer searches for a meeting's replacement, and only until it
       ("10:20", "409 too_late"),
     ] {
       wait_until(time)
-      expect outcome(here.find_replacement("14:00", "15:00")) == expected
+      expect outcome(meeting.find_replacement("14:00", "15:00")) == expected
     }
   })
 }
