@@ -3,49 +3,45 @@ import tasks
 import server/scenarios
 import server/test_db
 import ./office {
-  Person, add_appointment, add_building, add_item, add_meeting, add_person, add_room, find_times,
-  meeting_of, outcome, tuesday, with_screen, with_server,
+  Office, Person, add_appointment, add_building, add_item, add_meeting, add_person, add_room,
+  find_times, meeting_of, outcome, tuesday, with_screen, with_server,
 }
 
 with scenarios
 with Keys, keys.KeyChecks = office.fake_keys()
 
-// One building, with three people and three rooms. Each room seats two, and takes 10 minutes to
-// set.
-fn set_up() -> List<Person> {
-  north = add_building("North")
-  for name in ["Attic", "Den", "Loft"] { _ = add_room(north, name, 2, setup: 10) }
-  ["ann", "bo", "cy"].map(name => add_person(name, north))
-}
-
 test "a booked room is taken from when its setup begins until the meeting ends" {
   with_server(() => {
-    [ann, bo, _] = set_up() else panic("there are three")
-    expect add_meeting(ann, meeting_of([ann.id]), "10:00", [1]).status() == 201
-    for time in ["08:51", "10:00", "11:09"] {
-      expect add_meeting(bo, meeting_of([bo.id]), time, [1]).text_at("code") == "unavailable"
+    here = Office()
+    (ann, bob, attic) = (here.ann, here.bob, here.attic)
+    alone = meeting_of([bob.id])
+    expect add_meeting(ann, meeting_of([ann.id]), "10:00", [attic]).status() == 201
+    for time in ["08:56", "10:00", "11:04"] {
+      expect add_meeting(bob, alone, time, [attic]).text_at("code") == "unavailable"
     }
 
-    expect find_times(bo, meeting_of([bo.id]), "11:00", "12:00").int_at("offers.0.rooms.0.id") == 2
-    for time in ["08:50", "11:10"] {
-      expect add_meeting(bo, meeting_of([bo.id]), time, [1]).status() == 201
+    expect find_times(bob, alone, "11:00", "12:00").int_at("offers.0.rooms.0.id") == here.hall
+    for time in ["08:55", "11:05"] {
+      expect add_meeting(bob, alone, time, [attic]).status() == 201
     }
   })
 }
 
 test "a booked item is taken from when its setup begins until the meeting ends" {
   with_server(() => {
-    [ann, bo, _] = set_up() else panic("there are three")
-    _ = add_item(1, "Screen A", "screen", 30)
-    expect add_meeting(ann, with_screen([ann.id]), "10:00", [1]).status() == 201
+    here = Office()
+    here.maintain("/items/{here.screen_a}", "'setup_minutes': 30")
+    here.maintain("/items/{here.screen_b}", "'in_service': false")
+    (ann, bob) = (here.ann, here.bob)
+    wish = with_screen([bob.id])
+    expect add_meeting(ann, with_screen([ann.id]), "10:00", [here.hall]).status() == 201
     for time in ["08:31", "11:29"] {
-      expect add_meeting(bo, with_screen([bo.id]), time, [2]).text_at("code") == "unavailable"
+      expect add_meeting(bob, wish, time, [here.attic]).text_at("code") == "unavailable"
     }
 
-    expect find_times(bo, with_screen([bo.id]), "11:00", "14:00").text_at("offers.0.starts_at")
-      == tuesday("11:30")
+    expect find_times(bob, wish, "11:00", "14:00").text_at("offers.0.starts_at") == tuesday("11:30")
     for time in ["08:30", "11:30"] {
-      expect add_meeting(bo, with_screen([bo.id]), time, [2]).status() == 201
+      expect add_meeting(bob, wish, time, [here.attic]).status() == 201
     }
   })
 }
@@ -70,28 +66,31 @@ test "a setup of a whole day runs into the meeting of the day before" {
 
 test "a required person has to be free of appointments and meetings, and an optional one doesn't" {
   with_server(() => {
-    [ann, bo, cy] = set_up() else panic("there are three")
-    _ = add_appointment(bo, "Dentist", "10:59", "12:00")
-    expect add_meeting(ann, meeting_of([ann.id, bo.id]), "10:00", [1]).text_at("code")
+    here = Office()
+    (ann, bob, dee) = (here.ann, here.bob, here.dee)
+    _ = add_appointment(bob, "Dentist", "10:59", "12:00")
+    expect add_meeting(ann, meeting_of([ann.id, bob.id]), "10:00", [here.attic]).text_at("code")
       == "person_busy"
-    expect add_meeting(ann, "{meeting_of([ann.id])}, 'optional': [{bo.id}]", "10:00", [1]).status()
-      == 201
-    expect add_meeting(cy, meeting_of([ann.id]), "10:30", [2]).text_at("code") == "person_busy"
-    expect add_meeting(cy, meeting_of([ann.id]), "11:00", [2]).status() == 201
+
+    with_ann = meeting_of([ann.id])
+    with_both = "{with_ann}, 'optional': [{bob.id}]"
+    expect add_meeting(ann, with_both, "10:00", [here.attic]).status() == 201
+    expect add_meeting(dee, with_ann, "10:30", [here.hall]).text_at("code") == "person_busy"
+    expect add_meeting(dee, with_ann, "11:00", [here.hall]).status() == 201
   })
 }
 
 test "if one building's room is taken, nothing is booked in the other" {
   with_server(() => {
-    (ann, south) = (set_up()[0], add_building("South"))
-    (di, ed, garden) =
-      (add_person("di", south), add_person("ed", south), add_room(south, "Garden", 2))
-    expect add_meeting(ed, meeting_of([ed.id]), "10:00", [garden]).status() == 201
-    both = meeting_of([ann.id, di.id])
-    expect add_meeting(ann, both, "10:00", [1, garden]).text_at("code") == "unavailable"
-    expect add_meeting(ann, both, "10:00", [1]).text_at("code") == "wrong_rooms"
+    here = Office()
+    (ann, attic, cellar) = (here.ann, here.attic, here.cellar)
+    ed = add_person("ed", here.south)
+    expect add_meeting(ed, meeting_of([ed.id]), "10:00", [cellar]).status() == 201
+    both = meeting_of([ann.id, here.cy.id])
+    expect add_meeting(ann, both, "10:00", [attic, cellar]).text_at("code") == "unavailable"
+    expect add_meeting(ann, both, "10:00", [attic]).text_at("code") == "wrong_rooms"
     expect test_db.rows("select * from room_hold").size == 1
-    expect add_meeting(ann, both, "11:00", [garden, 1]).status() == 201
+    expect add_meeting(ann, both, "11:00", [cellar, attic]).status() == 201
     expect test_db.rows("select * from room_hold").size == 3
   })
 }
@@ -102,13 +101,14 @@ test "three organizers race for one room, one person or two screens" {
   set_time_limit(5m)
   prize = each(Prize.all)
   with_server(() => {
-    people = set_up()
-    for name in ["Screen A", "Screen B"] { _ = add_item(1, name, "screen") }
+    here = Office()
+    people = [here.bob, here.dee, here.fay]
+    rooms = [here.attic, here.hall, add_room(here.north, "Den", 2)]
     outcomes = simulate(only: [], () => tasks.map_index(3, i => {
       reply = match prize {
-        :room => add_meeting(people[i], meeting_of([people[i].id]), "10:00", [1])
-        :person => add_meeting(people[i], meeting_of([people[0].id]), "10:00", [i + 1])
-        :screens => add_meeting(people[i], with_screen([people[i].id]), "10:00", [i + 1])
+        :room => add_meeting(people[i], meeting_of([people[i].id]), "10:00", [rooms[0]])
+        :person => add_meeting(people[i], meeting_of([people[0].id]), "10:00", [rooms[i]])
+        :screens => add_meeting(people[i], with_screen([people[i].id]), "10:00", [rooms[i]])
       }
 
       outcome(reply)
@@ -173,10 +173,9 @@ test "a retry doesn't book twice, even if a reply is lost" {
 
 test "the database itself refuses holds that overlap" {
   with_server(() => {
-    ann = set_up()[0]
-    _ = add_item(1, "Screen A", "screen", 10)
+    here = Office()
     for time in ["10:00", "11:10"] {
-      expect add_meeting(ann, with_screen([ann.id]), time, [1]).status() == 201
+      expect add_meeting(here.bob, here.wish(), time, [here.attic]).status() == 201
     }
 
     with db.Pool = db.new_pool(), db.Db = test_db.of_scene() {

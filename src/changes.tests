@@ -238,7 +238,7 @@ test "an appointment that was added since doesn't keep a meeting in its room" {
     }
 
     _ = meeting.change(in_hall)
-    _ = meeting.change("{meeting.wish}, {starting("10:00")}")
+    _ = meeting.change("{here.wish()}, {starting("10:00")}")
     expect holds(meeting.change("'minutes': 90")) == "Hall 09:50, Screen A 09:50, until 11:30"
 
     // She still needs to be able to get in.
@@ -358,7 +358,7 @@ test "a lengthening that has to wait for another's hold is refused with the usua
   with_server(() => {
     here = Office()
     meeting = here.book_attic()
-    expect add_meeting(here.dee, meeting.wish, "14:00", [here.attic]).status() == 201
+    expect add_meeting(here.dee, here.wish(), "14:00", [here.attic]).status() == 201
     with db.Pool = db.new_pool(), db.Db = test_db.of_scene() {
       (_, refusal) = tasks.all(
         () => db.transaction(tx => {

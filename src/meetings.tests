@@ -3,7 +3,7 @@ import keys
 import tasks
 import server/scenarios
 import ./office {
-  Person, SmallOffice, add_building, add_item, add_meeting, add_person, add_room, admin, meeting_of,
+  Office, Person, add_building, add_item, add_meeting, add_person, add_room, admin, meeting_of,
   move, path_of, tuesday, with_screen, with_server,
 }
 
@@ -53,8 +53,8 @@ test "the organizer cancels, which frees the people, the room and the items" {
 
 test "an admin frees a room whose organizer has left, and still can't read the meeting" {
   with_server(() => {
-    here = SmallOffice()
-    _ = here.book_attic()
+    here = Office()
+    _ = here.book_attic(optional: [here.cy, here.gus])
     expect admin().delete("/people/{here.bob.id}/token").status() == 204
     path = "/meetings/{admin().get("/setups").text_at("items.0.meeting_id")}"
     expect here.fay.client.delete(path).status() == 404
@@ -67,7 +67,8 @@ test "an admin frees a room whose organizer has left, and still can't read the m
     expect admin().get("/setups").json_at("items") == "[]"
     hour = "from={tuesday("10:00")}&to={tuesday("11:00")}"
     expect here.ann.client.get("/people/{here.ann.id}/busy?{hour}").json_at("busy") == "[]"
-    expect add_meeting(here.ann, with_screen([here.ann.id]), "10:00", [here.attic]).status() == 201
+    expect office.holds(add_meeting(here.ann, with_screen([here.ann.id]), "10:00", [here.attic]))
+      == "Attic 09:50, Screen A 09:50, until 11:00"
   })
 }
 
@@ -136,38 +137,38 @@ fn expect_state(reader: Person, path: Str, without_room: [Person], has_problems:
 
 test "a meeting says so when a required person moves to a building where it has no room" {
   with_server(() => {
-    here = SmallOffice()
-    path = path_of(here.book_attic())
+    here = Office()
+    path = here.book_attic(optional: [here.cy, here.gus]).path()
     move(here.ann, here.south)
-    expect_state(here.bob, path, [here.ann, here.cy, here.dee], has_problems: true)
+    expect_state(here.bob, path, [here.ann, here.cy, here.gus], has_problems: true)
     shown = here.bob.client.get(path)
     expect shown.int_at("rooms.0.headcount") == 1 and shown.json_at("rooms.0.problems") == "[]"
 
     // With no building she joins remotely, and needs no seat.
     move(here.ann, none)
-    expect_state(here.bob, path, [here.ann, here.cy, here.dee], has_problems: false)
+    expect_state(here.bob, path, [here.ann, here.cy, here.gus], has_problems: false)
   })
 }
 
 test "a meeting is booked without problems, and names the same people without a room as a search" {
   with_server(() => {
-    here = SmallOffice()
-    found = office.find_times(here.bob, here.usual_meeting(), "10:00", "11:00")
-    booked = here.book_attic()
+    here = Office()
+    found = office.find_times(here.bob, here.wish(optional: [here.cy, here.gus]), "10:00", "11:00")
+    booked = here.book_attic(optional: [here.cy, here.gus]).reply
     expect booked.json_at("without_room") == found.json_at("without_room")
     expect here.bob.client.get(path_of(booked)).body == booked.body
-    expect_state(here.bob, path_of(booked), [here.cy, here.dee], has_problems: false)
+    expect_state(here.bob, path_of(booked), [here.cy, here.gus], has_problems: false)
   })
 }
 
 test "a meeting is marked for as long as its room shuts someone out" {
   with_server(() => {
-    here = SmallOffice()
-    path = path_of(here.book_attic())
+    here = Office()
+    path = here.book_attic(optional: [here.cy, here.gus]).path()
     for (access, has_problems) in [("[]", true), ("['step_free']", false)] {
-      here.change_attic("'access': {access}")
+      here.maintain("/rooms/{here.attic}", "'access': {access}")
       for reader in [here.bob, here.cy] {
-        expect_state(reader, path, [here.cy, here.dee], has_problems)
+        expect_state(reader, path, [here.cy, here.gus], has_problems)
       }
     }
   })
@@ -175,18 +176,18 @@ test "a meeting is marked for as long as its room shuts someone out" {
 
 test "someone who has declined needs no room" {
   with_server(() => {
-    here = SmallOffice()
-    path = path_of(here.book_attic())
+    here = Office()
+    path = here.book_attic(optional: [here.cy, here.gus]).path()
     move(here.ann, here.south)
     expect here.ann.client.delete("{path}/attendance").status() == 204
-    expect_state(here.bob, path, [here.cy, here.dee], has_problems: false)
+    expect_state(here.bob, path, [here.cy, here.gus], has_problems: false)
   })
 }
 
 test "someone who moves to another of the meeting's buildings brings their needs to its room" {
   with_server(() => {
-    here = SmallOffice()
-    _ = here.book_attic()
+    here = Office()
+    _ = here.book_attic(optional: [here.cy, here.gus])
     wish = meeting_of([here.ann.id, here.bob.id, here.cy.id])
     path = path_of(add_meeting(here.bob, wish, "14:00", [here.attic, here.cellar]))
     move(here.ann, here.south)

@@ -109,49 +109,6 @@ pub fn swap_item(client: TestClient, meeting_id: Str, item_id: Int, new_item_id:
   client.post("/setups/swaps", object("'meeting_id': '{meeting_id}', {items}"))
 }
 
-// North has the Attic and a screen, and South has the Cellar. Only Ann needs `step_free`, which
-// only the Attic has. Cy is in South, Dee has no building, and Fay is facilities staff.
-pub data SmallOffice {
-  south: Int,
-  attic: Int,
-  cellar: Int,
-  ann: Person,
-  bob: Person,
-  cy: Person,
-  dee: Person,
-  fay: Person,
-}
-
-pub fn SmallOffice.new() -> SmallOffice {
-  (north, south) = (add_building("North"), add_building("South"))
-  _ = add_item(north, "Screen A", "screen")
-  ann = add_person("ann", north)
-  expect ann.client.patch("/me", `{"access_needs": ["step_free"]}`).status() == 200
-  SmallOffice {
-    south,
-    attic: add_room(north, "Attic", 6, "'access': ['step_free']"),
-    cellar: add_room(south, "Cellar", 4),
-    ann,
-    bob: add_person("bob", north),
-    cy: add_person("cy", south),
-    dee: add_person("dee", none),
-    fay: add_person("fay", north, "facilities"),
-  }
-}
-
-// Ann and Bob are required, and Cy and Dee are optional.
-pub fn SmallOffice.usual_meeting(self) -> Text {
-  "{with_screen([@ann.id, @bob.id])}, 'optional': [{@cy.id}, {@dee.id}]"
-}
-
-pub fn SmallOffice.book_attic(self) -> Reply {
-  add_meeting(@bob, @usual_meeting(), "10:00", [@attic])
-}
-
-pub fn SmallOffice.change_attic(self, members: Str) {
-  expect @fay.client.patch("/rooms/{@attic}", object(members)).status() == 200
-}
-
 pub fn move(person: Person, building_id: Int?) {
   body = object("'building_id': {json.encode(building_id)}")
   expect admin().patch("/people/{person.id}", body).status() == 200
@@ -162,8 +119,8 @@ pub fn move(person: Person, building_id: Int?) {
 // North has the Attic for 2 and the Hall for 10, which take 5 minutes to set, and Screens A and B,
 // which take 10 and 20. South has the Cellar for 4, with a fixed screen.
 //
-// Ann, Bob and Dee are members in North, and Cy is one in South. Fay is facilities staff. Only Ann
-// needs `step_free`, which only North's rooms have.
+// Ann, Bob and Dee are members in North, Cy is one in South, and Gus has no building. Fay is
+// facilities staff. Only Ann needs `step_free`, which only North's rooms have.
 pub data Office {
   north: Int,
   south: Int,
@@ -177,6 +134,7 @@ pub data Office {
   cy: Person,
   dee: Person,
   fay: Person,
+  gus: Person,
 }
 
 pub fn Office.new() -> Office {
@@ -196,6 +154,7 @@ pub fn Office.new() -> Office {
     cy: add_person("cy", south),
     dee: add_person("dee", north),
     fay: add_person("fay", north, "facilities"),
+    gus: add_person("gus", none),
   }
 }
 
@@ -203,10 +162,16 @@ pub fn Office.maintain(self, path: Str, members: Str) {
   expect @fay.client.patch(path, object(members)).status() == 200
 }
 
-// Bob books it for Ann and himself, from 10:00 to 11:00, and is lent Screen A.
-pub fn Office.book_attic(self) -> Booking {
+// The members of a request for an hour with a screen, in which Ann and Bob are required.
+pub fn Office.wish(self, optional: [Person] = []) -> Text {
   wish = with_screen([@ann.id, @bob.id])
-  Booking { organizer: @bob, wish, reply: add_meeting(@bob, wish, "10:00", [@attic]) }
+  if optional.is_empty() { return wish }
+  "{wish}, 'optional': {json.encode(optional.map(person => person.id))}"
+}
+
+// Bob books that from 10:00 to 11:00, and is lent Screen A.
+pub fn Office.book_attic(self, optional: [Person] = []) -> Booking {
+  Booking { organizer: @bob, reply: add_meeting(@bob, @wish(optional), "10:00", [@attic]) }
 }
 
 // Dee asks for half an hour in it by herself.
@@ -214,8 +179,8 @@ pub fn Office.dee_books_attic(self, time: Str) -> Reply {
   add_meeting(@dee, meeting_of([@dee.id]).replace("60", "30"), time, [@attic])
 }
 
-// A meeting, with what its organizer first asked for and was told.
-pub data Booking { organizer: Person, wish: Text, reply: Reply }
+// A meeting, and the reply that its organizer got on booking it.
+pub data Booking { organizer: Person, reply: Reply }
 
 pub fn Booking.id(self) -> Text { @reply.text_at("id") }
 pub fn Booking.path(self) -> Text { path_of(@reply) }

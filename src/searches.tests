@@ -88,15 +88,15 @@ test "a search that makes no sense is refused" {
 
 fn Booking.replacing(self, wish: Str) -> Text { "{wish}, 'replacing': '{@id()}'" }
 
-fn Booking.find_replacement(self, from: Str, to: Str) -> Reply {
-  find_times(@organizer, @replacing(@wish), from, to)
+fn Office.find_replacement(self, meeting: Booking, from: Str, to: Str) -> Reply {
+  find_times(@bob, meeting.replacing(@wish()), from, to)
 }
 
 test "a meeting doesn't block the search for its replacement, which changes nothing" {
   with_server(() => {
     here = Office()
     meeting = here.book_attic()
-    found = meeting.find_replacement("10:30", "11:30")
+    found = here.find_replacement(meeting, "10:30", "11:30")
     expect found.int_at("offers.size") == 1
     expect found.text_at("offers.0.starts_at") == tuesday("10:30")
     expect found.text_at("offers.0.rooms.0.name") == "Attic"
@@ -104,7 +104,7 @@ test "a meeting doesn't block the search for its replacement, which changes noth
     expect found.text_at("offers.0.rooms.0.wheel_in.0.name") == "Screen A"
 
     expect here.bob.client.get(meeting.path()).body == meeting.reply.body
-    for wish in [meeting.wish, "{meeting.wish}, 'replacing': null"] {
+    for wish in [here.wish(), "{here.wish()}, 'replacing': null"] {
       expect find_times(here.bob, wish, "10:30", "11:30").json_at("offers") == "[]"
     }
   })
@@ -115,7 +115,7 @@ test "an appointment during the meeting that's being replaced still counts" {
     here = Office()
     meeting = here.book_attic()
     _ = add_appointment(here.ann, "Dentist", "10:30", "10:45")
-    found = meeting.find_replacement("10:00", "11:45")
+    found = here.find_replacement(meeting, "10:00", "11:45")
     expect found.int_at("offers.size") == 1
     expect found.text_at("offers.0.starts_at") == tuesday("10:45")
   })
@@ -135,7 +135,7 @@ test "a search for a replacement gets just the reply that it would after canceli
     expect found.json_at("offers.3.busy_optional") == "[{here.ann.id}]"
     expect here.bob.client.delete(meeting.path()).status() == 204
     expect find_times(here.bob, wish, "09:45", "13:00").body == found.body
-    expect meeting.find_replacement("09:45", "13:00").status() == 404
+    expect here.find_replacement(meeting, "09:45", "13:00").status() == 404
   })
 }
 
@@ -145,7 +145,7 @@ test "only its organizer searches for a meeting's replacement, and only until it
     meeting = here.book_attic()
     boss = Person { id: 1, client: admin() }
     for (asker, status) in [(here.ann, 403), (here.fay, 404), (boss, 404)] {
-      expect find_times(asker, meeting.replacing(meeting.wish), "14:00", "15:00").status() == status
+      expect find_times(asker, meeting.replacing(here.wish()), "14:00", "15:00").status() == status
     }
 
     for (time, expected) in [
@@ -154,34 +154,21 @@ test "only its organizer searches for a meeting's replacement, and only until it
       ("10:20", "409 too_late"),
     ] {
       wait_until(time)
-      expect outcome(meeting.find_replacement("14:00", "15:00")) == expected
+      expect outcome(here.find_replacement(meeting, "14:00", "15:00")) == expected
     }
   })
 }
 
-// Bob wants half an hour with Ann, in North. Its Attic seats 2 and its Hall 10, and each takes 5
-// minutes to set.
-data Pair { ann: Person, bob: Person, attic: Int, hall: Int }
-
-fn Pair.new() -> Pair {
-  north = add_building("North")
-  Pair {
-    ann: add_person("ann", north),
-    bob: add_person("bob", north),
-    attic: add_room(north, "Attic", 2, setup: 5),
-    hall: add_room(north, "Hall", 10, setup: 5),
-  }
-}
-
-fn Pair.wish(self) -> Text {
+// Bob wants half an hour with Ann.
+fn Office.half_hour(self) -> Text {
   "'required': [{@ann.id}, {@bob.id}], 'minutes': 30, 'layout': 'boardroom'"
 }
 
 // Describes each offer, as in "09:10 Attic from 09:05".
-fn Pair.offers(self, windows: [(Str, Str)], replacing: Str? = none) -> List<Text> {
+fn Office.offers(self, windows: [(Str, Str)], replacing: Str? = none) -> List<Text> {
   listed = windows.map(((from, to)) => "\{'from': '{tuesday(from)}', 'to': '{tuesday(to)}'}")
   more = "'windows': [{listed.join(", ")}], 'replacing': {json.encode(replacing)}"
-  found = @bob.client.post("/searches", object("{@wish()}, {more}"))
+  found = @bob.client.post("/searches", object("{@half_hour()}, {more}"))
   List.filled_by(found.int_at("offers.size"), i => {
     room = "offers.{i}.rooms.0"
     start = time_at(found, "offers.{i}.starts_at")
@@ -191,49 +178,50 @@ fn Pair.offers(self, windows: [(Str, Str)], replacing: Str? = none) -> List<Text
 
 test "a window that fits the meeting at no quarter hour is tried at its own start" {
   with_server(() => {
-    pair = Pair()
-    expect pair.offers([("09:10", "09:40")]) == ["09:10 Attic from 09:05"]
-    expect pair.offers([("09:10", "09:44")]) == ["09:10 Attic from 09:05"]
-    expect pair.offers([("09:10", "09:45")]) == ["09:15 Attic from 09:10"]
-    expect pair.offers([("09:10", "09:39")]).is_empty()
+    here = Office()
+    expect here.offers([("09:10", "09:40")]) == ["09:10 Attic from 09:05"]
+    expect here.offers([("09:10", "09:44")]) == ["09:10 Attic from 09:05"]
+    expect here.offers([("09:10", "09:45")]) == ["09:15 Attic from 09:10"]
+    expect here.offers([("09:10", "09:39")]).is_empty()
   })
 }
 
 test "each window is judged by itself, and no time is offered twice" {
   with_server(() => {
-    pair = Pair()
+    here = Office()
     windows: List<(Str, Str)> = [("09:10", "09:40"), ("09:10", "09:42"), ("09:00", "09:45")]
-    expect pair.offers(windows)
+    expect here.offers(windows)
       == ["09:00 Attic from 08:55", "09:10 Attic from 09:05", "09:15 Attic from 09:10"]
-    expect add_appointment(pair.ann, "Dentist", "09:39", "10:00").status() == 201
-    expect pair.offers(windows) == ["09:00 Attic from 08:55"]
+    expect add_appointment(here.ann, "Dentist", "09:39", "10:00").status() == 201
+    expect here.offers(windows) == ["09:00 Attic from 08:55"]
   })
 }
 
 test "if its room breaks, a meeting at ten past can be moved to another for the same time" {
   with_server(() => {
-    pair = Pair()
-    booked = add_meeting(pair.bob, pair.wish(), "10:10", [pair.attic])
-    expect admin().patch("/rooms/{pair.attic}", `{"in_service": false}`).status() == 200
-    expect pair.offers([("10:10", "10:40")], replacing: booked.text_at("id"))
+    here = Office()
+    booked = add_meeting(here.bob, here.half_hour(), "10:10", [here.attic])
+    expect admin().patch("/rooms/{here.attic}", `{"in_service": false}`).status() == 200
+    expect here.offers([("10:10", "10:40")], replacing: booked.text_at("id"))
       == ["10:10 Hall from 10:05"]
 
-    offer = "'starts_at': '{tuesday("10:10")}', 'room_ids': [{pair.hall}]"
-    moved = pair.bob.client.patch(office.path_of(booked), object("{pair.wish()}, {offer}"))
+    offer = "'starts_at': '{tuesday("10:10")}', 'room_ids': [{here.hall}]"
+    moved = here.bob.client.patch(office.path_of(booked), object("{here.half_hour()}, {offer}"))
     expect moved.status() == 200 and office.holds(moved) == "Hall 10:05, until 10:40"
   })
 }
 
 test "a window's start is offered exactly as it's written, and can be booked" {
   with_server(() => {
-    pair = Pair()
+    here = Office()
     (from, to) = ("2027-03-02T09:10:00.000001Z", "2027-03-02T09:40:00.000001Z")
     window = "\{'from': '{from}', 'to': '{to}'}"
-    found = pair.bob.client.post("/searches", object("{pair.wish()}, 'windows': [{window}]"))
+    found = here.bob.client.post("/searches", object("{here.half_hour()}, 'windows': [{window}]"))
     expect found.int_at("offers.size") == 1 and found.text_at("offers.0.starts_at") == from
 
-    offer = "'starts_at': '{from}', 'room_ids': [{pair.attic}]"
-    booked = pair.bob.client.post("/meetings", object("'title': 'Odd', {pair.wish()}, {offer}"))
+    offer = "'starts_at': '{from}', 'room_ids': [{here.attic}]"
+    booked =
+      here.bob.client.post("/meetings", object("'title': 'Odd', {here.half_hour()}, {offer}"))
     expect booked.status() == 201 and booked.text_at("ends_at") == to
   })
 }

@@ -5,8 +5,8 @@ import tasks
 import server/scenarios { Reply }
 import server/test_db
 import ./office {
-  Booking, Office, SmallOffice, add_building, add_item, add_meeting, add_person, add_room, holds,
-  meeting_of, moment, object, outcome, path_of, tuesday, wait_until, with_screen, with_server,
+  Booking, Office, add_building, add_item, add_meeting, add_person, add_room, holds, meeting_of,
+  moment, object, outcome, path_of, tuesday, wait_until, with_screen, with_server,
 }
 
 with scenarios
@@ -91,8 +91,8 @@ fn expect_problems(organizer: office.Person, expected: Str) {
 
 test "unmet access needs show on the meeting, and never in the list of setups" {
   with_server(() => {
-    here = SmallOffice()
-    path = path_of(here.book_attic())
+    here = Office()
+    path = here.book_attic(optional: [here.cy, here.gus]).path()
     for (change, listed, on_meeting) in [
       ("'access': []", "[]", `["access_needs_unmet"]`),
       ("'access': ['step_free']", "[]", "[]"),
@@ -102,7 +102,7 @@ test "unmet access needs show on the meeting, and never in the list of setups" {
         `["room_out_of_service","access_needs_unmet"]`,
       ),
     ] {
-      here.change_attic(change)
+      here.maintain("/rooms/{here.attic}", change)
       for staff in [here.fay.client, office.admin()] {
         expect staff.get("/setups").json_at("items.0.problems") == listed
       }
@@ -491,7 +491,7 @@ test "a swap that has to wait for another's hold is refused with the usual code"
   with_server(() => {
     here = Office()
     meeting = here.book_attic()
-    expect add_meeting(here.dee, meeting.wish, "14:00", [here.attic]).status() == 201
+    expect add_meeting(here.dee, here.wish(), "14:00", [here.attic]).status() == 201
     with db.Pool = db.new_pool(), db.Db = test_db.of_scene() {
       (_, refusal) = tasks.all(
         () => db.transaction(tx => {
