@@ -49,10 +49,10 @@ test "a booked item is taken from when its setup begins until the meeting ends" 
 test "a setup of a whole day runs into the meeting of the day before" {
   is_for_item = each(false, true)
   with_server(() => {
-    ann = add_person("ann", add_building("North"))
-    (attic, hall) =
-      (add_room(1, "Attic", 2), add_room(1, "Hall", 2, setup: if is_for_item { 0 } else { 1_440 }))
-    _ = add_item(1, "Screen A", "screen", if is_for_item { 1_440 } else { 0 })
+    north = add_building("North")
+    (ann, attic) = (add_person("ann", north), add_room(north, "Attic", 2))
+    hall = add_room(north, "Hall", 2, setup: if is_for_item { 0 } else { 1_440 })
+    _ = add_item(north, "Screen A", "screen", if is_for_item { 1_440 } else { 0 })
     wish = with_screen([ann.id])
     expect add_meeting(ann, wish, "10:00", [if is_for_item { attic } else { hall }]).status() == 201
 
@@ -160,8 +160,8 @@ test "of two bookings at once, each requiring the other's optional attendee, one
 test "a retry doesn't book twice, even if a reply is lost" {
   set_time_limit(5m)
   with_server(() => {
-    ann = add_person("ann", add_building("North"))
-    room = add_room(1, "Attic", 2)
+    north = add_building("North")
+    (ann, room) = (add_person("ann", north), add_room(north, "Attic", 2))
     retrying = Person { id: ann.id, client: ann.client.with_header("idempotency-key", "k") }
     _ = simulate(only: [:lost_reply], () => add_meeting(retrying, meeting_of([ann.id]), "10:00", [
       room,

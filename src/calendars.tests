@@ -19,7 +19,7 @@ test "others see when I'm busy, but not why or with how many things" {
     expect bo.client.get("/people/{ann.id}/busy?{morning}").body
       == `{"busy":[{"starts_at":"2027-03-02T09:00:00.000Z","ends_at":"2027-03-02T11:00:00.000Z"}]}`
     expect ann.client.get("/people/{bo.id}/busy?{morning}").body == `{"busy":[]}`
-    expect ann.client.get("/people/99/busy?{morning}").status() == 404
+    expect ann.client.get("/people/{office.unknown_id}/busy?{morning}").status() == 404
   })
 }
 

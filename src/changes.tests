@@ -118,7 +118,7 @@ test "a room or an item that's out of service prevents lengthening, and no other
     }
 
     here.maintain("/rooms/{here.attic}", "'access': []")
-    here.maintain("/items/{here.screen_a}", "'building_id': 2, 'setup_minutes': 30")
+    here.maintain("/items/{here.screen_a}", "'building_id': {here.south}, 'setup_minutes': 30")
     expect here.fay.client.delete("/rooms/{here.attic}/layouts/boardroom").status() == 204
     longer = meeting.change("'minutes': 90")
     expect holds(longer) == "Attic 09:50, Screen A 09:50, until 11:30"
@@ -183,7 +183,7 @@ test "a rebooking is refused as a booking would be, and leaves the meeting as it
       "'optional': [{here.ann.id}]",
       "'optional': null",
       "'required': []",
-      "'required': [99]",
+      "'required': [{office.unknown_id}]",
       "'layout': 'U Shape'",
       "'equipment': \{'screen': -1}",
       "'starts_at': '9999-01-01T00:00:00Z'",
@@ -321,7 +321,7 @@ test "of a change and a booking that race for a room, a screen or a person, one 
   with_server(() => {
     here = Office()
     meeting = here.book_attic()
-    here.maintain("/items/2", "'in_service': false")
+    here.maintain("/items/{here.screen_b}", "'in_service': false")
     (change, from) = if is_move {
       (starting("14:00"), "13:50")
     } else {

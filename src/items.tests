@@ -1,6 +1,6 @@
 import keys
 import server/scenarios
-import ./office { add_building, add_item, add_person, admin, with_server }
+import ./office { add_building, add_item, add_person, admin, object, unknown_id, with_server }
 
 with scenarios
 with Keys, keys.KeyChecks = office.fake_keys()
@@ -9,10 +9,11 @@ test "facilities staff move an item between buildings" {
   with_server(() => {
     (north, south) = (add_building("North"), add_building("South"))
     (ann, id) = (add_person("ann", north).client, add_item(north, "Screen A", "screen", 10))
-    expect ann.patch("/items/{id}", `{"building_id": 2}`).status() == 403
-    expect admin().patch("/items/{id}", `{"building_id": 9}`).status() == 400
+    to_south = object("'building_id': {south}")
+    expect ann.patch("/items/{id}", to_south).status() == 403
+    expect admin().patch("/items/{id}", object("'building_id': {unknown_id}")).status() == 400
     expect admin().patch("/items/{id}", `{"setup_minutes": -1}`).status() == 400
-    expect admin().patch("/items/{id}", `{"building_id": 2}`).status() == 200
+    expect admin().patch("/items/{id}", to_south).status() == 200
 
     expect ann.get("/items?building_id={north}").int_at("items.size") == 0
     expect ann.get("/items?building_id={south}").int_at("items.0.setup_minutes") == 10

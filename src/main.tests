@@ -19,6 +19,7 @@ const needs: List<Text> = ["ramp", "hearing_loop"]
 
 type Trial {
   rng: Rng,
+  buildings: List<Int> = [],
   model: Model = Model {},
   clients: Map<Int, TestClient> = Map(),
   problems_seen: Set<Text> = Set(),
@@ -52,7 +53,7 @@ fn Trial.random_equipment(edit self, most: Int) -> Map<Text, Int> {
 
 fn Trial.random_person(edit self) -> Person {
   Person {
-    building_id: if @one_in(5) { none } else { 1 + @rng.below(2) },
+    building_id: if @one_in(5) { none } else { @pick(@buildings) },
     access_needs: needs.filter(_ => @one_in(5)),
   }
 }
@@ -69,7 +70,7 @@ fn Trial.random_room(edit self, building_id: Int, name: Str) -> Room {
 
 fn Trial.random_item(edit self, name: Str) -> Item {
   Item {
-    building_id: 1 + @rng.below(2),
+    building_id: @pick(@buildings),
     name,
     in_service: not @one_in(8),
     kind: @pick(kinds),
@@ -94,14 +95,14 @@ fn Trial.random_wish(edit self) -> Wish {
 // ## The office
 
 fn Trial.set_up(edit self) {
-  for name in ["North", "South"] { _ = office.add_building(name) }
+  @buildings = [office.add_building("North"), office.add_building("South")]
   for i in 0..14 {
     item = @random_item("Item {i}")
     @model.items[created(admin().post("/items", json.encode(item)))] = item
   }
 
   for i in 0..8 {
-    room = @random_room(1 + i % 2, "Room {i}")
+    room = @random_room(@buildings[i % 2], "Room {i}")
     id = created(admin().post("/rooms", json.encode(room)))
     @model.rooms[id] = room
     for name in layouts {
@@ -345,7 +346,7 @@ fn Trial.swap_item(edit self) {
       and @model.item(id).building_id == was.building_id
   })
 
-  new_id = if @one_in(20) { 99 } else { @usually(alike, @model.items.keys()) }
+  new_id = if @one_in(20) { office.unknown_id } else { @usually(alike, @model.items.keys()) }
   reply = office.swap_item(admin(), meeting.id, old_id, new_id)
   @outcomes_seen.add("swap {outcome(reply)}")
   expect outcome(reply) == @model.outcome_of_swap(meeting, old_id, new_id)
@@ -449,7 +450,8 @@ fn Trial.change_person(edit self) {
 fn Trial.move_required(edit self) {
   sound = @model.meetings.filter(meeting => not @model.has_problems(meeting))
   id = @usually(sound.flat_map(meeting => meeting.wish.required), @model.people.keys())
-  @move(id, if @model.person(id).building_id == 1 { 2 } else { 1 })
+  home = @model.person(id).building_id
+  @move(id, @buildings.first_where(other => other != home))
 }
 
 fn Trial.move(edit self, id: Int, building_id: Int?) {

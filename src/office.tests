@@ -37,6 +37,12 @@ pub fn add_building(name: Str) -> Int {
 
 pub data Person { id: Int, client: TestClient }
 
+// The API promises that this is person 1.
+pub fn first_admin() -> Person { Person { id: 1, client: admin() } }
+
+// No scene adds this many of anything.
+pub const unknown_id = 99
+
 pub fn add_person(name: Str, building_id: Int?, role: Str = "member") -> Person {
   body = object("'name': '{name}', 'role': '{role}', 'building_id': {json.encode(building_id)}")
   id = created(admin().post("/people", body))

@@ -3,8 +3,8 @@ import tasks
 import server/scenarios { Reply, anonymous }
 import server/test_db
 import ./office {
-  Office, Person, add_building, add_person, admin, meeting_of, object, outcome, tuesday,
-  with_server, with_token,
+  Office, Person, add_building, add_person, admin, first_admin, meeting_of, object, outcome,
+  tuesday, with_server, with_token,
 }
 
 with scenarios
@@ -24,29 +24,30 @@ test "only admins add people and hand out tokens" {
     expect ann.client.post("/people", `{"name": "bo", "role": "admin"}`).status() == 403
     expect ann.client.patch("/people/{ann.id}", `{"role": "admin"}`).status() == 403
     expect ann.client.patch("/me", `{"role": "admin", "access_needs": []}`).status() == 400
-    expect ann.client.post("/people/1/token", "").status() == 403
-    expect ann.client.delete("/people/1/token").status() == 403
+    expect ann.client.post("/people/{first_admin().id}/token", "").status() == 403
+    expect ann.client.delete("/people/{first_admin().id}/token").status() == 403
   })
 }
 
 test "facilities staff maintain rooms, layouts and items, until they lose that role" {
   with_server(() => {
-    fay = add_person("fay", add_building("North"), "facilities")
-    expect maintain(fay.client) == [201, 200, 200, 204, 201, 200, 200]
-    expect admin().patch("/people/{fay.id}", `{"role": "member"}`).status() == 200
-    expect maintain(fay.client) == List.filled(7, 403)
+    here = Office()
+    expect fay_maintains(here) == [201, 200, 200, 204, 201, 200, 200]
+    expect admin().patch("/people/{here.fay.id}", `{"role": "member"}`).status() == 200
+    expect fay_maintains(here) == List.filled(7, 403)
   })
 }
 
-fn maintain(client: scenarios.TestClient) -> List<Int> {
+fn fay_maintains(here: Office) -> List<Int> {
+  (fay, in_north) = (here.fay.client, "'building_id': {here.north}")
   replies = [
-    client.post("/rooms", `{"building_id": 1, "name": "Attic"}`),
-    client.patch("/rooms/1", `{"in_service": false}`),
-    client.put("/rooms/1/layouts/theater", `{"seats": 9}`),
-    client.delete("/rooms/1/layouts/theater"),
-    client.post("/items", `{"building_id": 1, "name": "Screen A", "kind": "screen"}`),
-    client.patch("/items/1", `{"in_service": false}`),
-    client.get("/setups"),
+    fay.post("/rooms", object("{in_north}, 'name': 'Den'")),
+    fay.patch("/rooms/{here.attic}", `{"in_service": false}`),
+    fay.put("/rooms/{here.attic}/layouts/theater", `{"seats": 9}`),
+    fay.delete("/rooms/{here.attic}/layouts/theater"),
+    fay.post("/items", object("{in_north}, 'name': 'Screen C', 'kind': 'screen'")),
+    fay.patch("/items/{here.screen_a}", `{"in_service": false}`),
+    fay.get("/setups"),
   ]
 
   replies.map(reply => reply.status())
@@ -82,11 +83,11 @@ test "the first admin's token can't be revoked or replaced, and only admins are 
       (eve.client, "409 first_admin"),
       (ann.client, "403"),
     ] {
-      expect outcome(client.delete("/people/1/token")) == expected
-      expect outcome(client.post("/people/1/token", "")) == expected
+      expect outcome(client.delete("/people/{first_admin().id}/token")) == expected
+      expect outcome(client.post("/people/{first_admin().id}/token", "")) == expected
     }
 
-    expect test_db.read_rows() == before and admin().get("/me").int_at("id") == 1
+    expect test_db.read_rows() == before and admin().get("/me").int_at("id") == first_admin().id
   })
 }
 
@@ -97,7 +98,8 @@ test "a token that an older build issued for the first admin gets 401, and other
       // Bo's token becomes the first admin's.
       hash = db.one<List<u8>>("select token_hash from {access.people()} where id = {bo.id}")
       expect admin().delete("/people/{bo.id}/token").status() == 204
-      expect db.execute(db.unchecked("update person set token_hash = {hash} where id = 1")) == 1
+      id = first_admin().id
+      expect db.execute(db.unchecked("update person set token_hash = {hash} where id = {id}")) == 1
     }
 
     expect bo.client.get("/me").status() == 401
@@ -118,7 +120,7 @@ test "a token works until an admin is told that it has ended, and no longer" (
 ) {
   set_time_limit(5m)
   with_server(() => {
-    people = [Person { id: 1, client: admin() }, add_person("ann", none)]
+    people = [first_admin(), add_person("ann", none)]
     eve = add_person("eve", none, "admin")
     var tokens = people.map(owner => Issued { owner })
     for request in requests {
@@ -184,16 +186,16 @@ fn Loss.inflict(self, id: Int) -> Reply {
   }
 }
 
-// A read and a write for each role that has them. Person 2 is Ann, who has no building.
-fn requests() -> List<(Str, Str, Text)> {
+// A read and a write for each role that has them. Ann has no building.
+fn requests(ann: Person) -> List<(Str, Text, Text)> {
   window = "\{'from': '{tuesday("10:00")}', 'to': '{tuesday("11:00")}'}"
   place = "'starts_at': '{tuesday("10:00")}', 'room_ids': []"
   [
-    ("POST", "/searches", object("{meeting_of([2])}, 'windows': [{window}]")),
-    ("POST", "/meetings", object("'title': 'Farewell', {meeting_of([2])}, {place}")),
+    ("POST", "/searches", object("{meeting_of([ann.id])}, 'windows': [{window}]")),
+    ("POST", "/meetings", object("'title': 'Farewell', {meeting_of([ann.id])}, {place}")),
     ("GET", "/setups", object("")),
     ("POST", "/buildings", object("'name': 'Folly'")),
-    ("POST", "/people/2/token", object("")),
+    ("POST", "/people/{ann.id}/token", object("")),
     ("POST", "/people", object("'name': 'Friend', 'role': 'admin'")),
   ]
 }
@@ -201,8 +203,7 @@ fn requests() -> List<(Str, Str, Text)> {
 test "a request has only the rights that its caller still has when it's carried out" {
   loss = each(Loss.all)
   with_server(() => {
-    _ = add_person("ann", none)
-    statuses = requests().map(((method, path, body)) => {
+    statuses = requests(add_person("ann", none)).map(((method, path, body)) => {
       eve = add_person("eve", none, "admin")
       (status, _) = overtaken(
         () => eve.client.with_slow_body(2s).call(method, path, body),
@@ -303,6 +304,7 @@ fn writes(here: Office, eve: Person) -> List<(Role, Str, Text, Text)> {
   dentist = office.add_appointment(eve, "Dentist", "08:00", "09:00").text_at("id")
   (from, to) = (tuesday("15:00"), tuesday("16:00"))
   booking = "{meeting_of([here.cy.id])}, 'starts_at': '{from}', 'room_ids': [{here.cellar}]"
+  in_north = "'building_id': {here.north}"
   items = "'item_id': {here.screen_a}, 'new_item_id': {here.screen_b}"
   [
     (:member, "POST", "/appointments", "'title': 'Vet', 'starts_at': '{from}', 'ends_at': '{to}'"),
@@ -312,15 +314,15 @@ fn writes(here: Office, eve: Person) -> List<(Role, Str, Text, Text)> {
     (:member, "DELETE", own, ""),
     (:member, "DELETE", "{invited}/attendance", ""),
     (:facilities, "POST", "/buildings", "'name': 'Folly'"),
-    (:facilities, "PATCH", "/buildings/1", "'name': 'Folly'"),
-    (:facilities, "POST", "/rooms", "'building_id': 1, 'name': 'Den'"),
+    (:facilities, "PATCH", "/buildings/{here.north}", "'name': 'Folly'"),
+    (:facilities, "POST", "/rooms", "{in_north}, 'name': 'Den'"),
     (:facilities, "PATCH", "/rooms/{here.hall}", "'in_service': false"),
     (:facilities, "PUT", "/rooms/{here.hall}/layouts/theater", "'seats': 9"),
     (:facilities, "DELETE", "/rooms/{here.hall}/layouts/boardroom", ""),
-    (:facilities, "POST", "/items", "'building_id': 1, 'name': 'Screen C', 'kind': 'screen'"),
+    (:facilities, "POST", "/items", "{in_north}, 'name': 'Screen C', 'kind': 'screen'"),
     (:facilities, "PATCH", "/items/{here.screen_a}", "'in_service': false"),
     (:facilities, "POST", "/setups/swaps", "'meeting_id': '{meeting.id()}', {items}"),
-    (:admin, "POST", "/people", "'name': 'Friend', 'role': 'admin', 'building_id': 1"),
+    (:admin, "POST", "/people", "'name': 'Friend', 'role': 'admin', {in_north}"),
     (:admin, "PATCH", "/people/{here.dee.id}", "'role': 'admin'"),
     (:admin, "POST", "/people/{here.dee.id}/token", ""),
     (:admin, "DELETE", "/people/{here.dee.id}/token", ""),
@@ -410,9 +412,10 @@ test "people set their own access needs, which the directory leaves out" {
 test "an admin moves someone to another building" {
   with_server(() => {
     (ann, south) = (add_person("ann", add_building("North")), add_building("South"))
-    expect admin().patch("/people/{ann.id}", `{"building_id": 9}`).status() == 400
-    expect admin().patch("/people/{ann.id}", `{"building_id": 2}`).text_at("name") == "ann"
+    path = "/people/{ann.id}"
+    expect admin().patch(path, object("'building_id': {office.unknown_id}")).status() == 400
+    expect admin().patch(path, object("'building_id': {south}")).text_at("name") == "ann"
     expect ann.client.get("/me").int_at("building_id") == south
-    expect admin().patch("/people/1", `{"role": "member"}`).status() == 409
+    expect admin().patch("/people/{first_admin().id}", `{"role": "member"}`).status() == 409
   })
 }

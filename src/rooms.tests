@@ -2,7 +2,7 @@ import json
 import keys
 import random { Rng }
 import server/scenarios
-import ./office { add_building, add_person, add_room, admin, with_server }
+import ./office { add_building, add_person, add_room, admin, object, unknown_id, with_server }
 
 with scenarios
 with Keys, keys.KeyChecks = office.fake_keys()
@@ -39,15 +39,16 @@ test "rooms are listed by building" {
 
 test "rooms and layouts that make no sense are refused" {
   with_server(() => {
-    id = add_room(add_building("North"), "Attic", 8)
-    _ = add_building("South")
-    expect admin().post("/rooms", `{"building_id": 1, "name": "Attic"}`).status() == 409
-    expect admin().post("/rooms", `{"building_id": 9, "name": "Den"}`).status() == 400
-    expect admin().patch("/rooms/{id}", `{"building_id": 2}`).status() == 400
+    (north, south) = (add_building("North"), add_building("South"))
+    id = add_room(north, "Attic", 8)
+    expect admin().post("/rooms", object("'building_id': {north}, 'name': 'Attic'")).status() == 409
+    expect admin().post("/rooms", object("'building_id': {unknown_id}, 'name': 'Den'")).status()
+      == 400
+    expect admin().patch("/rooms/{id}", object("'building_id': {south}")).status() == 400
     expect admin().patch("/rooms/{id}", `{"fixtures": {"screen": -1}}`).status() == 400
     expect admin().patch("/rooms/{id}", `{"fixtures": {"Screen": 1}}`).status() == 400
     expect admin().put("/rooms/{id}/layouts/theater", `{"seats": 0}`).status() == 400
-    expect admin().put("/rooms/9/layouts/theater", `{"seats": 1}`).status() == 404
+    expect admin().put("/rooms/{unknown_id}/layouts/theater", `{"seats": 1}`).status() == 404
   })
 }
 
@@ -86,7 +87,7 @@ test "a room lists just the fixtures that it has, and only those count toward it
       for kind, count in changes { wanted[kind] = count }
       wanted.retain((_, count) => count > 0)
 
-      reply = admin().patch("/rooms/{id}", office.object("'fixtures': {json.encode(changes)}"))
+      reply = admin().patch("/rooms/{id}", object("'fixtures': {json.encode(changes)}"))
       expect reply.status() == if wanted.size <= 50 { 200 } else { 400 }
       if wanted.size <= 50 { expected = wanted } else { refusals += 1 }
     }

@@ -1,9 +1,9 @@
 import keys
 import server/scenarios { Reply }
 import ./office {
-  Booking, Office, Person, add_appointment, add_building, add_item, add_meeting, add_person,
-  add_room, admin, find_times, meeting_of, object, outcome, time_at, tuesday, wait_until,
-  with_screen, with_server,
+  Booking, Office, add_appointment, add_building, add_item, add_meeting, add_person, add_room,
+  admin, find_times, meeting_of, object, outcome, time_at, tuesday, wait_until, with_screen,
+  with_server,
 }
 
 with scenarios
@@ -14,10 +14,10 @@ test "a search finds a room in each building, and says what to wheel in" {
     (north, south) = (add_building("North"), add_building("South"))
     (ann, bo, cy) = (add_person("ann", north), add_person("bo", south), add_person("cy", none))
     _ = add_room(north, "Hall", 40, "'fixtures': \{'screen': 1}")
-    _ = add_room(north, "Attic", 2, "'fixtures': \{'screen': 1}")
+    attic = add_room(north, "Attic", 2, "'fixtures': \{'screen': 1}")
     _ = add_room(south, "Loft", 1)
-    _ = add_room(south, "Garden", 4, "'access': ['step_free']", setup: 5)
-    _ = add_item(south, "Screen A", "screen", 10)
+    garden = add_room(south, "Garden", 4, "'access': ['step_free']", setup: 5)
+    screen = add_item(south, "Screen A", "screen", 10)
     _ = bo.client.patch("/me", `{"access_needs": ["step_free"]}`)
     _ = add_appointment(bo, "Dentist", "09:00", "10:00")
     _ = add_appointment(cy, "Interview", "09:00", "12:00")
@@ -28,26 +28,28 @@ test "a search finds a room in each building, and says what to wheel in" {
         'starts_at': '{tuesday("10:00")}', 'ends_at': '{tuesday("11:00")}',
         'busy_optional': [{cy.id}],
         'rooms': [
-          \{'id': 2, 'name': 'Attic', 'building_id': 1, 'spare_seats': 1,
+          \{'id': {attic}, 'name': 'Attic', 'building_id': {north}, 'spare_seats': 1,
             'held_from': '{tuesday("10:00")}', 'wheel_in': []},
-          \{'id': 4, 'name': 'Garden', 'building_id': 2, 'spare_seats': 3,
+          \{'id': {garden}, 'name': 'Garden', 'building_id': {south}, 'spare_seats': 3,
             'held_from': '{tuesday("09:50")}',
             'wheel_in': [
-              \{'id': 1, 'name': 'Screen A', 'kind': 'screen', 'held_from': '{tuesday("09:50")}'}]}]}],
+              \{'id': {screen}, 'name': 'Screen A', 'kind': 'screen',
+                'held_from': '{tuesday("09:50")}'}]}]}],
       'without_room': [{cy.id}]
       """)
     expect find_times(ann, wanted, "09:00", "11:00").body
       == json.encode(json.decode<json.Tree>(expected))
 
-    _ = admin().patch("/items/1", `{"in_service": false}`)
+    _ = admin().patch("/items/{screen}", `{"in_service": false}`)
     expect find_times(ann, wanted, "09:00", "11:00").int_at("offers.size") == 0
   })
 }
 
 test "nothing is offered whose setup would have begun already" {
   with_server(() => {
-    ann = add_person("ann", add_building("North"))
-    _ = add_room(1, "Attic", 2, setup: 20)
+    north = add_building("North")
+    ann = add_person("ann", north)
+    _ = add_room(north, "Attic", 2, setup: 20)
     today = "'windows': [\{'from': '2027-03-01T00:00:00Z', 'to': '2027-03-01T18:00:00+01:00'}]"
     found = ann.client.post("/searches", object("{meeting_of([ann.id])}, {today}"))
     expect found.text_at("offers.0.starts_at") == "2027-03-01T09:30:00.000Z"
@@ -71,7 +73,7 @@ test "a search that makes no sense is refused" {
     alone = meeting_of([ann.id])
     for wanted in [
       meeting_of([]),
-      meeting_of([99]),
+      meeting_of([office.unknown_id]),
       "{alone}, 'optional': [{ann.id}]",
       alone.replace("60", "0"),
       "{alone}, 'equipmnt': \{}",
@@ -143,8 +145,7 @@ test "only its organizer searches for a meeting's replacement, and only until it
   with_server(() => {
     here = Office()
     meeting = here.book_attic()
-    boss = Person { id: 1, client: admin() }
-    for (asker, status) in [(here.ann, 403), (here.fay, 404), (boss, 404)] {
+    for (asker, status) in [(here.ann, 403), (here.fay, 404), (office.first_admin(), 404)] {
       expect find_times(asker, meeting.replacing(here.wish()), "14:00", "15:00").status() == status
     }
 

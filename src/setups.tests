@@ -6,7 +6,7 @@ import server/scenarios { Reply }
 import server/test_db
 import ./office {
   Booking, Office, add_building, add_item, add_meeting, add_person, add_room, holds, meeting_of,
-  moment, object, outcome, path_of, tuesday, wait_until, with_screen, with_server,
+  moment, object, outcome, path_of, tuesday, unknown_id, wait_until, with_screen, with_server,
 }
 
 with scenarios
@@ -17,67 +17,63 @@ test "facilities staff see what to set up and when, but not for whom or why" {
     north = add_building("North")
     (ann, fay) = (add_person("ann", north), add_person("fay", north, "facilities").client)
     attic = add_room(north, "Attic", 2, setup: 15)
-    _ = add_item(north, "Screen A", "screen", 10)
+    screen = add_item(north, "Screen A", "screen", 10)
     _ = add_meeting(ann, meeting_of([ann.id]), "14:00", [attic])
     id = add_meeting(ann, with_screen([ann.id]), "10:00", [attic]).text_at("id")
 
     first = fay.get("/setups?building_id={north}&limit=1")
     expected = office.object("""
-      'meeting_id': '{id}', 'room_id': 1, 'room_name': 'Attic', 'building_id': 1,
+      'meeting_id': '{id}', 'room_id': {attic}, 'room_name': 'Attic', 'building_id': {north},
       'held_from': '{tuesday("09:45")}',
       'starts_at': '{tuesday("10:00")}', 'ends_at': '{tuesday("11:00")}',
       'headcount': 1, 'layout': 'boardroom', 'equipment': \{'screen': 1},
-      'wheel_in': [\{'id': 1, 'name': 'Screen A', 'kind': 'screen', 'held_from': '{tuesday("09:50")}'}],
+      'wheel_in': [
+        \{'id': {screen}, 'name': 'Screen A', 'kind': 'screen', 'held_from': '{tuesday("09:50")}'}],
       'problems': []
       """)
     expect first.json_at("items.0") == json.encode(json.decode<json.Tree>(expected))
     expect fay.get("/setups?after={first.text_at("next")}").text_at("items.0.starts_at")
       == tuesday("14:00")
-    expect fay.get("/setups?building_id=9").int_at("items.size") == 0
+    expect fay.get("/setups?building_id={unknown_id}").int_at("items.size") == 0
     expect ann.client.get("/setups").status() == 403
   })
 }
 
 test "a change that spoils a booking shows to its organizer, and to staff unless it's a need" {
   with_server(() => {
-    (north, staff) = (add_building("North"), office.admin())
-    _ = add_building("South")
+    (north, south, staff) = (add_building("North"), add_building("South"), office.admin())
     (ann, bo) = (add_person("ann", north), add_person("bo", north))
     attic = add_room(north, "Attic", 2, "'fixtures': \{'screen': 1}")
-    _ = add_item(north, "Screen A", "screen", 10)
+    screen = add_item(north, "Screen A", "screen", 10)
     _ = add_meeting(ann, "{meeting_of([ann.id, bo.id])}, 'equipment': \{'screen': 2}", "10:00", [
       attic,
     ])
     expect_problems(ann, "[]")
 
+    (room, item) = ("/rooms/{attic}", "/items/{screen}")
     for (path, change, undo, problem) in [
-      ("/rooms/1", `{"in_service": false}`, `{"in_service": true}`, "room_out_of_service"),
+      (room, "'in_service': false", "'in_service': true", "room_out_of_service"),
+      (room, "'fixtures': \{'screen': 0}", "'fixtures': \{'screen': 1}", "equipment_missing"),
+      (item, "'in_service': false", "'in_service': true", "equipment_missing"),
+      (item, "'building_id': {south}", "'building_id': {north}", "equipment_missing"),
+      (item, "'kind': 'easel'", "'kind': 'screen'", "equipment_missing"),
+      (item, "'setup_minutes': 11", "'setup_minutes': 10", "setup_too_short"),
       (
-        "/rooms/1",
-        `{"fixtures": {"screen": 0}}`,
-        `{"fixtures": {"screen": 1}}`,
-        "equipment_missing",
-      ),
-      ("/items/1", `{"in_service": false}`, `{"in_service": true}`, "equipment_missing"),
-      ("/items/1", `{"building_id": 2}`, `{"building_id": 1}`, "equipment_missing"),
-      ("/items/1", `{"kind": "easel"}`, `{"kind": "screen"}`, "equipment_missing"),
-      ("/items/1", `{"setup_minutes": 11}`, `{"setup_minutes": 10}`, "setup_too_short"),
-      (
-        "/people/3",
-        `{"access_needs": ["step_free"]}`,
-        `{"access_needs": []}`,
+        "/people/{bo.id}",
+        "'access_needs': ['step_free']",
+        "'access_needs': []",
         "access_needs_unmet",
       ),
     ] {
-      expect staff.patch(path, change).status() == 200
+      expect staff.patch(path, object(change)).status() == 200
       expect_problems(ann, "[\"{problem}\"]")
-      expect staff.patch(path, undo).status() == 200
+      expect staff.patch(path, object(undo)).status() == 200
       expect_problems(ann, "[]")
     }
 
-    _ = staff.put("/rooms/1/layouts/boardroom", `{"seats": 1, "setup_minutes": 11}`)
+    _ = staff.put("{room}/layouts/boardroom", `{"seats": 1, "setup_minutes": 11}`)
     expect_problems(ann, `["too_few_seats","setup_too_short"]`)
-    _ = staff.delete("/rooms/1/layouts/boardroom")
+    _ = staff.delete("{room}/layouts/boardroom")
     expect_problems(ann, `["too_few_seats"]`)
   })
 }
@@ -118,20 +114,21 @@ const tags: List<Text> = ["ramp", "hearing_loop", "braille"]
 
 fn some_tags(edit rng: Rng) -> Text { json.encode(tags.filter(_ => rng.below(3) == 0)) }
 
-// Changes anything about the first room or the first item that facilities staff can.
-fn tamper(edit rng: Rng, staff: scenarios.TestClient) {
+// Changes anything about the room or the item that facilities staff can.
+fn tamper(edit rng: Rng, staff: scenarios.TestClient, room_id: Int, item_id: Int) {
+  (room, layout) = ("/rooms/{room_id}", "/rooms/{room_id}/layouts/boardroom")
   in_service = "'in_service': {rng.below(2) == 0}"
   setup = "'setup_minutes': {rng.below(2)}"
   reply = match rng.below(5) {
-    0 => staff.patch("/rooms/1", object("'access': {some_tags(edit rng)}"))
-    1 => staff.patch("/rooms/1", object("{in_service}, 'fixtures': \{'screen': {rng.below(2)}}"))
-    2 => staff.put("/rooms/1/layouts/boardroom", object("'seats': {1 + rng.below(4)}, {setup}"))
+    0 => staff.patch(room, object("'access': {some_tags(edit rng)}"))
+    1 => staff.patch(room, object("{in_service}, 'fixtures': \{'screen': {rng.below(2)}}"))
+    2 => staff.put(layout, object("'seats': {1 + rng.below(4)}, {setup}"))
     3 => {
-      _ = staff.put("/rooms/1/layouts/boardroom", `{"seats": 1}`)
-      expect staff.delete("/rooms/1/layouts/boardroom").status() == 204
+      _ = staff.put(layout, `{"seats": 1}`)
+      expect staff.delete(layout).status() == 204
       return
     }
-    else => staff.patch("/items/1", object("{in_service}, {setup}"))
+    else => staff.patch("/items/{item_id}", object("{in_service}, {setup}"))
   }
 
   expect reply.status() == 200
@@ -145,7 +142,7 @@ test "whatever staff change, a room's setups are alike if as many attend from it
     var rng = random.new(seed)
     (north, south) = (add_building("North"), add_building("South"))
     attic = add_room(north, "Attic", 4, "'access': {json.encode(tags)}")
-    _ = add_item(north, "Screen A", "screen")
+    screen = add_item(north, "Screen A", "screen")
     fay = add_person("fay", north, "facilities").client
     people = List.filled_by(8, i => add_person("person{i}", north))
     for hour in 10..20 {
@@ -161,7 +158,7 @@ test "whatever staff change, a room's setups are alike if as many attend from it
       home = json.encode(buildings[rng.below(4)])
       details = object("'building_id': {home}, 'access_needs': {some_tags(edit rng)}")
       expect office.admin().patch("/people/{people[rng.below(8)].id}", details).status() == 200
-      tamper(edit rng, fay)
+      tamper(edit rng, fay, attic, screen)
 
       listed = fay.get("/setups")
       var by_headcount = Map<Int, Text>()
@@ -260,9 +257,9 @@ test "a swap gets 400 for its fields, and then 404, even after the meeting has e
         expect fay.post("/setups/swaps", object(members)).status() == 400
       }
 
-      for item in [a, b] { expect here.refused_swap(meeting, item, 99) == "400" }
-      for item in [b, 99] { expect here.refused_swap(meeting, item, a) == "404" }
-      expect office.swap_item(fay, unknown_meeting, a, 99).status() == 400
+      for item in [a, b] { expect here.refused_swap(meeting, item, unknown_id) == "400" }
+      for item in [b, unknown_id] { expect here.refused_swap(meeting, item, a) == "404" }
+      expect office.swap_item(fay, unknown_meeting, a, unknown_id).status() == 400
       expect office.swap_item(fay, unknown_meeting, a, b).status() == 404
     }
   })
