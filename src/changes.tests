@@ -1,7 +1,6 @@
 import keys
 import tasks
 import server/scenarios
-import server/test_db
 import ./office {
   Booking, Office, add_appointment, add_meeting, admin, busy_times, holds, meeting_of, object,
   outcome, path_of, time_at, tuesday, wait_until, with_screen, with_server,
@@ -359,27 +358,25 @@ test "a lengthening that has to wait for another's hold is refused with the usua
     here = Office()
     meeting = here.book_attic()
     expect add_meeting(here.dee, here.wish(), "14:00", [here.attic]).status() == 201
-    with db.Pool = db.new_pool(), db.Db = test_db.of_scene() {
-      (_, refusal) = tasks.all(
-        () => db.transaction(tx => {
-          expect take_from_noon(edit tx, prize) > 0
-          expect office.comes_to_block_another(edit tx)
-        }),
-        () => meeting.refusal("'minutes': 121"),
+    refusal = meeting.refusal_of(
+      () => office.held_up(
+        [take_from_noon(prize)],
+        () => meeting.send("'minutes': 121"),
+        meanwhile: changed => expect changed > 0,
       )
-      expect refusal == if prize == :person { "409 person_busy" } else { "409 unavailable" }
-    }
+    )
+    expect refusal == if prize == :person { "409 person_busy" } else { "409 unavailable" }
   })
 }
 
-// Has the afternoon's meeting take the prize earlier, and returns how many rows changed.
-fn take_from_noon(edit tx: Tx, prize: Prize) -> Int {
+// Has the afternoon's meeting take the prize earlier.
+fn take_from_noon(prize: Prize) -> Sql {
   noon = office.moment("12:00")
-  tx.execute_and_count(match prize {
-    :room => "update {access.room_holds_to_add()} set held_from = {noon} where ends_at > {noon}"
-    :screen => "update {access.item_holds_to_add()} set held_from = {noon} where ends_at > {noon}"
-    :person => "update {access.attendees_to_add()} set starts_at = {noon} where ends_at > {noon}"
-  })
+  match prize {
+    :room => "update room_hold set held_from = {noon} where ends_at > {noon}"
+    :screen => "update item_hold set held_from = {noon} where ends_at > {noon}"
+    :person => "update attendee set starts_at = {noon} where ends_at > {noon}"
+  }
 }
 
 test "nobody can take a meeting's room while it's being rebooked, whether or not that's refused" {

@@ -2,6 +2,8 @@
 // Monday 2027-03-01, just after 09:00 UTC.
 import json
 import keys { FakeKeys }
+import sql
+import tasks
 import server/db { Schema, Tx }
 import server/scenarios { Reply, TestClient, as_user, wait }
 import server/test_db
@@ -251,8 +253,28 @@ pub fn outcome(reply: Reply) -> Text {
 
 pub fn wait_until(time: Str) { wait(moment(time) - Clock.now()) }
 
+// Keeps the `slow` request waiting, in the middle of its transaction, for another that has run the
+// `statements`. That one commits after `meanwhile`, which is told how many rows they affected.
+pub fn held_up(statements: [Sql], slow: concurrent fn() -> Reply, meanwhile: fn(Int)) -> Reply {
+  with db.Pool = db.new_pool(), db.Db = test_db.of_scene() {
+    (_, reply) = tasks.all(
+      () => db.transaction_no_retry(tx => {
+        var affected = 0
+        for statement in statements { affected += tx.execute_and_count(db.unchecked(statement)) }
+        expect comes_to_block_another(edit tx)
+        meanwhile(affected)
+      }),
+      () => {
+        wait(1s)
+        slow()
+      },
+    )
+    reply
+  }
+}
+
 // A transaction can't sleep, so this keeps asking.
-pub fn comes_to_block_another(edit tx: Tx) -> Bool {
+fn comes_to_block_another(edit tx: Tx) -> Bool {
   for _ in 0..2_000 {
     waiter = tx.one<Int>("""
       select 1 from pg_locks

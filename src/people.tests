@@ -3,8 +3,8 @@ import tasks
 import server/scenarios { Reply, anonymous }
 import server/test_db
 import ./office {
-  Office, Person, add_building, add_person, admin, first_admin, meeting_of, object, outcome,
-  tuesday, with_server, with_token,
+  Office, Person, add_building, add_person, admin, first_admin, held_up, meeting_of, object,
+  outcome, tuesday, with_server, with_token,
 }
 
 with scenarios
@@ -249,25 +249,6 @@ test "an organizer whose token is revoked can't change a meeting with a request 
   })
 }
 
-// Keeps the `slow` request waiting for the `locks`, in the middle of its transaction, until
-// `meanwhile` has returned.
-fn held_up(locks: [Sql], slow: concurrent fn() -> Reply, meanwhile: fn()) -> Reply {
-  with db.Pool = db.new_pool(), db.Db = test_db.of_scene() {
-    (_, reply) = tasks.all(
-      () => db.transaction_no_retry(tx => {
-        for lock in locks { _ = tx.execute_and_count(db.unchecked(lock)) }
-        expect office.comes_to_block_another(edit tx)
-        meanwhile()
-      }),
-      () => {
-        scenarios.wait(1s)
-        slow()
-      },
-    )
-    reply
-  }
-}
-
 // These stop a request as it first writes or locks any row but its caller's own.
 fn all_rows_but(caller: Person) -> List<Sql> {
   [
@@ -285,7 +266,7 @@ test "a change that's running when its organizer's token ends gets 401, and move
   with_server(() => {
     (ann, bo) = (add_person("ann", none), add_person("bo", none))
     path = office.path_of(office.add_meeting(ann, meeting_of([bo.id]), "10:00", []))
-    reply = held_up(all_rows_but(ann), () => ann.client.patch(path, change), meanwhile: () => {
+    reply = held_up(all_rows_but(ann), () => ann.client.patch(path, change), meanwhile: _ => {
       expect loss.inflict(ann.id).status() == status
       expect office.busy_times(bo) == "10:00 to 11:00"
     })
@@ -350,7 +331,7 @@ test "once an admin has taken my rights away, nothing that I had running is save
     reply = held_up(
       all_rows_but(eve),
       () => eve.client.call(method, path, object(members)),
-      meanwhile: () => {
+      meanwhile: _ => {
         expect loss.inflict(eve.id).status() is 200..=204
         when_told = test_db.read_rows()
       },
@@ -376,7 +357,7 @@ test "an admin doesn't wait for a running booking, whether I organize it or atte
     reply = held_up(
       ["lock room_hold in exclusive mode"],  // By then it has saved the meeting and its attendees.
       () => office.add_meeting(organizer, wish, "12:00", [here.hall]),
-      meanwhile: () => expect loss.inflict(eve.id).status() is 200..=204,
+      meanwhile: _ => expect loss.inflict(eve.id).status() is 200..=204,
     )
 
     expect reply.status() == if is_organizer and loss.role_left() is none { 401 } else { 201 }

@@ -1,9 +1,9 @@
 import json
 import keys
 import random { Rng }
+import sql
 import tasks
 import server/scenarios { Reply }
-import server/test_db
 import ./office {
   Booking, Office, add_building, add_item, add_meeting, add_person, add_room, holds, meeting_of,
   moment, object, outcome, path_of, tuesday, unknown_id, wait_until, with_screen, with_server,
@@ -489,32 +489,26 @@ test "a swap that has to wait for another's hold is refused with the usual code"
     here = Office()
     meeting = here.book_attic()
     expect add_meeting(here.dee, here.wish(), "14:00", [here.attic]).status() == 201
-    with db.Pool = db.new_pool(), db.Db = test_db.of_scene() {
-      (_, refusal) = tasks.all(
-        () => db.transaction(tx => {
-          expect take_first(edit tx, rival, here.screen_b) == 1
-          expect office.comes_to_block_another(edit tx)
-        }),
-        () => outcome(here.send_swap(meeting, here.screen_a, here.screen_b)),
-      )
-      expect refusal == "409 unavailable"
-      expect holds(meeting.shown()).starts_with("Attic 09:50, Screen A 09:50, ")
-    }
+    reply = office.held_up(
+      [take_first(rival, here.screen_b)],
+      () => here.send_swap(meeting, here.screen_a, here.screen_b),
+      meanwhile: changed => expect changed == 1,
+    )
+    expect outcome(reply) == "409 unavailable"
+    expect holds(meeting.shown()).starts_with("Attic 09:50, Screen A 09:50, ")
   })
 }
 
-// Returns how many rows changed.
-fn take_first(edit tx: Tx, rival: Rival, spare: Int) -> Int {
+fn take_first(rival: Rival, spare: Int) -> Sql {
   (from, to, noon) = (moment("09:30"), moment("09:45"), moment("12:00"))
-  (rooms, items) = (access.room_holds_to_add(), access.item_holds_to_add())
-  tx.execute_and_count(match rival {
-    :room => "update {rooms} set held_from = {from}, ends_at = {to} where ends_at > {noon}"
-    :screen => "update {items} set item_id = {spare}, held_from = {to} where ends_at > {noon}"
+  match rival {
+    :room => "update room_hold set held_from = {from}, ends_at = {to} where ends_at > {noon}"
+    :screen => "update item_hold set item_id = {spare}, held_from = {to} where ends_at > {noon}"
     :same_meeting => """
-      insert into {items} (meeting_id, room_id, item_id, held_from, ends_at)
-      select meeting_id, room_id, {spare}, held_from, ends_at from {rooms} where ends_at < {noon}
+      insert into item_hold (meeting_id, room_id, item_id, held_from, ends_at)
+      select meeting_id, room_id, {spare}, held_from, ends_at from room_hold where ends_at < {noon}
       """
-  })
+  }
 }
 
 test "a swap happens whole or not at all, whatever fails" {
