@@ -249,6 +249,14 @@ pub fn outcome(reply: Reply) -> Text {
   if reply.status() == 409 { "409 {reply.text_at("code")}" } else { "{reply.status()}" }
 }
 
+// Checks the first room of the organizer's first meeting, as they and staff are shown it.
+pub fn expect_problems(organizer: Person, expected: Str) {
+  id = organizer.client.get("/meetings").text_at("items.0.id")
+  expect organizer.client.get("/meetings/{id}").json_at("rooms.0.problems") == expected
+  expect admin().get("/setups").json_at("items.0.problems")
+    == if expected == `["access_needs_unmet"]` { "[]" } else { expected }
+}
+
 // ## Waiting
 
 pub fn wait_until(time: Str) { wait(moment(time) - Clock.now()) }
