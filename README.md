@@ -190,7 +190,7 @@ is only tested.
 - Reading requests, loading rows and handing them to the proved code, saving rows, and writing replies
   and the codes of refusals. So are the choice among rooms with as many spare seats, which items are
   lent, the `problems` of a setup, and a booked meeting's `without_room` and `has_problems` (11).
-  src/main.tests compares the server with a plain model of the spec, through searches, bookings,
+  src/model_trials.tests compares the server with a plain model of the spec, through searches, bookings,
   cancellations, declines, appointments, and later changes to rooms, items and people. Another model
   covers the busy times of generated calendars.
 - Which kind a change is, the values that it keeps, and that it alters no other meeting (12). Also that

@@ -1,6 +1,6 @@
-// A slow, plain model of SPEC.md and NOTES.md, which main.tests compares with the server. It calls
-// none of the server's code. Its records have the API's field names, so that they can be sent as
-// requests and read from replies.
+// A slow, plain model of SPEC.md and NOTES.md, which model_trials.tests compares with the server.
+// It calls none of the server's code. Its records have the API's field names, so that they can be
+// sent as requests and read from replies.
 import json { Json }
 
 pub data Person { building_id: Int?, access_needs: List<Text> }

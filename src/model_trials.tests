@@ -1,5 +1,5 @@
 // The server against the plain model in model.tests, in generated offices. Each step is taken in
-// both, and their answers have to be the same.
+// both, and their answers have to be the same. The tests are at the end.
 import json { Json }
 import keys
 import random { Rng }
@@ -502,7 +502,7 @@ fn Trial.compare_marks(self, id: Int) {
   ) == Map.of(theirs, one => (one.id, @model.has_problems(one)))
 }
 
-// ## The test
+// ## Running a trial
 
 type Change =
   | cancel
@@ -515,8 +515,8 @@ type Change =
   | move_required
   | layout
 
-fn Trial.make(edit self, change: Change) {
-  match change {
+fn Trial.make_a_change(edit self) {
+  match @pick(Change.all) {
     :cancel => @cancel()
     :decline => @decline()
     :add_appointment => @add_appointment()
@@ -529,71 +529,83 @@ fn Trial.make(edit self, change: Change) {
   }
 }
 
-test "the server agrees with a plain model" {
-  set_time_limit(5m)
-  seed = u64(each(0..12))
+// Each round, in an office that's drawn from the seed, books an offer and then takes the `steps`.
+// A trial in which little happened would show little, so `was_thorough` has to agree at the end.
+fn run_trial(seed: Int, rounds: Int, steps: fn(edit Trial), was_thorough: fn(Trial) -> Bool) {
   with_server(() => {
-    var trial = Trial { rng: random.new(seed) }
+    var trial = Trial { rng: random.new(u64(seed)) }
     trial.set_up()
-    for _ in 0..50 {
+    for _ in 0..rounds {
       trial.book_an_offer()
-      trial.book_blindly()
-      for _ in 0..2 { trial.make(trial.pick(Change.all)) }
-      trial.compare_calendar(trial.someone())
-      trial.compare_setups()
-      for id in trial.model.people.keys() { trial.compare_marks(id) }
+      steps(edit trial)
     }
 
-    // A run in which little was booked or spoiled would show little.
-    expect trial.model.meetings.size >= 5 and trial.problems_seen.size >= 3
-    expect trial.saw_only_a_lost_seat
+    expect was_thorough(trial)
   })
+}
+
+fn Trial.any_meeting(edit self) -> Meeting { @pick(@model.meetings) }
+
+fn Trial.compare(edit self) {
+  @compare_calendar(@someone())
+  @compare_setups()
+}
+
+test "the server agrees with a plain model" {
+  set_time_limit(5m)
+  run_trial(
+    seed: each(0..12),
+    rounds: 50,
+    steps: trial => {
+      trial.book_blindly()
+      for _ in 0..2 { trial.make_a_change() }
+      trial.compare()
+      for id in trial.model.people.keys() { trial.compare_marks(id) }
+    },
+    was_thorough: trial => {
+      trial.model.meetings.size >= 5
+        and trial.problems_seen.size >= 3
+        and trial.saw_only_a_lost_seat
+    },
+  )
 }
 
 test "the server agrees with the model as meetings are changed, and as they begin and end" {
   set_time_limit(5m)
-  seed = u64(each(0..6))
-  with_server(() => {
-    var trial = Trial { rng: random.new(seed) }
-    trial.set_up()
-    for _ in 0..50 {
-      trial.book_an_offer()
-      trial.make(trial.pick(Change.all))
-      if trial.model.meetings.is_empty() { continue }
+  run_trial(
+    seed: each(0..6),
+    rounds: 50,
+    steps: trial => {
+      trial.make_a_change()
+      if trial.model.meetings.is_empty() { return }
 
-      trial.take_an_offer(trial.pick(trial.model.meetings))
-      for _ in 0..3 { trial.rebook_blindly(trial.pick(trial.model.meetings)) }
-      for _ in 0..2 { trial.resize(trial.pick(trial.model.meetings)) }
-      trial.compare_calendar(trial.someone())
-      trial.compare_setups()
+      trial.take_an_offer(trial.any_meeting())
+      for _ in 0..3 { trial.rebook_blindly(trial.any_meeting()) }
+      for _ in 0..2 { trial.resize(trial.any_meeting()) }
+      trial.compare()
       scenarios.wait(2m)
-    }
-
-    // Nearly all of the 11 ways in which a change can end have been seen.
-    expect trial.outcomes_seen.size >= 10
-  })
+    },
+    // A change can end in 11 ways.
+    was_thorough: trial => trial.outcomes_seen.size >= 10,
+  )
 }
 
 test "the server agrees with the model as items are swapped, and as meetings begin and end" {
   set_time_limit(5m)
-  seed = u64(each(0..4))
-  with_server(() => {
-    var trial = Trial { rng: random.new(seed) }
-    trial.set_up()
-    for _ in 0..40 {
-      trial.book_an_offer()
-      trial.make(trial.pick(Change.all))
-      if trial.model.meetings.is_empty() { continue }
+  run_trial(
+    seed: each(0..4),
+    rounds: 40,
+    steps: trial => {
+      trial.make_a_change()
+      if trial.model.meetings.is_empty() { return }
 
       for _ in 0..5 { trial.swap_item() }
-      trial.resize(trial.pick(trial.model.meetings))
-      trial.rebook_blindly(trial.pick(trial.model.meetings))
-      trial.compare_calendar(trial.someone())
-      trial.compare_setups()
+      trial.resize(trial.any_meeting())
+      trial.rebook_blindly(trial.any_meeting())
+      trial.compare()
       scenarios.wait(6m)
-    }
-
-    // Each of the 6 ways in which a swap by staff can end has been seen.
-    expect trial.outcomes_seen.count(told => told.starts_with("swap")) == 6
-  })
+    },
+    // A swap by staff can end in 6 ways.
+    was_thorough: trial => trial.outcomes_seen.count(told => told.starts_with("swap")) == 6,
+  )
 }
