@@ -13,26 +13,40 @@ def add_room(building, name, seats, **more):
     return room
 
 
+def add_racers(name, count):
+    """Adds a building with this many members, and a room for each. Returns the ids of all three."""
+    building = add("/buildings", name=name)
+    people = [add("/people", name=f"racer {i}", role="member", building_id=building) for i in range(count)]
+    return building, people, [add_room(building, f"room {i}", 2) for i in range(count)]
+
+
+def add_screen(building, name, setup_minutes=0):
+    return add("/items", building_id=building, name=name, kind="screen", setup_minutes=setup_minutes)
+
+
+def contender(prize, people, rooms, i, starts_at):
+    """Racer i's booking, which shares only the prize with the others': a room, a person or screens."""
+    return dict(title="Race", starts_at=starts_at, minutes=60, layout="boardroom",
+                required=[people[0 if prize == "person" else i]],
+                room_ids=[rooms[0 if prize == "room" else i]],
+                equipment={"screen": 1} if prize == "screens" else {})
+
+
+def at_once(requests):
+    """Sends each (method, path, body) at the same time, to the two servers in turn."""
+    with ThreadPoolExecutor(len(requests)) as pool:
+        return list(pool.map(lambda i: call(*requests[i], copy=i % 2), range(len(requests))))
+
+
 def race():
     """Twelve bookings at once compete for five screens, for one room, or for one person."""
-    building = add("/buildings", name="Racecourse")
-    people = [add("/people", name=f"racer {i}", role="member", building_id=building) for i in range(12)]
-    rooms = [add_room(building, f"room {i}", 2) for i in range(12)]
+    building, people, rooms = add_racers("Racecourse", 12)
     for i in range(5):
-        add("/items", building_id=building, name=f"screen {i}", kind="screen", setup_minutes=5)
+        add_screen(building, f"screen {i}", setup_minutes=5)
 
     for day, (prize, winners) in enumerate([("screens", 5), ("room", 1), ("person", 1)] * 4, 1):
-        def book(i):
-            return call("POST", "/meetings", copy=i % 2, body={
-                "title": "Race", "starts_at": f"2098-01-{day:02}T10:00:00Z", "minutes": 60,
-                "layout": "boardroom",
-                "required": [people[0 if prize == "person" else i]],
-                "room_ids": [rooms[0 if prize == "room" else i]],
-                "equipment": {"screen": 1} if prize == "screens" else {},
-            })
-
-        with ThreadPoolExecutor(12) as pool:
-            replies = list(pool.map(book, range(12)))
+        replies = at_once([("POST", "/meetings", contender(prize, people, rooms, i, f"2098-01-{day:02}T10:00:00Z"))
+                           for i in range(12)])
         statuses = sorted(status for status, _ in replies)
         assert statuses == [201] * winners + [409] * (12 - winners), (prize, replies)
         codes = {json.loads(reply)["code"] for status, reply in replies if status == 409}
@@ -44,27 +58,20 @@ def race():
 
 def race_changes():
     """A lengthening, two moves and a booking at once compete for a room, a screen or a person at 14:00."""
-    building = add("/buildings", name="Paddock")
-    people = [add("/people", name=f"rider {i}", role="member", building_id=building) for i in range(4)]
-    rooms = [add_room(building, f"room {i}", 2) for i in range(4)]
-    add("/items", building_id=building, name="screen", kind="screen", setup_minutes=5)
+    building, people, rooms = add_racers("Paddock", 4)
+    add_screen(building, "screen", setup_minutes=5)
 
-    for day, prize in enumerate(["room", "screen", "person"] * 10, 1):
+    for day, prize in enumerate(["room", "screens", "person"] * 10, 1):
         def at(hour):
             return f"2097-01-{day:02}T{hour:02}:00:00.000Z"
 
         def meeting(i, hour):
-            return dict(title="Race", starts_at=at(hour), minutes=60, layout="boardroom",
-                        required=[people[0 if prize == "person" else i]],
-                        room_ids=[rooms[0 if prize == "room" else i]],
-                        equipment={"screen": 1} if prize == "screen" else {})
+            return contender(prize, people, rooms, i, at(hour))
 
         before = [ok("POST", "/meetings", **meeting(i, 12 - 2 * i)) for i in range(3)]
         paths = [f"/meetings/{booked['id']}" for booked in before]
-        requests = [("PATCH", paths[0], {"minutes": 180}), ("PATCH", paths[1], {"starts_at": at(14)}),
-                    ("PATCH", paths[2], {"starts_at": at(14)}), ("POST", "/meetings", meeting(3, 14))]
-        with ThreadPoolExecutor(4) as pool:
-            replies = list(pool.map(lambda i: call(*requests[i], copy=i % 2), range(4)))
+        replies = at_once([("PATCH", paths[0], {"minutes": 180}), ("PATCH", paths[1], {"starts_at": at(14)}),
+                           ("PATCH", paths[2], {"starts_at": at(14)}), ("POST", "/meetings", meeting(3, 14))])
         won = [json.loads(reply)["ends_at"] for status, reply in replies if status in (200, 201)]
         codes = [json.loads(reply)["code"] for status, reply in replies if status == 409]
         assert won == [at(15)], (prize, replies)
@@ -75,28 +82,23 @@ def race_changes():
 
 def race_swaps():
     """Four meetings' swaps and a lengthening at once compete for one spare screen at 14:00."""
-    building = add("/buildings", name="Pit lane")
-    people = [add("/people", name=f"driver {i}", role="member", building_id=building) for i in range(5)]
-    rooms = [add_room(building, f"room {i}", 2) for i in range(5)]
-    screens = [add("/items", building_id=building, name=f"screen {i}", kind="screen") for i in range(4)]
-    spare = add("/items", building_id=building, name="spare", kind="screen", setup_minutes=20)
+    building, people, rooms = add_racers("Pit lane", 5)
+    screens = [add_screen(building, f"screen {i}") for i in range(4)]
+    spare = add_screen(building, "spare", setup_minutes=20)
 
     def swap(booked):
         lent = booked["rooms"][0]["wheel_in"][0]["id"]
         return "POST", "/setups/swaps", dict(meeting_id=booked["id"], item_id=lent, new_item_id=spare)
 
     for day in range(1, 11):
-        before = [ok("POST", "/meetings", title="Race", starts_at=f"2096-01-{day:02}T{hour}:00:00Z", minutes=60,
-                     layout="boardroom", required=[people[i]], room_ids=[rooms[i]], equipment={"screen": 1})
+        before = [ok("POST", "/meetings", **contender("screens", people, rooms, i, f"2096-01-{day:02}T{hour}:00:00Z"))
                   for i, hour in enumerate([14, 14, 14, 14, 12])]
         assert [booked["rooms"][0]["wheel_in"][0]["id"] for booked in before[:4]] == screens
         assert call(*swap(before[4]))[0] == 200
         paths = [f"/meetings/{booked['id']}" for booked in before]
         before[4] = ok("GET", paths[4])
 
-        requests = [swap(booked) for booked in before[:4]] + [("PATCH", paths[4], {"minutes": 180})]
-        with ThreadPoolExecutor(5) as pool:
-            replies = list(pool.map(lambda i: call(*requests[i], copy=i % 2), range(5)))
+        replies = at_once([swap(booked) for booked in before[:4]] + [("PATCH", paths[4], {"minutes": 180})])
         assert sorted(status for status, _ in replies) == [200] + [409] * 4, replies
         for path, was, (status, reply) in zip(paths, before, replies):
             shown = ok("GET", path)
