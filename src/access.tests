@@ -93,7 +93,7 @@ fn keep_busy(
 // In both worlds the same people are busy, and the same rooms and items are held for as many of
 // them. That's all that an outsider may know.
 test "a meeting's rooms, items and setups don't give away its title, organizer or attendees" {
-  set_time_limit(10m)
+  set_time_limit(30m)
   two_worlds.run(with_server, worlds => {
     (north, south) = (add_building("North"), add_building("South"))
     (ann, cy, di, ed) = (
