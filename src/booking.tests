@@ -171,6 +171,18 @@ test "a retry doesn't book twice, even if a reply is lost" {
   })
 }
 
+test "a booking that's repeated after it was canceled isn't made again" {
+  with_server(() => {
+    here = Office()
+    dee = Person { ..here.dee, client: here.dee.client.with_header("idempotency-key", "hall") }
+    path = office.path_of(add_meeting(dee, meeting_of([dee.id]), "15:00", [here.hall]))
+    expect here.dee.client.delete(path).status() == 204
+    expect outcome(add_meeting(dee, meeting_of([dee.id]), "15:00", [here.hall]))
+      == "409 already_done"
+    expect office.busy_times(here.dee) == ""
+  })
+}
+
 test "the database itself refuses holds that overlap" {
   with_server(() => {
     here = Office()

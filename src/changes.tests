@@ -152,6 +152,19 @@ test "a meeting's length can change until it ends, and its title even after that
   })
 }
 
+test "a change that's repeated under its idempotency key gets its first reply, and isn't redone" {
+  with_server(() => {
+    here = Office()
+    meeting = here.book_attic()
+    keyed = here.bob.client.with_header("idempotency-key", "longer")
+    first = keyed.patch(meeting.path(), `{"minutes": 90}`)
+    expect time_at(first, "ends_at") == "11:30"
+    _ = meeting.change("'minutes': 30")
+    expect keyed.patch(meeting.path(), `{"minutes": 90}`).body == first.body
+    expect time_at(meeting.shown(), "ends_at") == "10:30"
+  })
+}
+
 // ## Rebooking
 
 fn starting(time: Str) -> Text { "'starts_at': '{tuesday(time)}'" }
@@ -167,6 +180,22 @@ test "a meeting moves across its own old time, and lists, setups and busy times 
     expect setups.int_at("items.size") == 1 and time_at(setups, "items.0.held_from") == "10:20"
     expect holds(add_meeting(here.dee, with_screen([here.ann.id]), "09:20", [here.attic]))
       == "Attic 09:10, Screen A 09:10, until 10:20"
+  })
+}
+
+test "a rebooking gets just the reply that a new booking would, but for its id" {
+  with_server(() => {
+    here = Office()
+    meeting = here.book_attic()
+    (people, rooms) = ([here.ann.id, here.cy.id, here.bob.id], [here.cellar, here.attic])
+    second = add_meeting(here.bob, with_screen(people), "14:00", rooms)
+    expect holds(second) == "Attic 13:50, Screen A 13:50, Cellar 14:00, until 15:00"
+    expect here.bob.client.delete(path_of(second)).status() == 204
+
+    changed = meeting.change(
+      "{starting("14:00")}, 'required': {json.encode(people)}, 'room_ids': {json.encode(rooms)}"
+    )
+    expect changed.body == second.body.replace(second.text_at("id"), meeting.id())
   })
 }
 

@@ -187,6 +187,15 @@ test "a window that fits the meeting at no quarter hour is tried at its own star
   })
 }
 
+test "a window's own start isn't tried in place of a quarter hour that's taken" {
+  with_server(() => {
+    here = Office()
+    expect add_appointment(here.ann, "Dentist", "14:40", "15:00").status() == 201
+    expect here.offers([("14:10", "14:45")]).is_empty()
+    expect here.offers([("14:10", "14:40")]) == ["14:10 Attic from 14:05"]
+  })
+}
+
 test "each window is judged by itself, and no time is offered twice" {
   with_server(() => {
     here = Office()

@@ -76,6 +76,25 @@ test "a change that spoils a booking shows to its organizer, and to staff unless
   })
 }
 
+test "a room that has lost its layout has too few seats, until nobody attends" {
+  with_server(() => {
+    here = Office()
+    meeting = here.book_attic()
+    expect here.fay.client.delete("/rooms/{here.attic}/layouts/boardroom").status() == 204
+    expect_problems(here.bob, `["too_few_seats"]`)
+    spoiled = meeting.shown()
+    expect spoiled.int_at("rooms.0.headcount") == 2 and spoiled.json_at("has_problems") == "true"
+
+    for person in [here.ann, here.bob] {
+      expect person.client.delete("{meeting.path()}/attendance").status() == 204
+    }
+
+    expect_problems(here.bob, "[]")
+    empty = meeting.shown()
+    expect empty.int_at("rooms.0.headcount") == 0 and empty.json_at("has_problems") == "false"
+  })
+}
+
 test "unmet access needs show on the meeting, and never in the list of setups" {
   with_server(() => {
     here = Office()

@@ -175,6 +175,20 @@ test "after a swap, a new length keeps the new item, and a rebooking chooses afr
   })
 }
 
+test "swapping back doesn't free the room time that a swap took, but a rebooking does" {
+  with_server(() => {
+    here = Office()
+    meeting = here.book_attic()
+    _ = here.swapped(meeting, here.screen_a, here.screen_b)
+    expect holds(here.swapped(meeting, here.screen_b, here.screen_a))
+      == "Attic 09:40, Screen A 09:50, until 11:00"
+    expect outcome(here.dee_books_attic("09:15")) == "409 unavailable"
+    expect holds(meeting.change("'room_ids': [{here.attic}]"))
+      == "Attic 09:50, Screen A 09:50, until 11:00"
+    expect outcome(here.dee_books_attic("09:15")) == "201"
+  })
+}
+
 test "an item can be swapped until the meeting ends" {
   with_server(() => {
     here = Office()

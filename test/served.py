@@ -42,10 +42,10 @@ def add(path, **body):
     return ok("POST", path, **body)["id"]
 
 
-def wait_until_up(copy):
+def wait_until_up(copy, token):
     for _ in range(600):
         try:
-            if call("GET", "/me", copy=copy)[0] == 200:
+            if call("GET", "/me", copy=copy, token=token)[0] == 200:
                 return
         except OSError:
             pass
@@ -54,15 +54,15 @@ def wait_until_up(copy):
 
 
 @contextlib.contextmanager
-def running(copies, **settings):
+def running(copies, admin_token=TOKEN, **settings):
     servers = []
     try:
         for port in PORTS[:copies]:
-            env = {**os.environ, "PORT": str(port), "ADMIN_TOKEN": TOKEN, **settings}
+            env = {**os.environ, "PORT": str(port), "ADMIN_TOKEN": admin_token, **settings}
             with open(f"server-{port}.log", "w") as log:
                 servers.append(subprocess.Popen([os.environ["PROGRAM"]], env=env, stdout=log, stderr=log))
         for copy in range(copies):
-            wait_until_up(copy)
+            wait_until_up(copy, admin_token)
         yield
     finally:
         for server in servers:
