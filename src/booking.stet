@@ -9,10 +9,11 @@ import server/db { Tx }
 import server/row
 import ./access { Facilities, ListedItem, Member, OwnMeeting }
 import ./fields { Name, Time }
-import ./finder { Attendee, Offer, Refusal }
+import ./finder { Attendee, Offer }
 import ./items as inventory
 import ./placement { Slot }
 import ./planning { Ids, Minutes }
+import ./refusals
 import ./resizing
 import ./swapping { HeldFrom }
 import ./timeline { Span }
@@ -45,7 +46,7 @@ pub fn book(edit tx: Tx, organizer: Member, new: NewMeeting) -> Uuid {
   (request, span) = (new.meeting.value, new.span())
   planner = planning.load(edit tx, request, span, replacing: none).finder(request)
   offer = planner.offer_in(new.room_ids, Slot { span, now: Clock.now() }) catch refusal {
-    fail explain(refusal)
+    fail refusals.explain(refusal)
   }
 
   meeting_id = row.required(tx.execute_one<Uuid>("""
@@ -83,7 +84,7 @@ pub fn rebook(edit tx: Tx, meeting: OwnMeeting, were_required: [Int], new: NewMe
     .excusing(were_required, meeting.span, span)
     .finder(request)
   offer = planner.offer_in(new.room_ids, Slot { span, now: Clock.now() }) catch refusal {
-    fail explain(refusal)
+    fail refusals.explain(refusal)
   }
 
   tx.execute("""
@@ -118,7 +119,7 @@ pub fn resize(edit tx: Tx, meeting: OwnMeeting, minutes: Minutes) {
   span = Span { ..meeting.span, ends_at: meeting.span.starts_at + 1m * minutes }
   commitments = planning.load_commitments(edit tx, meeting, span)
   commitments.approve(meeting.span, span.ends_at, Clock.now()) catch refusal {
-    fail explain(refusal)
+    fail refusals.explain(refusal)
   }
 
   set_end(edit tx, meeting, span.ends_at)
@@ -127,32 +128,14 @@ pub fn resize(edit tx: Tx, meeting: OwnMeeting, minutes: Minutes) {
 fn set_end(edit tx: Tx, meeting: OwnMeeting, ends_at: Moment) {
   tx.execute("update {access.meeting_to_change(meeting)} set ends_at = {ends_at}")
 
-  // An update can't say "do nothing", so one that loses a race may hear of it from a constraint.
   {
     _ = tx.try_execute("update {access.attendees_to_change(meeting)} set ends_at = {ends_at}")
     _ = tx.try_execute("update {access.room_holds_to_change(meeting)} set ends_at = {ends_at}")
     _ = tx.try_execute("update {access.item_holds_to_change(meeting)} set ends_at = {ends_at}")
   } catch e {
-    fail match e.cause {
-      :duplicate("person_required_once") => explain(:person_busy)
-      :duplicate("room_held_once") | :duplicate("item_held_once") =>
-        error.conflict("one of its rooms or items has just been taken", code: "unavailable")
-      else => e
-    }
-  }
-}
-
-fn explain(refusal: Refusal) -> error.Error {
-  match refusal {
-    :too_late => error.conflict("that time has passed", code: "too_late")
-    :person_busy => error.conflict("a required attendee is busy then", code: "person_busy")
-    :wrong_rooms => error.conflict(
-      "each required attendee's building needs exactly one room, which suits its attendees",
-      code: "wrong_rooms",
-    )
-    :unavailable(room_id) => error.conflict(
-      "room {room_id}, or an item that it needs, can't be had in time",
-      code: "unavailable",
+    fail refusals.explain_clash(
+      e,
+      if_held: error.conflict("one of its rooms or items has just been taken", code: "unavailable"),
     )
   }
 }
@@ -236,7 +219,6 @@ pub fn swap_item(edit tx: Tx, staff: Facilities, listed: ListedItem, new: invent
 }
 
 fn hold_instead(edit tx: Tx, staff: Facilities, listed: ListedItem, item_id: Int, from: HeldFrom) {
-  // As in `set_end`, the loser of a race may hear of it from a constraint.
   {
     _ = tx.try_execute(
       "update {access.room_hold_to_swap(staff, listed)} set held_from = {from.room}"
@@ -246,11 +228,7 @@ fn hold_instead(edit tx: Tx, staff: Facilities, listed: ListedItem, item_id: Int
       set item_id = {item_id}, held_from = {from.item}
       """)
   } catch e {
-    fail match e.cause {
-      :duplicate("room_held_once") | :duplicate("item_held_once") | :duplicate("item_hold_pkey") =>
-        explain_swap(:unavailable)
-      else => e
-    }
+    fail refusals.explain_clash(e, if_held: explain_swap(:unavailable))
   }
 }
 
