@@ -16,7 +16,8 @@ limits src/main.stet
   // route takes one from src/access, which looks again.
   nobody may use http.SignedIn.admit, http.IfSignedIn.admit, http.Staff.admit, http.MaybeStaff.admit, verbs.HasRole.admit
 
-  // Nothing is booked without the checks in that one module.
+  // Nothing is booked, changed or swapped without the checks in these modules.
   only src/booking may use src/access.attendees_to_add, src/access.room_holds_to_add, src/access.item_holds_to_add
-  only src/booking may use src/access.meeting_to_change, src/access.attendees_to_change, src/access.room_holds_to_change, src/access.item_holds_to_change
+  only src/booking, src/resizing may use src/access.meeting_to_change, src/access.attendees_to_change, src/access.room_holds_to_change
+  only src/resizing may use src/access.item_holds_to_change
   only src/booking may use src/access.room_hold_to_swap, src/access.item_hold_to_swap

@@ -281,7 +281,7 @@ pub fn OwnMeeting.item_holds(self) -> sql.Rows<ItemHolds> {
   ItemHolds.rows().where("meeting_id = {@id}").read_only()
 }
 
-// package.stet lets only booking.stet call the rest of these.
+// package.stet says which modules may call the rest of these.
 pub fn attendees_to_add() -> Editable<Attendees> { Attendees.rows() }
 pub fn room_holds_to_add() -> Editable<RoomHolds> { RoomHolds.rows() }
 pub fn item_holds_to_add() -> Editable<ItemHolds> { ItemHolds.rows() }

@@ -12,9 +12,8 @@ import ./fields { Name, Time }
 import ./finder { Attendee, Offer }
 import ./items as inventory
 import ./placement { Slot }
-import ./planning { Ids, Minutes }
+import ./planning { Ids }
 import ./refusals
-import ./resizing
 import ./swapping { HeldFrom }
 import ./timeline { Span }
 
@@ -102,42 +101,6 @@ pub fn rebook(edit tx: Tx, meeting: OwnMeeting, were_required: [Int], new: NewMe
 
 pub fn rename(edit tx: Tx, meeting: OwnMeeting, title: Name) {
   tx.execute("update {access.meeting_to_change(meeting)} set title = {title}")
-}
-
-// Only the end moves, so this works even while the meeting is under way.
-pub fn resize(edit tx: Tx, meeting: OwnMeeting, minutes: Minutes) {
-  claim before resizing.Commitments.approve(_, was, ends_at, _) {
-    was == meeting.span
-      and ends_at == was.starts_at + 1m * minutes
-      and any planning.load_commitments(_, _, period) returned _ {
-        period.starts_at <= was.ends_at and ends_at <= period.ends_at
-      }
-  }
-
-  claim before set_end(_, _, saved) { resizing.Commitments.approve(ends_at: saved) returned _ }
-
-  span = Span { ..meeting.span, ends_at: meeting.span.starts_at + 1m * minutes }
-  commitments = planning.load_commitments(edit tx, meeting, span)
-  commitments.approve(meeting.span, span.ends_at, Clock.now()) catch refusal {
-    fail refusals.explain(refusal)
-  }
-
-  set_end(edit tx, meeting, span.ends_at)
-}
-
-fn set_end(edit tx: Tx, meeting: OwnMeeting, ends_at: Moment) {
-  tx.execute("update {access.meeting_to_change(meeting)} set ends_at = {ends_at}")
-
-  {
-    _ = tx.try_execute("update {access.attendees_to_change(meeting)} set ends_at = {ends_at}")
-    _ = tx.try_execute("update {access.room_holds_to_change(meeting)} set ends_at = {ends_at}")
-    _ = tx.try_execute("update {access.item_holds_to_change(meeting)} set ends_at = {ends_at}")
-  } catch e {
-    fail refusals.explain_clash(
-      e,
-      if_held: error.conflict("one of its rooms or items has just been taken", code: "unavailable"),
-    )
-  }
 }
 
 data AttendeeRow is Row {

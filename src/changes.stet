@@ -8,6 +8,7 @@ import ./access { OwnMeeting }
 import ./booking { NewMeeting }
 import ./fields { Equipment, Name, Tag, Time }
 import ./planning { Ids, Minutes, Request }
+import ./resizing
 
 // This isn't an http.Patch, which would merge `equipment`, and can't say which fields were sent.
 pub data Change {
@@ -29,7 +30,7 @@ pub fn apply(edit tx: Tx, meeting: OwnMeeting, change: Change) {
     return booking.rebook(edit tx, meeting, was.meeting.value.required, change.applied_to(was))
   }
 
-  if change.minutes is some(minutes) { booking.resize(edit tx, meeting, minutes) }
+  if change.minutes is some(minutes) { resizing.resize(edit tx, meeting, minutes) }
   if change.title is some(title) { booking.rename(edit tx, meeting, title) }
 }
 

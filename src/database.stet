@@ -79,7 +79,7 @@ pub Migrations is db.Schema {
         """,
     ),
     // A meeting's times are repeated in its attendees and holds, so that an index finds when each
-    // is busy without going through its whole history. booking.stet changes them all together.
+    // is busy without going through its whole history. A change to them has to update them all.
     db.step(
       "create_meeting",
       """

@@ -41,15 +41,15 @@ claim before access.item_holds_to_add() inside db.change {
 
 // Nor does a change touch an attendee or a hold until the same transaction has had it accepted.
 claim before access.attendees_to_change(_) inside db.change {
-  finder.Finder.offer_in returned _ or resizing.Commitments.approve returned _
+  finder.Finder.offer_in returned _ or resizing.Availability.approve returned _
 }
 
 claim before access.room_holds_to_change(_) inside db.change {
-  finder.Finder.offer_in returned _ or resizing.Commitments.approve returned _
+  finder.Finder.offer_in returned _ or resizing.Availability.approve returned _
 }
 
 claim before access.item_holds_to_change(_) inside db.change {
-  resizing.Commitments.approve returned _
+  resizing.Availability.approve returned _
 }
 
 // And neither does a swap.

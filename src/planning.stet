@@ -4,14 +4,13 @@ import error
 import json { Json }
 import sql { Row }
 import server/db { Tx }
-import ./access { Busy, ListedItem, OwnMeeting }
+import ./access { ListedItem, OwnMeeting }
 import ./calendars
 import ./fields { Equipment, SetupMinutes, Tag, max_setup_minutes }
 import ./finder { Attendee, Finder }
 import ./items
 import ./placement { Item, Room }
 import ./promises
-import ./resizing { Commitments, Kept }
 import ./rooms
 import ./swapping { Place }
 import ./timeline { Span, Timeline }
@@ -163,40 +162,6 @@ fn item_of(item: items.Listing, take holds: Timeline) -> Item {
     setup_minutes: item.details.value.setup_minutes,
     holds,
   }
-}
-
-// ## A meeting that keeps its rooms and items
-
-data Held is Row { id: Int, room_id: Int, in_service: Bool }
-
-// The result is only good for times inside `period`.
-pub fn load_commitments(edit tx: Tx, meeting: OwnMeeting, period: Span) -> Commitments {
-  claim before calendars.load(_, _, _, loaded) { loaded == period }
-
-  required = tx.all<Int>("select person_id from {meeting.attendees()} where is_required")
-  busy = calendars.load(edit tx, access.busy_people(meeting), required, period)
-  its_rooms = tx.all<Held>("""
-    select id, room_id, in_service from {meeting.room_holds()} join {access.rooms()} on id = room_id
-    order by id
-    """)
-  its_items = tx.all<Held>("""
-    select id, room_id, in_service from {meeting.item_holds()} join {access.items()} on id = item_id
-    order by id
-    """)
-  Commitments {
-    required: required.map(id => busy.of(id)),
-    kept: load_kept(edit tx, its_rooms, access.busy_rooms(meeting), period)
-      + load_kept(edit tx, its_items, access.busy_items(meeting), period),
-  }
-}
-
-fn load_kept(edit tx: Tx, held: [Held], rows: sql.Rows<Busy>, period: Span) -> List<Kept> {
-  holds = calendars.load(edit tx, rows, held.map(one => one.id), period)
-  held.map(one => Kept {
-    room_id: one.room_id,
-    in_service: one.in_service,
-    holds: holds.of(one.id),
-  })
 }
 
 // ## A swap of one item for another
