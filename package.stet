@@ -20,4 +20,4 @@ limits src/main.stet
   only src/booking may use src/access.attendees_to_add, src/access.room_holds_to_add, src/access.item_holds_to_add
   only src/booking, src/resizing may use src/access.meeting_to_change, src/access.attendees_to_change, src/access.room_holds_to_change
   only src/resizing may use src/access.item_holds_to_change
-  only src/booking may use src/access.room_hold_to_swap, src/access.item_hold_to_swap
+  only src/swapping may use src/access.room_hold_to_swap, src/access.item_hold_to_swap

@@ -416,7 +416,7 @@ pub fn listed_items(_: Facilities) -> sql.Rows<ListedItem> {
     """
 }
 
-// A swap reaches only these two rows. package.stet lets only booking.stet have them.
+// A swap reaches only these two rows. package.stet lets only swapping.stet have them.
 pub fn room_hold_to_swap(_: Facilities, listed: ListedItem) -> Editable<RoomHolds> {
   RoomHolds.rows().restrict_to("meeting_id = {listed.meeting_id} and room_id = {listed.room_id}")
 }

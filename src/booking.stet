@@ -1,20 +1,16 @@
-// Books or changes a meeting with all of its rooms and items, or swaps one item, or else does
-// nothing.
-import error
+// Books a meeting with all of its rooms and items, or else does nothing.
 import format { Flat }
 import json { AsText, Json }
 import sql { Row }
 import uuid { Uuid }
 import server/db { Tx }
 import server/row
-import ./access { Facilities, ListedItem, Member, OwnMeeting }
+import ./access { Member, OwnMeeting }
 import ./fields { Name, Time }
 import ./finder { Attendee, Offer }
-import ./items as inventory
 import ./placement { Slot }
 import ./planning { Ids }
 import ./refusals
-import ./swapping { HeldFrom }
 import ./timeline { Span }
 
 pub data NewMeeting is Json {
@@ -157,54 +153,4 @@ fn hold(edit tx: Tx, meeting_id: Uuid, offer: Offer) {
   added = tx.insert_all(access.room_holds_to_add(), rooms, on_conflict: "do nothing")
     + tx.insert_all(access.item_holds_to_add(), items, on_conflict: "do nothing")
   if added != rooms.size + items.size { panic("an offer clashes with a hold that it was shown") }
-}
-
-// ## Swapping an item
-
-pub fn swap_item(edit tx: Tx, staff: Facilities, listed: ListedItem, new: inventory.Listing) {
-  claim before swapping.Place.approve(asked, spare, _) {
-    asked.item_id == listed.item_id
-      and asked.meeting.starts_at == listed.starts_at
-      and asked.meeting.ends_at == listed.ends_at
-      and asked.room_held_from == listed.room_held_from
-      and spare.id == new.id.value
-  }
-
-  claim before hold_instead(_, _, replaced, item_id, saved) {
-    replaced == listed
-      and item_id == new.id.value
-      and any swapping.Place.approve(_, _, _) returned approved { saved == approved }
-  }
-
-  (place, item) = planning.load_swap(edit tx, listed, new)
-  held_from = place.approve(item, Clock.now()) catch refusal { fail explain_swap(refusal) }
-  hold_instead(edit tx, staff, listed, item.id, held_from)
-}
-
-fn hold_instead(edit tx: Tx, staff: Facilities, listed: ListedItem, item_id: Int, from: HeldFrom) {
-  {
-    _ = tx.try_execute(
-      "update {access.room_hold_to_swap(staff, listed)} set held_from = {from.room}"
-    )
-    _ = tx.try_execute("""
-      update {access.item_hold_to_swap(staff, listed)}
-      set item_id = {item_id}, held_from = {from.item}
-      """)
-  } catch e {
-    fail refusals.explain_clash(e, if_held: explain_swap(:unavailable))
-  }
-}
-
-fn explain_swap(refusal: swapping.Refusal) -> error.Error {
-  match refusal {
-    :too_late => error.conflict("the meeting has ended", code: "too_late")
-    :wrong_item => error.conflict(
-      "the new item has to be another of the same kind, in service and in the room's building",
-      code: "wrong_item",
-    )
-    :unavailable => error.conflict(
-      "the new item is taken, or the room isn't free for its setup",
-      code: "unavailable",
-    )
-  }
 }

@@ -1,3 +1,4 @@
+import error
 import keys
 import tasks
 import server/scenarios

@@ -54,11 +54,11 @@ claim before access.item_holds_to_change(_) inside db.change {
 
 // And neither does a swap.
 claim before access.room_hold_to_swap(_, _) inside db.change {
-  planning.load_swap returned _ and swapping.Place.approve returned _
+  swapping.load_swap returned _ and swapping.OldItem.approve_swap returned _
 }
 
 claim before access.item_hold_to_swap(_, _) inside db.change {
-  planning.load_swap returned _ and swapping.Place.approve returned _
+  swapping.load_swap returned _ and swapping.OldItem.approve_swap returned _
 }
 
 fn add_routes(edit router: access.Router) {
@@ -70,6 +70,7 @@ fn add_routes(edit router: access.Router) {
   searches.add_routes(edit router)
   meetings.add_routes(edit router)
   setups.add_routes(edit router)
+  swapping.add_routes(edit router)
   health.add_routes(edit router)
 }
 

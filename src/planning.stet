@@ -4,7 +4,7 @@ import error
 import json { Json }
 import sql { Row }
 import server/db { Tx }
-import ./access { ListedItem, OwnMeeting }
+import ./access { OwnMeeting }
 import ./calendars
 import ./fields { Equipment, SetupMinutes, Tag, max_setup_minutes }
 import ./finder { Attendee, Finder }
@@ -12,7 +12,6 @@ import ./items
 import ./placement { Item, Room }
 import ./promises
 import ./rooms
-import ./swapping { Place }
 import ./timeline { Span, Timeline }
 
 pub type Ids = List<Int> where it.size <= 1_000
@@ -77,7 +76,7 @@ pub fn load(edit tx: Tx, request: Request, period: Span, replacing: OwnMeeting?)
   }
 }
 
-spec fn covers_setups(loaded: Span, period: Span) -> Bool {
+pub spec fn covers_setups(loaded: Span, period: Span) -> Bool {
   period.ends_at <= loaded.ends_at
     and every setup: SetupMinutes { loaded.starts_at <= period.starts_at - 1m * setup }
 }
@@ -152,7 +151,7 @@ fn load_items(
   found.map(item => item_of(item, holds.of(item.id.value)))
 }
 
-fn item_of(item: items.Listing, take holds: Timeline) -> Item {
+pub fn item_of(item: items.Listing, take holds: Timeline) -> Item {
   Item {
     id: item.id.value,
     name: item.details.value.name,
@@ -162,37 +161,4 @@ fn item_of(item: items.Listing, take holds: Timeline) -> Item {
     setup_minutes: item.details.value.setup_minutes,
     holds,
   }
-}
-
-// ## A swap of one item for another
-
-// No meeting is set aside, so an item that's already on this one's list counts as taken.
-pub fn load_swap(edit tx: Tx, listed: ListedItem, new: items.Listing) -> (Place, Item) {
-  claim before calendars.load(_, _, _, loaded) {
-    covers_setups(loaded, Span { starts_at: listed.starts_at, ends_at: listed.ends_at })
-  }
-
-  claim if succeeds {
-    result.0.item_id == listed.item_id
-      and result.0.meeting.starts_at == listed.starts_at
-      and result.0.meeting.ends_at == listed.ends_at
-      and result.0.room_held_from == listed.room_held_from
-      and result.1.id == new.id.value
-  }
-
-  meeting = Span { starts_at: listed.starts_at, ends_at: listed.ends_at }
-  period = Span { ..meeting, starts_at: meeting.starts_at - 1m * max_setup_minutes }
-  (room_id, new_id) = (listed.room_id, new.id.value)
-  room_holds = calendars.load(edit tx, access.busy_rooms(replacing: none), [room_id], period)
-  item_holds = calendars.load(edit tx, access.busy_items(replacing: none), [new_id], period)
-  place = Place {
-    item_id: listed.item_id,
-    kind: listed.kind,
-    building_id: listed.room_building_id,
-    meeting,
-    room_held_from: listed.room_held_from,
-    room_holds: room_holds.of(room_id),
-  }
-
-  (place, item_of(new, item_holds.of(new_id)))
 }

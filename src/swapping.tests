@@ -14,12 +14,12 @@ with Keys, keys.KeyChecks = office.fake_keys()
 // ## The rule by itself
 
 // Screen 1 is lent to a meeting from 60 to 120. Its room is held from 50, and by another until 40.
-fn place() -> Place {
-  Place {
-    item_id: 1,
+fn lent() -> OldItem {
+  OldItem {
+    id: 1,
     kind: "screen",
-    building_id: 1,
-    meeting: span(60, 120),
+    meeting_time: span(60, 120),
+    room_building_id: 1,
     room_held_from: at(50),
     room_holds: Timeline.of([span(0, 40), span(50, 120)]),
   }
@@ -27,33 +27,33 @@ fn place() -> Place {
 
 test "the new item is held for its own setup, and the room for no less than it was" {
   now = at(each(0, 55, 119))
-  expect place().approve(item(2, "screen", 20), now) == HeldFrom { item: at(40), room: at(40) }
-  expect place().approve(item(2, "screen"), now) == HeldFrom { item: at(60), room: at(50) }
+  expect lent().approve_swap(item(2, "screen", 20), now) == HeldFrom { item: at(40), room: at(40) }
+  expect lent().approve_swap(item(2, "screen"), now) == HeldFrom { item: at(60), room: at(50) }
 }
 
 test "too late comes before the wrong item, and that comes before one that's taken" {
   taken = Item { ..item(2, "screen"), holds: timeline_of(60, 120) }
-  expect place().approve(taken, at(0)) fails :unavailable
+  expect lent().approve_swap(taken, at(0)) fails :unavailable
   for wrong in [
     Item { ..taken, id: 1 },
     Item { ..taken, kind: "microphone" },
     Item { ..taken, in_service: false },
     Item { ..taken, building_id: 2 },
   ] {
-    expect place().approve(wrong, at(0)) fails :wrong_item
-    expect place().approve(wrong, at(120)) fails :too_late
+    expect lent().approve_swap(wrong, at(0)) fails :wrong_item
+    expect lent().approve_swap(wrong, at(120)) fails :too_late
   }
 }
 
 test "a swap's holds may touch others but not overlap them, even ones that have ended" {
   (spare, now) = (item(2, "screen", 20), at(each(0, 80)))
-  expect place().approve(item(2, "screen", 21), now) fails :unavailable
+  expect lent().approve_swap(item(2, "screen", 21), now) fails :unavailable
   for other in [timeline_of(0, 40), timeline_of(120, 180)] {
-    expect place().approve(Item { ..spare, holds: other }, now) succeeds
+    expect lent().approve_swap(Item { ..spare, holds: other }, now) succeeds
   }
 
   for other in [timeline_of(0, 41), timeline_of(119, 180)] {
-    expect place().approve(Item { ..spare, holds: other }, now) fails :unavailable
+    expect lent().approve_swap(Item { ..spare, holds: other }, now) fails :unavailable
   }
 }
 
@@ -268,8 +268,8 @@ test "problems don't prevent a swap, and its reply never lists unmet access need
     (id, a, b) = (meeting.id(), here.screen_a, here.screen_b)
     here.maintain("/rooms/{here.attic}", "'access': [], 'in_service': false")
     expect office.add_appointment(here.ann, "Dentist", "10:00", "11:00").status() == 201
-    for (staff, lent, spare) in [(here.fay.client, a, b), (office.admin(), b, a)] {
-      expect office.swap_item(staff, id, lent, spare).json_at("problems")
+    for (staff, listed, spare) in [(here.fay.client, a, b), (office.admin(), b, a)] {
+      expect office.swap_item(staff, id, listed, spare).json_at("problems")
         == `["room_out_of_service"]`
       expect meeting.shown().json_at("rooms.0.problems")
         == `["room_out_of_service","access_needs_unmet"]`
