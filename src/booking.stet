@@ -75,7 +75,8 @@ pub fn rebook(edit tx: Tx, meeting: OwnMeeting, were_required: [Int], new: NewMe
   }
 
   (request, span) = (new.meeting.value, new.span())
-  planner = planning.load(edit tx, request, span, replacing: meeting)
+  replacing = planning.check_replaceable(meeting, Clock.now())
+  planner = planning.load(edit tx, request, span, replacing)
     .excusing(were_required, meeting.span, span)
     .finder(request)
   offer = planner.offer_in(new.room_ids, Slot { span, now: Clock.now() }) catch refusal {

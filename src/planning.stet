@@ -11,6 +11,7 @@ import ./finder { Attendee, Finder }
 import ./items
 import ./placement { Item, Room }
 import ./promises
+import ./refusals
 import ./rooms
 import ./timeline { Span, Timeline }
 
@@ -55,24 +56,29 @@ pub fn Facts.excusing(self, were_required: [Int], was: Span, span: Span) -> Fact
   Facts { attendees, rooms: @rooms, items: @items }
 }
 
+// A meeting that can still be rebooked, or have its replacement searched for.
+pub check Replaceable { meeting: OwnMeeting }
+
+pub fn check_replaceable(meeting: OwnMeeting, now: Moment) -> Replaceable {
+  if meeting.span.starts_at <= now { fail refusals.meeting_has_begun() }
+  Replaceable { meeting }
+}
+
 // The result is only good for meetings that lie inside `period`. It's what would be loaded if the
 // meeting that's being replaced had been canceled.
-pub fn load(edit tx: Tx, request: Request, period: Span, replacing: OwnMeeting?) -> Facts {
+pub fn load(edit tx: Tx, request: Request, period: Span, replacing: Replaceable?) -> Facts {
   claim before load_attendees(_, _, loaded, _) { timeline.is_inside(period, loaded) }
   claim before load_rooms(_, _, loaded, _) { covers_setups(loaded, period) }
   claim before load_items(_, _, _, loaded, _) { covers_setups(loaded, period) }
 
-  if replacing is some(meeting) and meeting.span.starts_at <= Clock.now() {
-    fail error.conflict("the meeting has begun", code: "too_late")
-  }
-
-  attendees = load_attendees(edit tx, request, period, replacing)
+  set_aside = replacing?.meeting
+  attendees = load_attendees(edit tx, request, period, set_aside)
   building_ids = finder.required_buildings(attendees)
   with_setup = Span { ..period, starts_at: period.starts_at - 1m * max_setup_minutes }
   Facts {
     attendees,
-    rooms: load_rooms(edit tx, building_ids, with_setup, replacing),
-    items: load_items(edit tx, building_ids, request.equipment.keys(), with_setup, replacing),
+    rooms: load_rooms(edit tx, building_ids, with_setup, set_aside),
+    items: load_items(edit tx, building_ids, request.equipment.keys(), with_setup, set_aside),
   }
 }
 

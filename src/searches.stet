@@ -80,7 +80,10 @@ fn search(caller: Member, request: http.Request, wanted: Search) -> Results {
 
   // The connection is given back before the search itself, which may be long.
   facts = db.snapshot(tx => {
-    replacing = wanted.replacing.map(id => access.own_meeting(edit tx, caller, id))
+    replacing = wanted.replacing.map(id => {
+      planning.check_replaceable(access.own_meeting(edit tx, caller, id), Clock.now())
+    })
+
     planning.load(edit tx, wanted.meeting.value, period, replacing)
   })
 
