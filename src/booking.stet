@@ -1,4 +1,4 @@
-// Books a meeting with all of its rooms and items, or else does nothing.
+// Books or rebooks a meeting with all of its rooms and items, or else does nothing.
 import format { Flat }
 import json { AsText, Json }
 import sql { Row }
@@ -24,8 +24,19 @@ fn NewMeeting.span(self) -> Span {
   Span { starts_at: @starts_at, ends_at: @starts_at + @meeting.value.length() }
 }
 
-// Returns the meeting's id. Nothing that a search said is trusted, since it may be out of date.
-pub fn book(edit tx: Tx, organizer: Member, new: NewMeeting) -> Uuid {
+// The meeting that a rebooking replaces, and who was required in it.
+pub data Previous { meeting: OwnMeeting, required: List<Int> }
+
+// Returns the meeting's id, which a rebooking keeps. Nothing that a search said is trusted, since
+// it may be out of date.
+pub fn book(edit tx: Tx, organizer: Member, new: NewMeeting, previous: Previous? = none) -> Uuid {
+  claim before planning.Facts.excusing(_, excused, was, wanted) {
+    previous is some(replaced)
+      and excused == replaced.required
+      and was == replaced.meeting.span
+      and wanted == new.span()
+  }
+
   // The finder is asked about the organizer's time and rooms, with that time's calendars.
   claim before finder.Finder.offer_in(_, room_ids, slot) {
     room_ids == new.room_ids
@@ -39,50 +50,50 @@ pub fn book(edit tx: Tx, organizer: Member, new: NewMeeting) -> Uuid {
   }
 
   (request, span) = (new.meeting.value, new.span())
-  planner = planning.load(edit tx, request, span, replacing: none).finder(request)
+  facts = match previous {
+    none => planning.load(edit tx, request, span, replacing: none)
+    some(replaced) => {
+      replacing = planning.check_replaceable(replaced.meeting, Clock.now())
+      planning.load(edit tx, request, span, replacing)
+        .excusing(replaced.required, replaced.meeting.span, span)
+    }
+  }
+
+  planner = facts.finder(request)
   offer = planner.offer_in(new.room_ids, Slot { span, now: Clock.now() }) catch refusal {
     fail refusals.explain(refusal)
   }
 
-  meeting_id = row.required(tx.execute_one<Uuid>("""
-    insert into {access.organized_meetings(organizer)}
-      (organizer_id, title, starts_at, ends_at, layout, equipment)
-    values ({organizer.id}, {new.title}, {span.starts_at}, {span.ends_at},
-      {request.layout}, {AsText(request.equipment)})
-    returning id
-    """))
+  meeting_id = match previous {
+    none => insert_meeting(edit tx, organizer, new)
+    some(replaced) => reset_meeting(edit tx, replaced.meeting, new)
+  }
 
   invite(edit tx, meeting_id, planner.attendees, span)
   hold(edit tx, meeting_id, offer)
   meeting_id
 }
 
-// Books `new` in the meeting's place, under the same id.
-pub fn rebook(edit tx: Tx, meeting: OwnMeeting, were_required: [Int], new: NewMeeting) {
-  claim before planning.Facts.excusing(_, excused, was, wanted) {
-    excused == were_required and was == meeting.span and wanted == new.span()
-  }
+pub fn rename(edit tx: Tx, meeting: OwnMeeting, title: Name) {
+  tx.execute("update {access.meeting_to_change(meeting)} set title = {title}")
+}
 
-  claim before finder.Finder.offer_in(_, room_ids, slot) {
-    room_ids == new.room_ids
-      and slot.span.starts_at == new.starts_at
-      and slot.span.ends_at == new.starts_at + 1m * new.meeting.value.minutes
-      and planning.load(period: slot.span) returned _
-  }
+// ## Saving
 
-  claim before hold(_, _, held) {
-    any finder.Finder.offer_in(_, _, _) returned accepted { held == accepted }
-  }
-
+fn insert_meeting(edit tx: Tx, organizer: Member, new: NewMeeting) -> Uuid {
   (request, span) = (new.meeting.value, new.span())
-  replacing = planning.check_replaceable(meeting, Clock.now())
-  planner = planning.load(edit tx, request, span, replacing)
-    .excusing(were_required, meeting.span, span)
-    .finder(request)
-  offer = planner.offer_in(new.room_ids, Slot { span, now: Clock.now() }) catch refusal {
-    fail refusals.explain(refusal)
-  }
+  row.required(tx.execute_one<Uuid>("""
+    insert into {access.organized_meetings(organizer)}
+      (organizer_id, title, starts_at, ends_at, layout, equipment)
+    values ({organizer.id}, {new.title}, {span.starts_at}, {span.ends_at},
+      {request.layout}, {AsText(request.equipment)})
+    returning id
+    """))
+}
 
+// Leaves the meeting as `insert_meeting` would, with no attendees or holds yet.
+fn reset_meeting(edit tx: Tx, meeting: OwnMeeting, new: NewMeeting) -> Uuid {
+  (request, span) = (new.meeting.value, new.span())
   tx.execute("""
     update {access.meeting_to_change(meeting)}
     set title = {new.title}, starts_at = {span.starts_at}, ends_at = {span.ends_at},
@@ -92,12 +103,7 @@ pub fn rebook(edit tx: Tx, meeting: OwnMeeting, were_required: [Int], new: NewMe
   // Others see the old rows until the new ones are committed. Items' holds go with their room's.
   tx.execute("delete from {access.attendees_to_change(meeting)}")
   tx.execute("delete from {access.room_holds_to_change(meeting)}")
-  invite(edit tx, meeting.id, planner.attendees, span)
-  hold(edit tx, meeting.id, offer)
-}
-
-pub fn rename(edit tx: Tx, meeting: OwnMeeting, title: Name) {
-  tx.execute("update {access.meeting_to_change(meeting)} set title = {title}")
+  meeting.id
 }
 
 data AttendeeRow is Row {

@@ -4,7 +4,7 @@ import json { AsText, Json }
 import sql { Row }
 import server/db { Tx }
 import server/row
-import ./access { OwnMeeting }
+import ./access { Member, OwnMeeting }
 import ./booking { NewMeeting }
 import ./fields { Equipment, Name, Tag, Time }
 import ./planning { Ids, Minutes, Request }
@@ -24,10 +24,12 @@ pub data Change {
 
 pub Change is Json { null_is_none = false }
 
-pub fn apply(edit tx: Tx, meeting: OwnMeeting, change: Change) {
+pub fn apply(edit tx: Tx, organizer: Member, meeting: OwnMeeting, change: Change) {
   if change.is_rebooking() {
     was = load_booking(edit tx, meeting)
-    return booking.rebook(edit tx, meeting, was.meeting.value.required, change.applied_to(was))
+    previous = booking.Previous { meeting, required: was.meeting.value.required }
+    _ = booking.book(edit tx, organizer, change.applied_to(was), previous)
+    return
   }
 
   if change.minutes is some(minutes) { resizing.resize(edit tx, meeting, minutes) }

@@ -91,7 +91,7 @@ fn create_meeting(caller: Member, edit tx: Tx, new: NewMeeting) -> Signed<Create
 
 fn change_meeting(caller: Member, edit tx: Tx, id: Uuid, change: Later<Change>) -> Signed<Meeting> {
   meeting = access.own_meeting(edit tx, caller, id)
-  changes.apply(edit tx, meeting, change.read())
+  changes.apply(edit tx, caller, meeting, change.read())
   caller.sign_off(show_meeting(caller, edit tx, id))
 }
 
