@@ -17,11 +17,11 @@ pub data NewMeeting is Json {
   title: Name,
   starts_at: Time,
   room_ids: Ids,
-  meeting: Flat<planning.Request>,
+  request: Flat<planning.Request>,
 }
 
 fn NewMeeting.span(self) -> Span {
-  Span { starts_at: @starts_at, ends_at: @starts_at + @meeting.value.length() }
+  Span { starts_at: @starts_at, ends_at: @starts_at + @request.value.length() }
 }
 
 // The meeting that a rebooking replaces, and who was required in it.
@@ -41,7 +41,7 @@ pub fn book(edit tx: Tx, organizer: Member, new: NewMeeting, previous: Previous?
   claim before finder.Finder.offer_in(_, room_ids, slot) {
     room_ids == new.room_ids
       and slot.span.starts_at == new.starts_at
-      and slot.span.ends_at == new.starts_at + 1m * new.meeting.value.minutes
+      and slot.span.ends_at == new.starts_at + 1m * new.request.value.minutes
       and planning.load(period: slot.span) returned _
   }
 
@@ -49,7 +49,7 @@ pub fn book(edit tx: Tx, organizer: Member, new: NewMeeting, previous: Previous?
     any finder.Finder.offer_in(_, _, _) returned accepted { held == accepted }
   }
 
-  (request, span) = (new.meeting.value, new.span())
+  (request, span) = (new.request.value, new.span())
   facts = match previous {
     none => planning.load(edit tx, request, span, replacing: none)
     some(replaced) => {
@@ -81,7 +81,7 @@ pub fn rename(edit tx: Tx, meeting: OwnMeeting, title: Name) {
 // ## Saving
 
 fn insert_meeting(edit tx: Tx, organizer: Member, new: NewMeeting) -> Uuid {
-  (request, span) = (new.meeting.value, new.span())
+  (request, span) = (new.request.value, new.span())
   row.required(tx.execute_one<Uuid>("""
     insert into {access.organized_meetings(organizer)}
       (organizer_id, title, starts_at, ends_at, layout, equipment)
@@ -93,7 +93,7 @@ fn insert_meeting(edit tx: Tx, organizer: Member, new: NewMeeting) -> Uuid {
 
 // Leaves the meeting as `insert_meeting` would, with no attendees or holds yet.
 fn reset_meeting(edit tx: Tx, meeting: OwnMeeting, new: NewMeeting) -> Uuid {
-  (request, span) = (new.meeting.value, new.span())
+  (request, span) = (new.request.value, new.span())
   tx.execute("""
     update {access.meeting_to_change(meeting)}
     set title = {new.title}, starts_at = {span.starts_at}, ends_at = {span.ends_at},

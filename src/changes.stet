@@ -27,7 +27,7 @@ pub Change is Json { null_is_none = false }
 pub fn apply(edit tx: Tx, organizer: Member, meeting: OwnMeeting, change: Change) {
   if change.is_rebooking() {
     was = load_booking(edit tx, meeting)
-    previous = booking.Previous { meeting, required: was.meeting.value.required }
+    previous = booking.Previous { meeting, required: was.request.value.required }
     _ = booking.book(edit tx, organizer, change.applied_to(was), previous)
     return
   }
@@ -46,12 +46,12 @@ fn Change.is_rebooking(self) -> Bool {
 }
 
 fn Change.applied_to(self, was: NewMeeting) -> NewMeeting {
-  request = was.meeting.value
+  request = was.request.value
   NewMeeting {
     title: @title else was.title,
     starts_at: @starts_at else was.starts_at,
     room_ids: @room_ids else was.room_ids,
-    meeting: Flat(Request {
+    request: Flat(Request {
       required: @required else request.required,
       optional: @optional else request.optional,
       minutes: @minutes else request.minutes,
@@ -83,7 +83,7 @@ fn load_booking(edit tx: Tx, meeting: OwnMeeting) -> NewMeeting {
     title: booked.title,
     starts_at: meeting.span.starts_at,
     room_ids: booked.room_ids,
-    meeting: Flat(Request {
+    request: Flat(Request {
       required: booked.required,
       optional: booked.optional,
       minutes: (meeting.span.ends_at - meeting.span.starts_at) / 1m,

@@ -67,16 +67,16 @@ data Meeting is Json {
   without_room: List<Int>,
 }
 
-data Attendee is Row { person_id: Int, is_required: Bool }
+data Invitation is Row { person_id: Int, is_required: Bool }
 
 fn show_meeting(caller: Member, edit tx: Tx, id: Uuid) -> Meeting {
   summary = error.found(tx.find<Summary>(access.visible_meetings(caller), Id<Meetings>(id)))
-  attendees =
-    tx.all<Attendee>("select * from {access.attendees_of_meeting(caller, id)} order by person_id")
+  invitations =
+    tx.all<Invitation>("select * from {access.attendees_of_meeting(caller, id)} order by person_id")
   Meeting {
     listing: Flat(with_marks(edit tx, caller, [summary])[0]),
-    required: attendees.filter(person => person.is_required).map(person => person.person_id),
-    optional: attendees.filter(person => not person.is_required).map(person => person.person_id),
+    required: invitations.filter(one => one.is_required).map(one => one.person_id),
+    optional: invitations.filter(one => not one.is_required).map(one => one.person_id),
     rooms: setups.of_meeting(edit tx, caller, id),
     without_room: tx.all<Int>(
       "select person_id from {access.roomless_of_meeting(caller, id)} roomless order by person_id"

@@ -17,7 +17,9 @@ pub fn explain(refusal: Refusal) -> error.Error {
   }
 }
 
-pub fn meeting_has_begun() -> error.Error { error.conflict("the meeting has begun", code: "too_late") }
+pub fn meeting_has_begun() -> error.Error {
+  error.conflict("the meeting has begun", code: "too_late")
+}
 
 // An update can't say "do nothing", so one that loses a race may hear of it from a constraint in
 // database.stet. This turns that failure into a refusal, and leaves any other as it is.

@@ -29,7 +29,7 @@ type Windows = List<Window> where 1 <= it.size <= 100
 type Limit = Int where 1 <= it <= 50
 
 data Search is Json {
-  meeting: Flat<planning.Request>,
+  request: Flat<planning.Request>,
   windows: Windows,
   limit: Limit = 10,
   replacing: Uuid? = none,
@@ -56,7 +56,7 @@ data OfferedRoom {
 
 data OfferedItem { id: Int, name: Text, kind: Text, held_from: Moment }
 
-fn search(caller: Member, request: http.Request, wanted: Search) -> Results {
+fn search(caller: Member, http_request: http.Request, wanted: Search) -> Results {
   // Outside the period that's loaded, everyone and everything would seem free.
   claim before planning.load(_, _, loaded, _) {
     every window in wanted.windows {
@@ -84,11 +84,11 @@ fn search(caller: Member, request: http.Request, wanted: Search) -> Results {
       planning.check_replaceable(access.own_meeting(edit tx, caller, id), Clock.now())
     })
 
-    planning.load(edit tx, wanted.meeting.value, period, replacing)
+    planning.load(edit tx, wanted.request.value, period, replacing)
   })
 
   now = Clock.now()
-  request.compute(() => find_results(wanted, windows, facts, now))
+  http_request.compute(() => find_results(wanted, windows, facts, now))
 }
 
 fn covering(windows: [Span]) -> Span {
@@ -110,7 +110,7 @@ fn covering(windows: [Span]) -> Span {
 }
 
 fn find_results(wanted: Search, windows: [Span], facts: Facts, now: Moment) -> Results {
-  spec request = wanted.meeting.value
+  spec request = wanted.request.value
   spec planned =
     Finder(facts.attendees, request.layout, request.equipment, facts.rooms, facts.items)
   spec best =
@@ -123,8 +123,8 @@ fn find_results(wanted: Search, windows: [Span], facts: Facts, now: Moment) -> R
 
   claim result.without_room == planned.without_room()
 
-  planner = facts.finder(wanted.meeting.value)
-  spans = finder.candidate_spans(windows, wanted.meeting.value.length())
+  planner = facts.finder(wanted.request.value)
+  spans = finder.candidate_spans(windows, wanted.request.value.length())
   names = Names {
     rooms: Map.of(facts.rooms, room => (room.id, room.name)),
     items: Map.of(facts.items, item => (item.id, item.name)),
