@@ -66,51 +66,32 @@ fn show_busy(_: Member, edit tx: Tx, id: Int, window: Window) -> BusyTimes {
   BusyTimes { busy: load(edit tx, rows, [id], window.span()).of(id).busy }
 }
 
-// The busy times of several people, rooms or items during one period.
-pub type Calendars { period: Span, spans: Map<Int, List<Span>> }
+// ## Reading calendars
 
-// This is the only way to read a calendar. It's exact inside the period, and says nothing about
-// other times, where it would show the ends of whichever spans happened to be loaded.
-pub fn Calendars.of(self, id: Int) -> Timeline {
-  claim every span in result.busy { timeline.is_inside(span, @period) }
-  claim timeline.agree(result.busy, @spans.get(id) else [], @period)
+// The busy times of several people, rooms or items during one period. `load` is the only way to
+// read a calendar.
+pub type Calendars { by_id: Map<Int, Timeline> }
 
-  Timeline.of(@spans.get(id) else []).during(@period)
-}
-
-// Two calendars that are busy at the same times in a period read the same, however that time is
-// split up, and whatever lies outside it.
-pub proof fn split_is_hidden(a: Calendars, b: Calendars, id: Int) {
-  require a.period == b.period
-  require timeline.agree(a.spans.get(id) else [], b.spans.get(id) else [], a.period)
-
-  claim a.of(id).busy == b.of(id).busy
-
-  timeline.has_one_form(a.of(id), b.of(id), a.period)
-}
-
-// What `Calendars.of` gives for each of the ids that were loaded.
-pub type Timelines { by_id: Map<Int, Timeline> }
-
-pub fn Timelines.of(self, id: Int) -> Timeline { @by_id.get(id) else panic("it was loaded") }
+pub fn Calendars.of(self, id: Int) -> Timeline { @by_id.get(id) else panic("it was loaded") }
 
 // A month can have millions of busy times. Reading a few calendars at a time keeps their rows from
 // all being in memory at once, and lets other requests run in between.
 const batch_size = 100
 
-pub fn load(edit tx: Tx, rows: sql.Rows<Busy>, ids: [Int], period: Span) -> Timelines {
+pub fn load(edit tx: Tx, rows: sql.Rows<Busy>, ids: [Int], period: Span) -> Calendars {
   claim before load_batch(_, _, _, loaded) { loaded == period }
+  claim before busy_during(_, shown) { shown == period }
 
   var by_id = Map<Int, Timeline>()
   for batch in ids.chunks(batch_size) {
-    calendars = load_batch(edit tx, rows, batch, period)
-    for id in batch { by_id[id] = calendars.of(id) }
+    spans = load_batch(edit tx, rows, batch, period)
+    for id in batch { by_id[id] = busy_during(spans.get(id) else [], period) }
   }
 
-  Timelines { by_id }
+  Calendars { by_id }
 }
 
-fn load_batch(edit tx: Tx, rows: sql.Rows<Busy>, ids: [Int], period: Span) -> Calendars {
+fn load_batch(edit tx: Tx, rows: sql.Rows<Busy>, ids: [Int], period: Span) -> Map<Int, List<Span>> {
   found = tx.all<Busy>("""
     select * from {rows} busy
     where id = any({ids}) and ends_at > {period.starts_at} and starts_at < {period.ends_at}
@@ -121,5 +102,24 @@ fn load_batch(edit tx: Tx, rows: sql.Rows<Busy>, ids: [Int], period: Span) -> Ca
     spans.get_or_insert(busy.id, []).push(Span { starts_at: busy.starts_at, ends_at: busy.ends_at })
   }
 
-  Calendars { period, spans }
+  spans
+}
+
+// This is exact inside the period, and says nothing about other times, where it would show the ends
+// of whichever spans happened to be loaded.
+fn busy_during(spans: [Span], period: Span) -> Timeline {
+  claim every span in result.busy { timeline.is_inside(span, period) }
+  claim timeline.agree(result.busy, spans, period)
+
+  Timeline.of(spans).during(period)
+}
+
+// Two calendars that are busy at the same times in a period read the same, however that time is
+// split up, and whatever lies outside it.
+pub proof fn split_is_hidden(a: [Span], b: [Span], period: Span) {
+  require timeline.agree(a, b, period)
+
+  claim busy_during(a, period).busy == busy_during(b, period).busy
+
+  timeline.has_one_form(busy_during(a, period), busy_during(b, period), period)
 }
