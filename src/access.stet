@@ -27,7 +27,8 @@ pub type Bearer { id: Int, token_hash: [u8; 32]? }
 
 pub type Router = http.Router<Bearer>
 
-// The first migration adds this person, who is an admin, and signs in by ADMIN_TOKEN alone.
+// The first migration adds this person, who is an admin, and signs in by ADMIN_TOKEN alone. So
+// this id is all that it takes to recognize them.
 pub const first_admin = 1
 
 data TokenOwner is Row { id: Int, role: Role }
@@ -69,11 +70,12 @@ pub Caller<least> is verbs.Caller<Bearer> {
   role = least
 
   fn admit(take by: http.SignedIn<Bearer>, _: (), edit tx: Tx) -> Caller<least> {
-    hash = by.id.token_hash else return Caller { id: by.id.id, is_admin: by.id.id == first_admin }
-    now = tx.one<Role>("select role from {people()} where id = {by.id.id} and token_hash = {hash}")
+    (id, hash) = (by.id.id, by.id.token_hash)
+    if id == first_admin { return Caller { id, is_admin: true } }
+    now = tx.one<Role>("select role from {people()} where id = {id} and token_hash = {hash}")
       else fail error.new(401)
     if Int(now) < least { fail error.forbidden() }
-    Caller { id: by.id.id, is_admin: now == :admin }
+    Caller { id, is_admin: now == :admin }
   }
 }
 
