@@ -247,9 +247,14 @@ pub fn visible_meetings(caller: Member) -> sql.Rows<Meetings> {
     .read_only()
 }
 
-pub fn attendees_of_meeting(caller: Member, id: Uuid) -> sql.Rows<Attendees> {
+// Keeps the rows of this meeting, or none of them if the caller can't see it.
+fn of_visible_meeting<T: sql.Named>(rows: sql.Rows<T>, caller: Member, id: Uuid) -> sql.Rows<T> {
   visible = visible_meetings(caller).where("id = {id}")
-  Attendees.rows().where("meeting_id = (select meeting.id from {visible})").read_only()
+  rows.where("meeting_id = (select meeting.id from {visible})")
+}
+
+pub fn attendees_of_meeting(caller: Member, id: Uuid) -> sql.Rows<Attendees> {
+  of_visible_meeting(Attendees.rows().read_only(), caller, id)
 }
 
 // A meeting that the caller organizes. Only `own_meeting` makes one, since anyone else who could
@@ -388,8 +393,7 @@ fn setups(with_needs: Bool) -> sql.Rows<Setup> {
 pub fn setups_for(_: Facilities) -> sql.Rows<Setup> { setups(with_needs: false) }
 
 pub fn setups_of_meeting(caller: Member, id: Uuid) -> sql.Rows<Setup> {
-  visible = visible_meetings(caller).where("id = {id}")
-  setups(with_needs: true).where("meeting_id = (select meeting.id from {visible})")
+  of_visible_meeting(setups(with_needs: true), caller, id)
 }
 
 // ## Swapping an item
@@ -445,8 +449,7 @@ fn roomless() -> sql.Rows<Roomless> {
 }
 
 pub fn roomless_of_meeting(caller: Member, id: Uuid) -> sql.Rows<Roomless> {
-  visible = visible_meetings(caller).where("id = {id}")
-  roomless().where("meeting_id = (select meeting.id from {visible})")
+  of_visible_meeting(roomless(), caller, id)
 }
 
 // Those in which a room has a problem, or a required person's building has no room.
