@@ -7,6 +7,7 @@ limits src/main.stet
 
   // One file says which rows a statement can reach. Plain SQL can reach any (stet doc POSTGRES).
   only src/access may use server/tables
+  only src/access may use src/problems.stet
   nobody may use db.unchecked
 
   // Every request uses main's database and pool. Only the health check has its own.

@@ -13,6 +13,7 @@ import server/row_ids { Id }
 import server/tables
 import server/verbs
 import ./fields { Equipment, Tag }
+import ./problems { Problem, Roomless }
 import ./timeline { Span }
 
 // ## Callers
@@ -310,7 +311,7 @@ pub fn item_holds_to_change(meeting: OwnMeeting) -> Editable<ItemHolds> {
   ItemHolds.rows().restrict_to("meeting_id = {meeting.id}")
 }
 
-// ## Setups
+// ## Setups and problems
 
 // A row for each booked room. It leaves out the meeting's title, its organizer and who attends.
 pub data Setup is Json, Row {
@@ -330,70 +331,30 @@ pub data Setup is Json, Row {
 
 pub data LentItem is Json { id: Id<Items>, name: Text, kind: Tag, held_from: Moment }
 
-// A screen can break after it has been booked, and staff have to be able to record that. So such a
-// change is never refused, and the setups that it spoils say so for as long as it lasts.
-pub type Problem =
-  | room_out_of_service
-  | too_few_seats
-  | access_needs_unmet
-  | equipment_missing
-  | setup_too_short
-
-pub Problem is Json, Row
+// problems.stet works from these rows, and only the functions below give out what it finds.
+fn all_bookings() -> problems.Bookings {
+  problems.Bookings {
+    meetings: Meetings.rows().read_only(),
+    attendees: Attendees.rows().read_only(),
+    room_holds: RoomHolds.rows().read_only(),
+    item_holds: ItemHolds.rows().read_only(),
+  }
+}
 
 // Whether a room meets its people's needs depends on who they are. So `with_needs` is only for
 // those who may know who attends.
-//
-// `locals` has a subquery for each column, so that Postgres works them out only for a page's rows.
-fn setups(with_needs: Bool) -> sql.Rows<Setup> {
-  """
-    select room_hold.*, room.name as room_name, room.building_id,
-      meeting.starts_at, meeting.layout, meeting.equipment,
-      locals.headcount, coalesce(lent.wheel_in, '[]') as wheel_in,
-      array_remove(array[
-        case when not room.in_service then 'room_out_of_service' end,
-        case when locals.headcount > coalesce(layout.seats, 0) then 'too_few_seats' end,
-        case when {with_needs} and not locals.are_needs_met then 'access_needs_unmet' end,
-        case when exists (
-          select 1 from jsonb_each_text(meeting.equipment) wanted
-          where wanted.value::int > coalesce((room.fixtures ->> wanted.key)::int, 0)
-            + coalesce(cardinality(array_positions(lent.usable_kinds, wanted.key)), 0)
-        ) then 'equipment_missing' end,
-        case when meeting.starts_at - room_hold.held_from < layout.setup_minutes * interval '1 min'
-          or lent.is_rushed then 'setup_too_short' end
-      ], null) as problems
-    from {RoomHolds.rows()}
-      join {rooms()} on room.id = room_hold.room_id
-      join {Meetings.rows()} on meeting.id = room_hold.meeting_id
-      left join {layouts()} on layout.room_id = room.id and layout.name = meeting.layout
-      cross join lateral (
-        select
-          (select count(*) from {Attendees.rows()} join {people()} on person.id = attendee.person_id
-            where attendee.meeting_id = meeting.id and person.building_id = room.building_id
-          ) as headcount,
-          (select bool_and(person.access_needs <@ room.access)
-            from {Attendees.rows()} join {people()} on person.id = attendee.person_id
-            where attendee.meeting_id = meeting.id and person.building_id = room.building_id
-          ) as are_needs_met
-      ) locals
-      cross join lateral (
-        select
-          jsonb_agg(jsonb_build_object('id', item.id, 'name', item.name, 'kind', item.kind,
-            'held_from', item_hold.held_from) order by item.id) as wheel_in,
-          array_agg(item.kind)
-            filter (where item.in_service and item.building_id = room.building_id) as usable_kinds,
-          bool_or(meeting.starts_at - item_hold.held_from < item.setup_minutes * interval '1 min')
-            as is_rushed
-        from {ItemHolds.rows()} join {items()} on item.id = item_hold.item_id
-        where item_hold.meeting_id = meeting.id and item_hold.room_id = room.id
-      ) lent
-    """
-}
-
-pub fn setups_for(_: Facilities) -> sql.Rows<Setup> { setups(with_needs: false) }
+pub fn setups_for(_: Facilities) -> sql.Rows<Setup> { all_bookings().setups(with_needs: false) }
 
 pub fn setups_of_meeting(caller: Member, id: Uuid) -> sql.Rows<Setup> {
-  of_visible_meeting(setups(with_needs: true), caller, id)
+  of_visible_meeting(all_bookings().setups(with_needs: true), caller, id)
+}
+
+pub fn roomless_of_meeting(caller: Member, id: Uuid) -> sql.Rows<Roomless> {
+  of_visible_meeting(all_bookings().roomless(), caller, id)
+}
+
+pub fn meetings_with_problems(caller: Member) -> sql.Rows<Meetings> {
+  visible_meetings(caller).where(all_bookings().has_problems())
 }
 
 // ## Swapping an item
@@ -431,36 +392,4 @@ pub fn item_hold_to_swap(_: Facilities, listed: ListedItem) -> Editable<ItemHold
   ItemHolds.rows()
     .restrict_to("meeting_id = {listed.meeting_id} and room_id = {listed.room_id}")
     .where("item_id = {listed.item_id}")
-}
-
-// ## Whether a meeting is still sound
-
-// An attendee who has no building, or whose building has none of the meeting's rooms.
-pub data Roomless is Row { meeting_id: Uuid, person_id: Int, is_required: Bool, building_id: Int? }
-
-fn roomless() -> sql.Rows<Roomless> {
-  """
-    select attendee.meeting_id, attendee.person_id, attendee.is_required, person.building_id
-    from {Attendees.rows()} join {people()} on person.id = attendee.person_id
-    where not exists (
-      select 1 from {RoomHolds.rows()} join {rooms()} on room.id = room_hold.room_id
-      where room_hold.meeting_id = attendee.meeting_id and room.building_id = person.building_id)
-    """
-}
-
-pub fn roomless_of_meeting(caller: Member, id: Uuid) -> sql.Rows<Roomless> {
-  of_visible_meeting(roomless(), caller, id)
-}
-
-// Those in which a room has a problem, or a required person's building has no room.
-pub fn meetings_with_problems(caller: Member) -> sql.Rows<Meetings> {
-  visible_meetings(caller).where("""
-    exists (
-      select 1 from {setups(with_needs: true)} setup
-      where setup.meeting_id = meeting.id and cardinality(setup.problems) > 0
-      union all
-      select 1 from {roomless()} roomless
-      where roomless.meeting_id = meeting.id
-        and roomless.is_required and roomless.building_id is not null)
-    """)
 }

@@ -1,5 +1,5 @@
 // What each booked room has to be made ready with. Facilities staff see all of these, so a setup
-// doesn't say what its meeting is about or who attends.
+// doesn't say what its meeting is about or who attends. problems.stet has the query.
 import uuid { Uuid }
 import server/db { Page, Tx }
 import server/verbs { Verbs }
