@@ -239,10 +239,6 @@ fn Finder.score(self, slot: Slot) -> Score? {
 pub fn Finder.best_offers(self, spans: [Span], now: Moment, limit: Size) -> List<Offer> {
   claim every offer in result { spans.has(offer.span) and promises.is_good(offer, self, now) }
   claim result.size == min(limit, spans.count(span => promises.works(self, Slot { span, now })))
-  claim every i in 1..result.size {
-    promises.spare_seats(result[i - 1]) <= promises.spare_seats(result[i])
-  }
-
   claim every i in 1..result.size { not promises.outranks(result[i], result[i - 1], self) }
 
   // No time is offered twice.

@@ -17,7 +17,7 @@ fn offers(attendees: [Attendee], rooms: [Room], limit: Size = 10) -> List<(Int, 
   )
 }
 
-test "candidates start on quarter hours, fit a window, and aren't repeated" {
+test "each quarter hour at which the meeting fits a window is a candidate, and none is repeated" {
   expect candidate_spans([span(90, 120), span(1, 60), span(30, 74)], 30m)
     == [span(15, 45), span(30, 60), span(90, 120)]
   expect candidate_spans([span(0, 29)], 30m).is_empty() and candidate_spans([], 30m).is_empty()
