@@ -36,16 +36,10 @@ None.
 - A portable item serves only the building where it's kept, until facilities staff move it.
 - Setups run side by side, so a room is held for the longest of its layout's and its items' times, and
   an item for its own. There's no time for clearing up.
-- A building with only optional attendees gets no room, and they're listed as being without one.
-- There are no office hours. The organizer lists the windows to search.
-- A search holds nothing. If the meeting fits in a window at a quarter hour, that window's `from` isn't
-  tried in its place, even if that quarter hour has passed or is taken.
-- Offers are ranked by their total spare seats, then by how many optional attendees are busy, and then
-  by time. Between rooms with as many spare seats, the one that needs fewer items wins.
-- A booking may name any suitable rooms. Its items are chosen afresh, quickest to set up first.
-- Between rooms or items that are otherwise as good, the one with the lowest id is chosen.
-- An organizer attends only if they name themselves. Someone with no building joins remotely.
-- An optional attendee is counted for seats and access needs even when busy.
+- If the meeting fits in a window at a quarter hour, that window's `from` isn't tried in its place, even
+  if that quarter hour has passed or is taken.
+- Between rooms with as many spare seats, the one that needs fewer items is offered. A booking's items
+  are chosen afresh, quickest to set up first. Any other tie goes to the lowest id.
 - A request may have 1,000 required and 1,000 optional attendees, 50 kinds of equipment, 50 access
   tags, and 100 windows within 31 days, and ask for 50 offers. A meeting lasts up to a week, and a
   setup up to a day. A room may have 50 kinds of fixture at a time.
