@@ -102,9 +102,11 @@ test "three organizers race for one room, one person or two screens" {
   set_time_limit(5m)
   prize = each(Prize.all)
   with_server(() => {
-    here = Office()
-    people = [here.bob, here.dee, here.fay]
-    rooms = [here.attic, here.hall, add_room(here.north, "Den", 2)]
+    // A whole Office would make each run longer, so fewer orders would be tried.
+    north = add_building("North")
+    people = List.filled_by(3, i => add_person("racer{i}", north))
+    rooms = List.filled_by(3, i => add_room(north, "Room {i}", 2, setup: 10))
+    for i in 0..2 { _ = add_item(north, "Screen {i}", "screen") }
     outcomes = simulate(only: [], () => tasks.map_index(3, i => {
       reply = match prize {
         :room => add_meeting(people[i], meeting_of([people[i].id]), "10:00", [rooms[0]])
